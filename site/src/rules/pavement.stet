@@ -1,0 +1,97 @@
+// The pavement in one year, and the rule by which its tiles break.
+import ./curves { mix }
+import ./grid { Tile, columns, rows, tile_count, tile_side }
+import ./vector { Vector }
+
+// Heights are whole micrometers, so that the rules about them are exact.
+pub const meter = 1_000_000
+
+// A tile breaks when two of its neighbors differ in height by more than this.
+pub const break_limit = 400_000
+
+pub fn to_meters(height: Int) -> F64 { F64(height) / F64(meter) }
+
+pub fn from_meters(meters: F64) -> Int {
+  (meters * F64(meter)).round().to_int_clamped(0, 1000 * meter)
+}
+
+// `lifts` has how far the roots raise each tile in a year.
+pub type Pavement {
+  pub readonly year: Int,
+  pub readonly heights: List<Int>,
+  pub readonly lifts: List<u32>,
+  pub readonly broken: List<Bool>,
+}
+  claim @heights.size == tile_count and @lifts.size == tile_count and @broken.size == tile_count
+
+pub fn Pavement.laid(year: Int, height: fn(Vector) -> F64, lift: fn(Vector) -> F64) -> Pavement {
+  claim result.year == year
+  claim every tile in 0..tile_count { not result.broken[tile] }
+
+  Pavement {
+    year,
+    heights: List.filled_by(tile_count, tile => from_meters(height(grid.center(tile)))),
+    lifts: List.filled_by(tile_count, tile => u32(from_meters(lift(grid.center(tile))))),
+    broken: List.filled(tile_count, false),
+  }
+}
+
+spec fn neighbors_differ_beyond_limit(pavement: Pavement, tile: Tile) -> Bool {
+  any a in grid.neighbors(tile) {
+    any b in grid.neighbors(tile) { pavement.heights[a] - pavement.heights[b] > break_limit }
+  }
+}
+
+// Nothing else changes a pavement once it's laid.
+pub fn Pavement.age_one_year(edit self) {
+  claim @year == old @year + 1 and @lifts == old @lifts
+  claim every tile in 0..tile_count { @heights[tile] == old @heights[tile] + @lifts[tile] }
+  claim every tile in 0..tile_count {
+    @broken[tile] == (old @broken[tile] or neighbors_differ_beyond_limit(self, tile))
+  }
+
+  @year += 1
+  @heights = List.filled_by(tile_count, tile => @heights[tile] + @lifts[tile])
+  @broken =
+    List.filled_by(tile_count, tile => @broken[tile] or strain(@heights, tile) > break_limit)
+}
+
+fn strain(heights: [Int], tile: Tile) -> Int {
+  [west, east, north, south] = grid.neighbors(tile)
+  highest = max(max(heights[west], heights[east]), max(heights[north], heights[south]))
+  lowest = min(min(heights[west], heights[east]), min(heights[north], heights[south]))
+  highest - lowest
+}
+
+pub fn Pavement.after(self, years: Size) -> Pavement {
+  claim result.year == @year + years
+  claim every tile in 0..tile_count {
+    if @broken[tile] { result.broken[tile] }
+  }
+
+  var later = self
+  for _ in 0..years { later.age_one_year() }
+  later
+}
+
+pub fn Pavement.broken_count(self) -> Int { @broken.count(is_broken => is_broken) }
+pub fn Pavement.is_broken_at(self, place: Vector) -> Bool { @broken[grid.tile_at(place)] }
+
+// The surface runs evenly from the middle of each tile to the middle of the next.
+pub fn Pavement.height_at(self, place: Vector) -> Int {
+  (column, east) = between_tiles(place.x, columns)
+  (row, south) = between_tiles(place.y, rows)
+  tile = row * columns + column
+  upper = mix(F64(@heights[tile]), F64(@heights[tile + 1]), east)
+  lower = mix(F64(@heights[tile + columns]), F64(@heights[tile + columns + 1]), east)
+  mix(upper, lower, south).round().to_int_clamped(0, 1000 * meter)
+}
+
+pub fn Pavement.meters_at(self, place: Vector) -> F64 { to_meters(@height_at(place)) }
+
+// Returns the last tile whose middle comes before `meters`, and the share of the way to the next.
+fn between_tiles(meters: F64, count: Int) -> (Int, F64) {
+  tiles = meters / tile_side - 0.5
+  before = tiles.to_int_clamped(0, count - 2)
+  (before, (tiles - F64(before)).clamp(0.0, 1.0))
+}
