@@ -89,6 +89,19 @@ pub fn Pavement.height_at(self, place: Vector) -> Int {
 
 pub fn Pavement.meters_at(self, place: Vector) -> F64 { to_meters(@height_at(place)) }
 
+// Returns the rise for each meter along a heading.
+pub fn Pavement.slope_at(self, place: Vector, heading: F64) -> F64 {
+  reach = Vector.at_angle(heading) * 0.1
+  to_meters(@height_at(place + reach) - @height_at(place - reach)) / 0.2
+}
+
+// Compares a place with the ground a meter to either side of it, along a heading. The result is
+// positive in a dip, and negative on a crest.
+pub fn Pavement.bend_at(self, place: Vector, heading: F64) -> Int {
+  reach = Vector.at_angle(heading)
+  @height_at(place + reach) + @height_at(place - reach) - 2 * @height_at(place)
+}
+
 // Returns the last tile whose middle comes before `meters`, and the share of the way to the next.
 fn between_tiles(meters: F64, count: Int) -> (Int, F64) {
   tiles = meters / tile_side - 0.5

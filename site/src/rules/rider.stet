@@ -1,0 +1,101 @@
+// A skater on a board, and how one tick moves them.
+import math { pi }
+import ./control { Control }
+import ./curves { mix, turn_between }
+import ./energy {
+  Stance, friction, gravity, is_well_timed, pump, speed_of, strongest_pump, upright,
+}
+import ./grid
+import ./pavement { Pavement }
+import ./plaza
+import ./vector { Vector }
+
+pub const ticks_per_second = 60
+const tick = 1.0 / F64(ticks_per_second)
+
+// This is in radians a second, at full lean.
+const turn_rate = 2.1
+
+// `pumped` is what the latest tick's change of stance gained or lost.
+pub data Rider {
+  place: Vector,
+  heading: F64,
+  lean: F64 = 0.0,
+  stance: Stance = upright,
+  energy: Size = 0,
+  pumped: Int = 0,
+}
+
+pub fn Rider.speed(self) -> F64 { speed_of(@energy) }
+pub fn Rider.ahead(self, meters: F64) -> Vector { @place + Vector.at_angle(@heading) * meters }
+
+// Speed comes only from slopes and well-timed changes of stance.
+pub spec fn earned_its_speed(before: Rider, after: Rider, ground: Pavement) -> Bool {
+  drop = ground.height_at(before.place) - ground.height_at(after.place)
+  bend = ground.bend_at(before.place, before.heading)
+  allowance = if is_well_timed(before.stance, after.stance, bend) { strongest_pump } else { 0 }
+  after.energy <= before.energy + drop + allowance
+}
+
+pub fn Rider.after_tick(self, control: Control, ground: Pavement) -> Rider {
+  claim earned_its_speed(self, result, ground)
+  claim result.stance == (@stance + (if control.is_crouching { -1 } else { 1 })).clamp(0, upright)
+
+  var rider = self
+  rider.change_stance(control.is_crouching, ground)
+  rider.carve(control.steering.sign, ground)
+  rider.roll(ground)
+  rider
+}
+
+fn Rider.change_stance(edit self, is_crouching: Bool, ground: Pavement) {
+  stance = if is_crouching { max(@stance - 1, 0) } else { min(@stance + 1, upright) }
+  @pumped = pump(@stance, stance, ground.bend_at(@place, @heading), @energy)
+  @energy = max(@energy + @pumped, 0)
+  @stance = stance
+}
+
+// A board turns the way that it leans. It also drifts downhill, and more so when it's slow.
+fn Rider.carve(edit self, steering: F64, ground: Pavement) {
+  @lean = mix(@lean, steering, 0.16)
+  drift = -4.0 * ground.slope_at(@place, @heading + pi / 2.0) / max(@speed(), 1.5)
+  @heading += (@lean * turn_rate + drift) * tick
+}
+
+fn Rider.roll(edit self, ground: Pavement) {
+  slope = ground.slope_at(@place, @heading)
+  meters = max(@speed() - 0.5 * gravity * slope * tick, 0.0) * tick
+  target = @ahead(meters)
+  if obstacle_at(target) is some(facing) { return @glance_off(facing) }
+
+  drop = ground.height_at(@place) - ground.height_at(target)
+  left = @energy + drop - friction(@energy, meters, @lean, ground.is_broken_at(@place))
+  if left > 0 and meters > 0.0 {
+    @place = target
+    @energy = left
+  } else {
+    @energy = 0
+
+    // A skater who stalls on a climb rolls back down it.
+    if slope > 0.03 { @heading += pi }
+  }
+}
+
+// If a curb or a trunk is at this place, returns the angle that its side faces.
+fn obstacle_at(place: Vector) -> F64? {
+  clearance = 0.3
+  if place.x < clearance { return 0.0 }
+  if place.x > grid.width - clearance { return pi }
+  if place.y < clearance { return pi / 2.0 }
+  if place.y > grid.depth - clearance { return -pi / 2.0 }
+  tree =
+    try plaza.trees.first_where(tree => tree.distance_to(place) < plaza.trunk_radius + clearance)
+  (place - tree).angle()
+}
+
+// The squarer the hit, the more speed it takes.
+fn Rider.glance_off(edit self, facing: F64) {
+  squareness = turn_between(facing, @heading).cos().powi(2)
+  @energy -= (F64(@energy) * 0.8 * squareness).to_int_clamped(0, @energy)
+  @heading = 2.0 * facing + pi - @heading
+}

@@ -1,0 +1,76 @@
+import ./pavement { meter }
+
+fn shaped(height: fn(Vector) -> F64) -> Pavement { Pavement.laid(2000, height, _ => 0.0) }
+
+const level = shaped(_ => 1.0)
+const downhill = shaped(place => 7.2 - 0.1 * place.x)
+
+// There's a crest at every sixth meter, and a dip between each two.
+const rollers = shaped(place => 0.15 + 0.15 * (place.x * pi / 3.0).cos())
+
+fn eastbound(x: F64, energy: Size) -> Rider {
+  Rider { place: Vector(x, 5.0), heading: 0.0, energy }
+}
+
+fn ride(start: Rider, ground: Pavement, ticks: Int, crouches: fn(Rider) -> Bool) -> Rider {
+  var rider = start
+  for _ in 0..ticks {
+    rider = rider.after_tick(Control { is_crouching: crouches(rider) }, ground)
+  }
+
+  rider
+}
+
+test "on level ground, nothing that a skater does adds speed" (
+  moves: List<(Control, u8)>,
+  energy: u16,
+) {
+  var rider = eastbound(1.0, Int(energy) * 100)
+  for (control, ticks) in moves {
+    for _ in 0..ticks % 32 {
+      next = rider.after_tick(control, level)
+      expect next.energy <= rider.energy
+      rider = next
+    }
+  }
+}
+
+test "two seconds down a slope of one in ten give the speed that a physics book does" {
+  // That's 9.81 * (0.1 - 0.007) * 2, less a little for the air.
+  expect 1.78 < ride(eastbound(5.0, 0), downhill, 120, _ => false).speed() < 1.83
+}
+
+test "standing through dips gains speed, coasting loses it, and standing over crests loses more" {
+  start = eastbound(6.0, meter)
+  timely = ride(start, rollers, 240, rider => not (2.5 < rider.place.x.floor_mod(6.0) < 5.5))
+  coasting = ride(start, rollers, 240, _ => false)
+  backward = ride(start, rollers, 240, rider => 2.5 < rider.place.x.floor_mod(6.0) < 5.5)
+  expect timely.energy > start.energy > coasting.energy
+  expect timely.place.x > coasting.place.x > backward.place.x
+}
+
+test "a crouch that's held is no faster than standing" {
+  standing = eastbound(6.0, meter)
+  crouched = Rider { ..standing, stance: 0 }
+  expect ride(crouched, rollers, 200, _ => true).energy
+    == ride(standing, rollers, 200, _ => false).energy
+}
+
+test "a skater who can't make a climb rolls back" {
+  climbing = Rider { ..eastbound(30.0, meter / 10), heading: pi }
+  expect ride(climbing, downhill, 80, _ => false).place.x < 29.5
+  expect ride(climbing, downhill, 300, _ => false).place.x > 31.0
+}
+
+test "broken tiles take more speed than whole ones" {
+  whole = shaped(place => 36.0 - 0.5 * place.x)
+  start = eastbound(5.0, meter)
+  expect ride(start, whole.after(1), 60, _ => false).energy
+    < ride(start, whole, 60, _ => false).energy
+}
+
+test "a curb or a trunk turns a skater back, and takes most of their speed" {
+  place = each(Vector(70.0, 5.0), Vector(17.0, 22.0))
+  after = ride(Rider { place, heading: 0.0, energy: 2 * meter }, level, 90, _ => false)
+  expect after.place.x < place.x and after.energy < meter / 2
+}
