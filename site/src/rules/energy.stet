@@ -12,7 +12,7 @@ pub type Stance = Int where 0 <= it <= upright
 pub fn speed_of(energy: Int) -> F64 { (2.0 * gravity * to_meters(energy)).sqrt() }
 
 // Legs can make no more of a bend than this, however sharp it is.
-const sharpest_bend = 260_000
+const sharpest_bend = 250_000
 
 // No tick of pumping is worth more than a drop of 4 cm.
 pub const strongest_pump = 40_000
@@ -30,7 +30,7 @@ pub fn pump(before: Stance, after: Stance, bend: Int, energy: Int) -> Int {
   claim if is_well_timed(before, after, bend) and max(bend, -bend) >= 100 { result > 0 }
   claim result <= strongest_pump
 
-  percent = 8 + energy.clamp(0, 2 * meter) * 2 / meter
+  percent = 12 + energy.clamp(0, 2 * meter) * 2 / meter
   work = bend.clamp(-sharpest_bend, sharpest_bend) * percent / 100
   if after > before { work } else if after < before { -work } else { 0 }
 }

@@ -1,0 +1,38 @@
+// What a fair skater would do next. The coach gives the cues, steers for those who ask and skates
+// behind the title, with the same controls as anyone else.
+import ./control { Control, Steering }
+import ./curves { turn_between }
+import ./pavement { Pavement }
+import ./rider { Rider }
+import ./run { Run }
+
+// Crouch on the way into a dip, and stand through the bottom of it.
+pub fn is_place_to_crouch(rider: Rider, meters_ahead: F64, ground: Pavement) -> Bool {
+  ground.slope_at(rider.ahead(meters_ahead), rider.heading) < -0.01
+}
+
+// A change of stance takes a moment, so it begins a little early.
+pub fn should_crouch(rider: Rider, ground: Pavement) -> Bool {
+  is_place_to_crouch(rider, rider.speed() * 0.1, ground)
+}
+
+pub fn steering(run: Run) -> Steering {
+  gate = run.next_gate() else return :straight
+  rider = run.rider()
+
+  // A board goes on turning until it has stopped leaning.
+  turn = turn_between(rider.heading + rider.lean * 0.2, (gate - rider.place).angle())
+  if turn < -0.08 { :left } else if turn > 0.08 { :right } else { :straight }
+}
+
+pub fn skate(ground: Frozen<Pavement>) -> Run {
+  var run = Run(ground)
+  while not run.is_over() {
+    run.advance(Control {
+      steering: steering(run),
+      is_crouching: should_crouch(run.rider(), ground),
+    })
+  }
+
+  run
+}

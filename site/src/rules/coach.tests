@@ -1,0 +1,23 @@
+import ./plaza
+
+test "the gates can be reached in every year, whichever way the roots have grown" {
+  set_time_limit(120s)
+  var ground = plaza.first_pavement(each(1..9))
+  for _ in 0..12 {
+    expect skate(Frozen.of(ground)).is_complete()
+    ground = ground.after(5)
+  }
+}
+
+test "neither coasting nor hammering the key gets round" {
+  ticks_per_stance = each(1, 4, 10, 100_000)
+  var run = Run(Frozen.of(plaza.first_pavement(1).after(each(0, 30))))
+  while not run.is_over() {
+    run.advance(Control {
+      steering: steering(run),
+      is_crouching: run.ticks() / ticks_per_stance % 2 == 1,
+    })
+  }
+
+  expect not run.is_complete()
+}

@@ -1,0 +1,94 @@
+// One run through the gates. It keeps its pavement and its every pose, so that once it's over it
+// can serve as a ghost.
+import ./control { Control }
+import ./pavement { Pavement }
+import ./plaza { gate_radius, gates }
+import ./rider { Rider, earned_its_speed, ticks_per_second }
+import ./vector { Vector }
+
+pub const time_limit = 90 * ticks_per_second
+
+// `splits` has the tick at which each gate was reached.
+pub type Run {
+  pub readonly ground: Frozen<Pavement>,
+  pub readonly controls: List<Control> = [],
+  pub readonly poses: List<Rider>,
+  pub readonly splits: List<Size> = [],
+}
+  claim @poses.size == @controls.size + 1 and @controls.size <= time_limit
+  // A run starts from rest, and each pose follows from the one before on this run's own pavement.
+  claim @poses[0].energy == 0
+  claim every tick, control in @controls {
+    identical(@poses[tick + 1], @poses[tick].after_tick(control, @ground))
+  }
+  claim every tick in 0..@controls.size {
+    earned_its_speed(@poses[tick], @poses[tick + 1], @ground)
+  }
+  // A gate counts only if the skater was in it, and after the one before.
+  claim @splits.size <= gates.size
+  claim every gate, tick in @splits {
+    tick < @poses.size and is_in_gate(@poses[tick].place, gates[gate])
+  }
+  claim every gate in 1..@splits.size { @splits[gate - 1] < @splits[gate] }
+
+fn is_in_gate(place: Vector, gate: Vector) -> Bool { place.distance_to(gate) <= gate_radius }
+
+pub fn Run.new(ground: Frozen<Pavement>) -> Run {
+  claim result.ground == ground and result.controls.is_empty()
+
+  Run { ground, poses: [Rider { place: plaza.start, heading: plaza.start_heading }] }
+}
+
+pub fn Run.replayed(ground: Frozen<Pavement>, controls: [Control]) -> Run {
+  claim result.ground == ground
+
+  var run = Run(ground)
+  for control in controls { run.advance(control) }
+  run
+}
+
+// A run that's over stays as it is.
+pub fn Run.advance(edit self, control: Control) {
+  claim @ground == old @ground
+  claim if old @is_over() {
+    identical(self, old self)
+  } else {
+    @controls == old @controls + [control]
+  }
+
+  if @is_over() { return }
+  rider = @rider().after_tick(control, @ground)
+  if is_in_gate(rider.place, gates[@splits.size]) { @splits.push(@poses.size) }
+  @controls.push(control)
+  @poses.push(rider)
+}
+
+pub fn Run.year(self) -> Int { @ground.year }
+pub fn Run.ticks(self) -> Size { @controls.size }
+pub fn Run.rider(self) -> Rider { @poses[@ticks()] }
+pub fn Run.next_gate(self) -> Vector? { gates.get(@splits.size) }
+pub fn Run.is_complete(self) -> Bool { @splits.size == gates.size }
+pub fn Run.is_over(self) -> Bool { @is_complete() or @ticks() == time_limit }
+
+// Before its start and after its end, a run stands still.
+pub fn Run.pose_at(self, tick: Int) -> Rider { @poses[tick.clamp(0, @ticks())] }
+pub fn Run.gates_reached_by(self, tick: Int) -> Int { @splits.count(split => split <= tick) }
+
+pub fn Run.top_speed(self) -> F64 { (@poses.max_by(pose => pose.energy) else @rider()).speed() }
+
+pub fn Run.distance(self) -> F64 {
+  var meters = 0.0
+  for tick in 0..@ticks() {
+    meters += @poses[tick].place.distance_to(@poses[tick + 1].place)
+  }
+
+  meters
+}
+
+// A skater has stalled once they've been slower than a walk for two seconds.
+pub fn Run.has_stalled(self) -> Bool {
+  since = @ticks() - 2 * ticks_per_second
+  since > 0 and @poses[since..].all(pose => pose.speed() < 1.4)
+}
+
+pub fn seconds(ticks: Int) -> F64 { F64(ticks) / F64(ticks_per_second) }
