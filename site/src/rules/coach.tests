@@ -2,7 +2,7 @@ import ./plaza
 
 test "the gates can be reached in every year, whichever way the roots have grown" {
   set_time_limit(120s)
-  var ground = plaza.first_pavement(each(1..9))
+  var ground = plaza.first_pavement(u32(each(1..9)))
   for _ in 0..12 {
     expect skate(Frozen.of(ground)).is_complete()
     ground = ground.after(5)

@@ -38,7 +38,7 @@ type Root { tree: Vector, angle: F64, length: F64, yearly_lift: F64, snake_phase
 
 const roots_per_tree = 9
 
-fn plant_roots(seed: Int) -> List<Root> {
+fn plant_roots(seed: u32) -> List<Root> {
   var rng = random.new(seed), roots = List<Root>()
   for tree in trees {
     first_angle = rng.float() * tau
@@ -87,7 +87,7 @@ fn height_as_laid(place: Vector) -> F64 {
 }
 
 // Returns the pavement as the first skater finds it. Each seed grows other roots.
-pub fn first_pavement(seed: Int) -> Pavement {
+pub fn first_pavement(seed: u32) -> Pavement {
   claim result.year == first_year
 
   roots = plant_roots(seed)

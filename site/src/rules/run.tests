@@ -1,8 +1,7 @@
 import ./coach
 
-const young = Frozen.of(plaza.first_pavement(1))
-
 test "the same controls retrace a run on its own pavement, and stray on a later one" {
+  young = Frozen.of(plaza.first_pavement(1))
   original = coach.skate(young)
   expect Run.replayed(young, original.controls).poses == original.poses
   strayed = Run.replayed(Frozen.of(young.after(5)), original.controls)
@@ -10,7 +9,7 @@ test "the same controls retrace a run on its own pavement, and stray on a later 
 }
 
 test "a gate counts on the first tick that the skater is inside it" {
-  run = coach.skate(young)
+  run = coach.skate(Frozen.of(plaza.first_pavement(1)))
   expect run.splits.size == 8 and run.splits.last() == run.ticks()
   for gate, tick in run.splits {
     expect run.pose_at(tick).place.distance_to(gates[gate]) <= 2.2
