@@ -69,7 +69,7 @@ pub fn Pavement.after(self, years: Size) -> Pavement {
     if @broken[tile] { result.broken[tile] }
   }
 
-  var later = self
+  var later = copy self
   for _ in 0..years { later.age_one_year() }
   later
 }
@@ -103,7 +103,7 @@ pub fn Pavement.bend_at(self, place: Vector, heading: F64) -> Int {
 }
 
 // Returns the last tile whose middle comes before `meters`, and the share of the way to the next.
-fn between_tiles(meters: F64, count: Int) -> (Int, F64) {
+pub fn between_tiles(meters: F64, count: Int) -> (Int, F64) {
   tiles = meters / tile_side - 0.5
   before = tiles.to_int_clamped(0, count - 2)
   (before, (tiles - F64(before)).clamp(0.0, 1.0))
