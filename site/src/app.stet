@@ -10,7 +10,13 @@ fn paint(canvas: HTMLCanvasElement) {
   pen = canvas.get_context("2d") else return
   screen = shapes.fit_to_screen(pen)
   ground = Frozen.of(plaza.first_pavement(1).after(35))
-  Scene { ground }.draw(pen, screen, Camera.overview(screen), Picture(ground, Mosaic(56)), 0.0)
+  Scene { ground }.draw(
+    pen,
+    screen,
+    Camera.overview(screen),
+    Picture.finished(ground, Frozen.of(Mosaic(24))),
+    0.0,
+  )
 }
 
 view Page() {

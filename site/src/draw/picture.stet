@@ -1,31 +1,78 @@
-// A pavement's picture, which is painted once and then drawn in every frame.
+// The costly parts of one year's scenery, which are painted once and then copied to every frame.
 import browser
 import ../rules/grid
 import ../rules/pavement { Pavement }
+import ../rules/plaza
 import ./mosaic { Mosaic }
+import ./relief { Relief, headroom, picture_height }
 import ./shapes { Pen }
-import ./relief { Relief, headroom }
+import ./trees
 
-pub type Picture { canvas: HTMLCanvasElement }
+const strip_count = 72
 
-pub fn Picture.new(ground: Pavement, mosaic: Mosaic) -> Picture {
-  relief = Relief(ground, mosaic)
-  canvas = document.create_element("canvas")
-  canvas.width = relief.width
-  canvas.height = relief.height
-  if canvas.get_context("2d") is some(pen) {
-    pen.put_image_data(ImageData(relief.rgba, relief.width), 0, 0)
-  }
-
-  Picture { canvas }
+// A sharp picture would hold up the page, so it can be painted a strip at a time.
+pub type Picture {
+  pub readonly ground: Frozen<Pavement>,
+  mosaic: Frozen<Mosaic>,
+  relief: Frozen<Relief>,
+  sheet: Pen,
+  crowns: List<HTMLCanvasElement>,
+  strips_painted: Int = 0,
 }
 
-pub fn Picture.draw(self, pen: Pen) {
-  pen.draw_image(
-    @canvas,
-    0,
-    -headroom,
-    grid.width,
-    grid.width * F64(@canvas.height) / F64(@canvas.width),
-  )
+pub fn Picture.begun(ground: Frozen<Pavement>, mosaic: Frozen<Mosaic>) -> Picture {
+  scale = F64(mosaic.pixels_per_meter)
+  sheet = blank_sheet(grid.width, picture_height, scale)
+  sheet.translate(0, headroom)
+  crowns = List.filled_by(plaza.trees.size, tree => paint_crown(tree, ground, scale))
+  Picture { ground, mosaic, relief: Frozen.of(Relief(ground)), sheet, crowns }
+}
+
+pub fn Picture.finished(ground: Frozen<Pavement>, mosaic: Frozen<Mosaic>) -> Picture {
+  var picture = Picture.begun(ground, mosaic)
+  while not picture.is_finished() { picture.paint_more() }
+  picture
+}
+
+pub fn Picture.is_finished(self) -> Bool { @strips_painted == strip_count }
+
+pub fn Picture.paint_more(edit self) {
+  if @is_finished() { return }
+  width = @sheet.canvas.width / strip_count
+  strip = @relief.paint_strip(@strips_painted * width, width, @mosaic)
+  @sheet.put_image_data(ImageData(strip.rgba, strip.width), strip.left, 0)
+  @strips_painted += 1
+  if @is_finished() {
+    for tree in 0..plaza.trees.size { trees.draw_tree_bed(@sheet, tree, @ground) }
+  }
+}
+
+fn paint_crown(tree: Int, ground: Pavement, scale: F64) -> HTMLCanvasElement {
+  (_, reach) = trees.crown_of(tree, ground)
+  sheet = blank_sheet(2.0 * reach, 2.0 * reach, 1.5 * scale)
+  sheet.translate(reach, reach)
+  trees.draw_crown(sheet, tree, ground.year)
+  sheet.canvas
+}
+
+// Returns a pen that draws in meters, on a canvas of its own.
+fn blank_sheet(width: F64, height: F64, scale: F64) -> Pen {
+  canvas = document.create_element("canvas")
+  canvas.width = (width * scale).floor()
+  canvas.height = (height * scale).floor()
+  pen = canvas.get_context("2d") else panic("a new canvas has no other kind of context")
+  pen.scale(scale, scale)
+  pen
+}
+
+pub fn Picture.draw_ground(self, pen: Pen) {
+  pen.draw_image(@sheet.canvas, 0, -headroom, grid.width, picture_height)
+}
+
+pub fn Picture.draw_tree(self, pen: Pen, tree: Int, crown_opacity: F64) {
+  trees.draw_trunk(pen, tree, @ground)
+  (center, reach) = trees.crown_of(tree, @ground)
+  pen.global_alpha = crown_opacity
+  pen.draw_image(@crowns[tree], center.x - reach, center.y - reach, 2.0 * reach, 2.0 * reach)
+  pen.global_alpha = 1
 }

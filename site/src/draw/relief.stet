@@ -9,7 +9,12 @@ import ./mosaic { Mosaic, to_byte }
 // The picture begins this many meters above the plaza's north edge, to leave room for its hills.
 pub const headroom = 1.0
 
-pub data Relief { width: Int, height: Int, rgba: List<u8> }
+pub const picture_height = grid.depth * tilt + headroom
+
+pub type Relief { surfaces: List<Surface> }
+
+// A part of the picture that runs from its top to its bottom.
+pub data Strip { left: Int, width: Int, height: Int, rgba: List<u8> }
 
 // `light` runs from -1 in shade to 1 in full sun, and `damage` from 0 to 1.
 data Surface { height: F64, light: F64, damage: F64 }
@@ -27,21 +32,24 @@ pub fn light_on(tile: Tile, ground: Pavement) -> F64 {
   light / (1.0 + light.abs())
 }
 
-pub fn Relief.new(ground: Pavement, mosaic: Mosaic) -> Relief {
-  width = (grid.width * F64(mosaic.pixels_per_meter)).to_int_clamped()
-  height = ((grid.depth * tilt + headroom) * F64(mosaic.pixels_per_meter)).to_int_clamped()
+pub fn Relief.new(ground: Pavement) -> Relief {
   surfaces = List.filled_by(tile_count, tile => Surface {
     height: to_meters(ground.heights[tile]),
     light: light_on(tile, ground),
     damage: if ground.broken[tile] { 1.0 } else { 0.0 },
   })
 
-  var relief = Relief { width, height, rgba: List.filled(4 * width * height, u8(0)) }
-  for x in 0..width { relief.paint_column(x, surfaces, mosaic) }
-  relief
+  Relief { surfaces }
 }
 
-fn Relief.paint_column(edit self, x: Int, surfaces: [Surface], mosaic: Mosaic) {
+pub fn Relief.paint_strip(self, left: Int, width: Int, mosaic: Mosaic) -> Strip {
+  height = (picture_height * F64(mosaic.pixels_per_meter)).to_int_clamped()
+  var strip = Strip { left, width, height, rgba: List.filled(4 * width * height, u8(0)) }
+  for x in left..left + width { strip.paint_column(x, @surfaces, mosaic) }
+  strip
+}
+
+fn Strip.paint_column(edit self, x: Int, surfaces: [Surface], mosaic: Mosaic) {
   scale = F64(mosaic.pixels_per_meter)
   (column, east) = between_tiles(F64(x) / scale, columns)
   slice = List.filled_by(rows, row => {
@@ -59,7 +67,7 @@ fn Relief.paint_column(edit self, x: Int, surfaces: [Surface], mosaic: Mosaic) {
       stone = first_stone + south % mosaic.side
       is_loose = 225.0 * mix(far.damage, near.damage, share) > F64(mosaic.grips[stone])
       @paint_pixel(
-        y * @width + x,
+        y * @width + x - @left,
         F64(mosaic.tones[stone]),
         is_loose,
         mix(far.light, near.light, share),
@@ -74,7 +82,7 @@ fn picture_y(row: Int, slice: [Surface]) -> F64 {
 }
 
 // Sunlight is warm and shade is blue. Where a stone has come loose, red earth shows.
-fn Relief.paint_pixel(edit self, pixel: Int, tone: F64, is_loose: Bool, light: F64) {
+fn Strip.paint_pixel(edit self, pixel: Int, tone: F64, is_loose: Bool, light: F64) {
   red = if is_loose { 156.0 + 0.14 * tone } else { tone }
   green = if is_loose { 96.0 + 0.11 * tone } else { tone }
   blue = if is_loose { 64.0 + 0.08 * tone } else { tone }

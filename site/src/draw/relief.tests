@@ -3,7 +3,7 @@ import ./camera
 
 // Returns the average red and blue round the place where the camera puts a point of the ground.
 fn color_near(place: Vector, ground: Pavement) -> (Int, Int) {
-  relief = Relief(ground, Mosaic(8))
+  relief = Relief(ground).paint_strip(0, 72 * 8, Mosaic(8))
   point = camera.on_ground(place, ground)
   (left, top) =
     ((point.x * 8.0).to_int_clamped() - 8, ((point.y + headroom) * 8.0).to_int_clamped() - 2)

@@ -8,7 +8,6 @@ import ./camera { Camera }
 import ./gates
 import ./picture { Picture }
 import ./shapes { Pen }
-import ./trees
 
 pub data Scene { ground: Frozen<Pavement> }
 
@@ -22,11 +21,10 @@ pub fn Scene.draw(self, pen: Pen, screen: Vector, camera: Camera, picture: Pictu
   origin = camera.to_screen(Vector {}, screen)
   pen.transform(camera.scale, 0, 0, camera.scale, origin.x, origin.y)
   beach.draw_beach(pen, seconds)
-  picture.draw(pen)
+  picture.draw_ground(pen)
   beach.draw_curb(pen, @ground)
-  for tree in 0..plaza.trees.size { trees.draw_tree_bed(pen, tree, @ground) }
   gates.draw_ring(pen, 0, @ground, seconds)
-  for (_, figure) in @figures() { @draw_figure(pen, figure) }
+  for (_, figure) in @figures() { @draw_figure(pen, figure, picture) }
   pen.restore()
 }
 
@@ -39,9 +37,9 @@ fn Scene.figures(self) -> List<(F64, Figure)> {
   figures
 }
 
-fn Scene.draw_figure(self, pen: Pen, figure: Figure) {
+fn Scene.draw_figure(self, pen: Pen, figure: Figure, picture: Picture) {
   match figure {
-    :tree(tree) => trees.draw_tree(pen, tree, @ground, 1.0)
+    :tree(tree) => picture.draw_tree(pen, tree, 1.0)
     :gate(gate) => gates.draw_gate(pen, gate, @ground, 0)
   }
 }

@@ -16,6 +16,8 @@ const blossoms: List<List<Text>> = [
   ["#6550ae", "#8f74db", "#bba4f5"],
 ]
 
+const clump_count = 110
+
 // A tree's size is 1 in the first year, and about 2 in the last.
 fn size_in(year: Int) -> F64 { (F64(year - plaza.planting_year) / 20.0).sqrt() }
 
@@ -24,10 +26,10 @@ pub fn draw_tree_bed(pen: Pen, tree: Int, ground: Pavement) {
   (place, size) = (plaza.trees[tree], size_in(ground.year))
   foot = on_ground(place, ground)
   pen.begin_path()
-  for i in 0..40 {
+  for i in 0..clump_count {
     spot = foot + Vector(1.9 * size, -0.3) + clump(tree, i) * size
     pen.move_to(spot.x, spot.y)
-    pen.ellipse(spot.x, spot.y, 0.42 * size, 0.26 * size, 0, 0, tau)
+    pen.ellipse(spot.x, spot.y, 0.2 * size, 0.12 * size, 0, 0, tau)
   }
 
   pen.fill_style = shapes.shadow
@@ -51,13 +53,13 @@ pub fn draw_tree_bed(pen: Pen, tree: Int, ground: Pavement) {
   }
 }
 
-// Returns the middle of a tree's crown, and about how far the crown reaches from there.
+// Returns the middle of a tree's crown, and how far the crown reaches from there.
 pub fn crown_of(tree: Int, ground: Pavement) -> (Vector, F64) {
   size = size_in(ground.year)
-  (on_ground(plaza.trees[tree], ground) + Vector(0.0, -1.5 - 1.6 * size), 2.1 * size)
+  (on_ground(plaza.trees[tree], ground) + Vector(0.0, -1.5 - 1.6 * size), 2.4 * size)
 }
 
-pub fn draw_tree(pen: Pen, tree: Int, ground: Pavement, crown_opacity: F64) {
+pub fn draw_trunk(pen: Pen, tree: Int, ground: Pavement) {
   (foot, size) = (on_ground(plaza.trees[tree], ground), size_in(ground.year))
   (crown, _) = crown_of(tree, ground)
   fork = foot + (crown - foot) * 0.42 + Vector(0.08, 0.0)
@@ -73,27 +75,23 @@ pub fn draw_tree(pen: Pen, tree: Int, ground: Pavement, crown_opacity: F64) {
     "#86603f",
     0.14 * size,
   )
-  pen.global_alpha = crown_opacity
-  draw_foliage(pen, tree, crown + Vector(0.1, 0.14) * size, size, 0.4, "#27553c")
-  draw_foliage(pen, tree + 3, crown, size, 0.3, "#3f7d48")
-  for layer, color in blossoms[tree] {
-    toward_sun = Vector(-0.1, -0.13) * (size * F64(layer + 1))
-    draw_foliage(
-      pen,
-      tree + 6 + 3 * layer,
-      crown + toward_sun,
-      size * (0.96 - 0.08 * F64(layer)),
-      0.25 - 0.06 * F64(layer),
-      color,
-    )
-  }
+}
 
-  pen.global_alpha = 1
+// Draws a tree's crown round the pen's origin.
+pub fn draw_crown(pen: Pen, tree: Int, year: Int) {
+  size = size_in(year)
+  draw_foliage(pen, tree, Vector(0.1, 0.14) * size, size, 0.28, "#27553c")
+  draw_foliage(pen, tree + 3, Vector {}, size, 0.2, "#3f7d48")
+  for layer, color in blossoms[tree] {
+    toward_sun = Vector(-0.09, -0.12) * (size * F64(layer + 1))
+    spread = size * (1.0 - 0.07 * F64(layer))
+    draw_foliage(pen, tree + 6 + 3 * layer, toward_sun, spread, 0.16 - 0.04 * F64(layer), color)
+  }
 }
 
 fn draw_foliage(pen: Pen, pattern: Int, center: Vector, size: F64, clump_radius: F64, color: Str) {
   pen.begin_path()
-  for i in 0..56 {
+  for i in 0..clump_count {
     spot = center + clump(pattern, i) * size
     pen.move_to(spot.x, spot.y)
     pen.arc(spot.x, spot.y, size * clump_radius * mix(0.6, 1.2, noise(i, pattern + 40)), 0, tau)
@@ -105,6 +103,7 @@ fn draw_foliage(pen: Pen, pattern: Int, center: Vector, size: F64, clump_radius:
 
 // Clumps spiral outward by the golden angle, which spreads them evenly over a low dome.
 fn clump(pattern: Int, i: Int) -> Vector {
-  spot = Vector.at_angle(F64(i) * 2.4 + noise(i, pattern) + F64(pattern)) * (F64(i) / 56.0).sqrt()
+  spot = Vector.at_angle(F64(i) * 2.4 + noise(i, pattern) + F64(pattern))
+    * (F64(i) / F64(clump_count)).sqrt()
   Vector(1.8 * spot.x, spot.y * (if spot.y < 0.0 { 0.95 } else { 0.5 }))
 }

@@ -46,7 +46,7 @@ fn plant_roots(seed: u32) -> List<Root> {
       roots.push(Root {
         tree,
         angle: first_angle + (F64(i) + 0.2 * rng.float()) * tau / F64(roots_per_tree),
-        length: mix(16.0, 21.0, rng.float()),
+        length: mix(19.0, 25.0, rng.float()),
         yearly_lift: mix(0.0095, 0.0145, rng.float()),
         snake_phase: rng.float() * tau,
       })
@@ -62,7 +62,7 @@ fn Root.lift_at(self, place: Vector) -> F64 {
   if reach > @length { return 0.0 }
   course = @angle + 0.06 * (reach * 0.55 + @snake_phase).sin()
   aside = turn_between(course, (place - @tree).angle()).abs() * reach
-  half_width = min(0.5 + 0.28 * reach, 3.3)
+  half_width = min(0.5 + 0.28 * reach, 3.6)
   @yearly_lift * ease(aside, half_width, 0.0) * ease(reach, @length, 6.0) * @share_of_ground(place)
 }
 
