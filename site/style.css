@@ -1,6 +1,82 @@
 @import "stet/look";
 
-/* The build works out the page's colors from this one. `stet doc PAGE-PARTS.look` has the other settings, and the classes. */
-@palette { color: #2a5bd7 }
+@palette { color: #d81b60; gray: warm; buttons: ink }
+
+:root {
+  --ink: #191b26;
+  --paper: #fffaf0;
+  --crouch: #ffb020;
+  --stand: #19d3bd;
+  --gate: #ff3d81;
+  --radius: 0.7rem;
+  --font-heading: "Iowan Old Style", "Palatino Linotype", Palatino, Georgia, "Liberation Serif", serif;
+}
+
+body { background: #ecd5a7; }
 
 .stage { position: fixed; inset: 0; width: 100%; height: 100%; }
+
+.panel {
+  border: 0;
+  border-radius: 1rem;
+  background: var(--paper);
+  color: var(--ink);
+  box-shadow: 0 0 0 2px var(--ink), 0 0.6rem 2rem rgb(25 27 38 / 0.35);
+}
+
+/* The title and the pause menu */
+
+.title {
+  position: fixed;
+  top: 50%;
+  left: clamp(0.75rem, 4vw, 4rem);
+  translate: 0 -50%;
+  display: grid;
+  gap: 1.1rem;
+  width: min(27rem, 100vw - 1.5rem);
+  max-height: calc(100dvh - 1.5rem);
+  padding: 1.9rem;
+  overflow-y: auto;
+}
+.title h1 { font-size: clamp(2.2rem, 10vw, 3.3rem); font-weight: 700; line-height: 1; }
+.title h1 small { display: block; margin-bottom: 0.15em; color: inherit; font-size: 0.5em; font-style: italic; font-weight: 400; }
+.title .primary { min-height: 3rem; font-size: 1.1rem; }
+
+.menu { width: min(27rem, 100vw - 1.5rem); background: var(--paper); }
+.menu h2 { font-size: 1.8rem; }
+.options { --gap: 1.5rem; }
+
+.instructions { display: grid; gap: 0.5rem; padding: 0; list-style: none; }
+.instructions li { display: flex; align-items: center; gap: 0.6rem; margin: 0; }
+.instructions b { flex: 0 0 4.6rem; padding: 0.15rem 0; border-radius: 1rem; color: var(--ink); text-align: center; }
+.instructions .keys { margin-left: auto; color: var(--muted-foreground); white-space: nowrap; }
+.crouch { background: var(--crouch); }
+.stand { background: var(--stand); }
+.carve { background: color-mix(in srgb, var(--gate) 65%, white); }
+
+/* During a run */
+
+.hud { position: fixed; inset: 0.9rem; pointer-events: none; user-select: none; -webkit-user-select: none; }
+.hud > * { position: absolute; }
+.hud button { pointer-events: auto; }
+
+.readouts { display: flex; gap: clamp(0.7rem, 3vw, 1.5rem); margin: 0; padding: 0.5rem 1rem; }
+.readouts > div { display: block; }
+.readouts dt { color: var(--muted-foreground); font-size: 0.75rem; }
+.readouts dd { margin: 0; font-size: clamp(1.05rem, 4vw, 1.5rem); font-weight: 700; font-variant-numeric: tabular-nums; line-height: 1.2; white-space: nowrap; }
+.readouts .time dd { min-width: 6.2ch; }
+.pause { right: 0; width: 3rem; height: 3rem; padding: 0; }
+
+.countdown {
+  inset: 14% 0 auto;
+  width: 7rem;
+  margin: auto;
+  border-radius: 50%;
+  background: var(--ink);
+  color: var(--paper);
+  font: 700 4.5rem / 7rem var(--font-sans);
+  text-align: center;
+  animation: pop 0.25s ease-out;
+}
+
+@keyframes pop { from { opacity: 0; scale: 1.4; } }

@@ -1,26 +1,31 @@
-import browser
-import ./draw/camera { Camera }
-import ./draw/mosaic { Mosaic }
-import ./draw/picture { Picture }
-import ./draw/scene { Scene }
-import ./draw/shapes
-import ./rules/plaza
-
-fn paint(canvas: HTMLCanvasElement) {
-  pen = canvas.get_context("2d") else return
-  screen = shapes.fit_to_screen(pen)
-  ground = Frozen.of(plaza.first_pavement(1).after(35))
-  Scene { ground }.draw(
-    pen,
-    screen,
-    Camera.overview(screen),
-    Picture.finished(ground, Frozen.of(Mosaic(24))),
-    0.0,
-  )
-}
+import ./game
+import ./hud { Hud }
+import ./input
+import ./menus { PauseMenu, Title }
+import ./stage { Stage }
 
 view Page() {
-  <main>
-    <canvas class="stage" role="img" aria-label="The plaza" on.mount={paint(element)}></canvas>
+  <main class="light" on.keydown={press(event)} on.keyup={input.release(event.code)}>
+    <Stage/>
+    match game.phase {
+      :title => <Title/>
+      :skating | :paused => <Hud/>
+    }
+    if game.phase == :paused { <PauseMenu/> }
   </main>
+}
+
+fn press(event: KeyEvent) {
+  if game.phase != :skating or event.ctrl or event.alt or event.meta { return }
+  if input.button_for(event.code) is some(button) {
+    input.hold(event.code, button)
+  } else if event.key is "Escape" | "p" | "P" {
+    if not event.repeat { game.pause() }
+  } else if event.key is "r" | "R" {
+    if not event.repeat { game.start_run() }
+  } else {
+    return
+  }
+
+  event.prevent_default()
 }

@@ -1,8 +1,40 @@
-import test_tabs { css, open_tab }
+import test_tabs { css, wait }
+import ./helpers { open_plaza, readouts }
 
-test "the plaza lies between the sea and the sand" with test_tabs {
-  tab = open_tab("/")
-  sea = tab.color_at(css(".stage"), 640.0, 5.0)
-  sand = tab.color_at(css(".stage"), 640.0, 795.0)
+with test_tabs
+
+test "a run counts down, and then rolls off the mound by itself" {
+  tab = open_plaza()
+  tab.click("Skate 1970")
+  wait(1500ms)
+  expect tab.texts(css(".countdown")) == ["2"]
+  expect readouts(tab) == ["1970", "0/8", "0.00 s", "0"]
+  wait(4500ms)
+
+  // By now the skater has dropped 1.35 m, and lost 0.33 m of that to friction.
+  expect tab.count(css(".countdown")) == 0
+  expect readouts(tab)[3] == "16"
+}
+
+test "a pause stops the clock, and a restart goes back to the top of the same year" {
+  tab = open_plaza()
+  tab.press("enter")
+  wait(4s)
+  tab.press("escape")
+  paused = readouts(tab)
+  wait(2s)
+  expect tab.is_visible("Paused") and readouts(tab) == paused
+  tab.click("Resume")
+  wait(1s)
+  expect readouts(tab)[2] != paused[2]
+  tab.press("r")
+  expect readouts(tab) == ["1970", "0/8", "0.00 s", "0"]
+}
+
+test "the plaza lies between the sea and the sand" {
+  tab = open_plaza()
+  wait(300ms)
+  sea = tab.color_at(css(".stage"), 700.0, 5.0)
+  sand = tab.color_at(css(".stage"), 700.0, 595.0)
   expect sea.b > sea.r and sand.r > sand.b
 }

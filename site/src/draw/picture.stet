@@ -13,7 +13,7 @@ const strip_count = 72
 // A sharp picture would hold up the page, so it can be painted a strip at a time.
 pub type Picture {
   pub readonly ground: Frozen<Pavement>,
-  mosaic: Frozen<Mosaic>,
+  pub readonly mosaic: Frozen<Mosaic>,
   relief: Frozen<Relief>,
   sheet: Pen,
   crowns: List<HTMLCanvasElement>,

@@ -1,31 +1,55 @@
 // Puts one frame together, from back to front.
 import browser
+import ../rules/curves { ease, mix }
 import ../rules/pavement { Pavement }
 import ../rules/plaza
+import ../rules/run { Run }
 import ../rules/vector { Vector }
 import ./beach
 import ./camera { Camera }
+import ./colors { color_of }
 import ./gates
 import ./picture { Picture }
 import ./shapes { Pen }
+import ./skater { Outfit }
+import ./trees
 
-pub data Scene { ground: Frozen<Pavement> }
+// The star is the run that the camera follows, and `time` is the seconds since it began.
+pub data Scene { ground: Frozen<Pavement>, star: read Run? = none, time: F64 = 0.0 }
 
 // Something that stands up from the ground, and so hides what's north of it.
-type Figure = tree(Int) | gate(Int)
+type Figure = tree(Int) | gate(Int) | star
 
-pub fn Scene.draw(self, pen: Pen, screen: Vector, camera: Camera, picture: Picture, seconds: F64) {
+pub fn Scene.of_run(star: Run, time: F64) -> Scene { Scene { ground: star.ground, star, time } }
+
+pub fn Scene.best_camera(self, screen: Vector) -> Camera {
+  star = @star else return Camera.overview(screen)
+  Camera.following(star.pose_after(@time), screen)
+}
+
+pub fn Scene.draw(self, pen: Pen, screen: Vector, lens: Camera, picture: Picture, seconds: F64) {
   pen.fill_style = beach.sand
   pen.fill_rect(0, 0, screen.x, screen.y)
   pen.save()
-  origin = camera.to_screen(Vector {}, screen)
-  pen.transform(camera.scale, 0, 0, camera.scale, origin.x, origin.y)
+  origin = lens.to_screen(Vector {}, screen)
+  pen.transform(lens.scale, 0, 0, lens.scale, origin.x, origin.y)
   beach.draw_beach(pen, seconds)
   picture.draw_ground(pen)
   beach.draw_curb(pen, @ground)
-  gates.draw_ring(pen, 0, @ground, seconds)
+  @draw_markings(pen, seconds)
   for (_, figure) in @figures() { @draw_figure(pen, figure, picture) }
   pen.restore()
+}
+
+fn Scene.gates_reached(self) -> Int { @star?.gates_reached_by(run.tick_at(@time)) else 0 }
+
+fn Scene.draw_markings(self, pen: Pen, seconds: F64) {
+  star = @star else return
+  if @gates_reached() < plaza.gates.size {
+    gates.draw_ring(pen, @gates_reached(), @ground, seconds)
+  }
+
+  skater.draw_shadow(pen, star.pose_after(@time), @ground)
 }
 
 // Each figure comes with how far south it stands.
@@ -33,13 +57,26 @@ fn Scene.figures(self) -> List<(F64, Figure)> {
   var figures = List<(F64, Figure)>()
   for tree, place in plaza.trees { figures.push((place.y, :tree(tree))) }
   for gate, place in plaza.gates { figures.push((place.y, :gate(gate))) }
+  if @star is some(star) { figures.push((star.pose_after(@time).place.y, :star)) }
   figures.sort_with((a, b) => a.0 < b.0)
   figures
 }
 
 fn Scene.draw_figure(self, pen: Pen, figure: Figure, picture: Picture) {
   match figure {
-    :tree(tree) => picture.draw_tree(pen, tree, 1.0)
-    :gate(gate) => gates.draw_gate(pen, gate, @ground, 0)
+    :tree(tree) => picture.draw_tree(pen, tree, @crown_opacity(tree))
+    :gate(gate) => gates.draw_gate(pen, gate, @ground, @gates_reached())
+    :star => {
+      star = @star else return
+      skater.draw_skater(pen, star.pose_after(@time), @ground, Outfit.living(color_of(star.year())))
+    }
   }
+}
+
+// A crown fades as the skater comes near, so that it doesn't hide the ground ahead.
+fn Scene.crown_opacity(self, tree: Int) -> F64 {
+  star = @star else return 1.0
+  (crown, reach) = trees.crown_of(tree, @ground)
+  gap = crown.distance_to(camera.on_ground(star.pose_after(@time).place, @ground))
+  mix(0.25, 1.0, ease(gap, reach, reach + 2.5))
 }

@@ -74,6 +74,14 @@ pub fn Run.is_over(self) -> Bool { @is_complete() or @ticks() == time_limit }
 pub fn Run.pose_at(self, tick: Int) -> Rider { @poses[tick.clamp(0, @ticks())] }
 pub fn Run.gates_reached_by(self, tick: Int) -> Int { @splits.count(split => split <= tick) }
 
+// Frames fall between ticks, so this puts the skater between two poses.
+pub fn Run.pose_after(self, time: F64) -> Rider {
+  tick = tick_at(time)
+  (before, after) = (@pose_at(tick), @pose_at(tick + 1))
+  share = (time - seconds(tick)) * F64(ticks_per_second)
+  Rider { ..before, place: before.place + (after.place - before.place) * share }
+}
+
 pub fn Run.top_speed(self) -> F64 { (@poses.max_by(pose => pose.energy) else @rider()).speed() }
 
 pub fn Run.distance(self) -> F64 {
@@ -92,3 +100,4 @@ pub fn Run.has_stalled(self) -> Bool {
 }
 
 pub fn seconds(ticks: Int) -> F64 { F64(ticks) / F64(ticks_per_second) }
+pub fn tick_at(time: F64) -> Int { (time * F64(ticks_per_second)).floor().to_int_clamped() }

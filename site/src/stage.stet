@@ -1,0 +1,49 @@
+// The canvas that fills the window, and the loop that moves the game on and draws it.
+import ./draw/camera { Camera }
+import ./draw/scene { Scene }
+import ./draw/shapes { Pen }
+import ./draw/studio { Studio }
+import ./game
+
+import browser
+
+// A longer gap between frames, as after a hidden tab, counts as only this many milliseconds.
+const longest_frame = 125.0
+
+pub view Stage() {
+  <canvas
+    class="stage"
+    role="img"
+    aria-label="The plaza"
+    on.mount={await animate(element)}
+  ></canvas>
+}
+
+type Projector { pen: Pen, studio: Studio, lens: Camera, age: F64 = 0.0 }
+
+fn animate(canvas: HTMLCanvasElement) {
+  pen = canvas.get_context("2d", alpha: false) else return
+  lens = Camera.overview(shapes.fit_to_screen(pen))
+  var projector = Projector { pen, studio: Studio(game.history.ground), lens }
+  var last_frame = await Window.next_frame()
+  loop {
+    now = await Window.next_frame()
+    seconds = min(now - last_frame, longest_frame) / 1000.0
+    last_frame = now
+    game.pass_time(seconds)
+    shown = match game.phase {
+      :title => Scene { ground: game.history.ground }
+      :skating | :paused => Scene.of_run(game.attempt, game.clock)
+    }
+
+    projector.show(shown, seconds)
+  }
+}
+
+fn Projector.show(edit self, shown: Scene, seconds: F64) {
+  screen = shapes.fit_to_screen(@pen)
+  @age += seconds
+  @lens = @lens.eased_toward(shown.best_camera(screen), seconds)
+  @studio.prepare(shown.ground, needs_detail: shown.star is not none)
+  shown.draw(@pen, screen, @lens, @studio.picture, @age)
+}
