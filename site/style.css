@@ -9,6 +9,7 @@
   --stand: #19d3bd;
   --gate: #ff3d81;
   --radius: 0.7rem;
+  --font-size: 1rem;
   --font-heading: "Iowan Old Style", "Palatino Linotype", Palatino, Georgia, "Liberation Serif", serif;
 }
 
@@ -38,6 +39,7 @@ body { background: #ecd5a7; }
   padding: 1.9rem;
   overflow-y: auto;
 }
+.title > * { margin: 0; }
 .title h1 { font-size: clamp(2.2rem, 10vw, 3.3rem); font-weight: 700; line-height: 1; }
 .title h1 small { display: block; margin-bottom: 0.15em; color: inherit; font-size: 0.5em; font-style: italic; font-weight: 400; }
 .title .primary { min-height: 3rem; font-size: 1.1rem; }
@@ -66,6 +68,21 @@ body { background: #ecd5a7; }
 .readouts dd { margin: 0; font-size: clamp(1.05rem, 4vw, 1.5rem); font-weight: 700; font-variant-numeric: tabular-nums; line-height: 1.2; white-space: nowrap; }
 .readouts .time dd { min-width: 6.2ch; }
 .pause { right: 0; width: 3rem; height: 3rem; padding: 0; }
+
+.side-view {
+  inset: auto 0 0;
+  display: flex;
+  width: min(32rem, 100%);
+  height: 6rem;
+  margin: auto;
+  overflow: hidden;
+  background: var(--ink);
+}
+.side-view canvas { flex: 1; width: 0; height: 100%; }
+.cue { display: grid; place-content: center; width: 6.2rem; margin: 0; font-size: 1.3rem; font-weight: 700; }
+
+.notice { inset: 5rem 0 auto; width: min(24rem, 100%); margin: auto; padding: 1rem; }
+.notice p { margin: 0 0 0.7rem; }
 
 .countdown {
   inset: 14% 0 auto;

@@ -1,5 +1,5 @@
-import test_tabs { css, wait }
-import ./helpers { open_plaza, readouts }
+import test_tabs { becomes_true, css, wait }
+import ./helpers { follow_cues, hex_at, open_plaza, readouts }
 
 with test_tabs
 
@@ -37,4 +37,21 @@ test "the plaza lies between the sea and the sand" {
   sea = tab.color_at(css(".stage"), 700.0, 5.0)
   sand = tab.color_at(css(".stage"), 700.0, 595.0)
   expect sea.b > sea.r and sand.r > sand.b
+}
+
+test "a player who follows the cues keeps going, and one who doesn't is told that they've stalled" {
+  set_time_limit(120s)
+  tab = open_plaza()
+  tab.click("Steer for me")
+  tab.click("Skate 1970")
+  expect becomes_true(25s, () => tab.is_visible("Out of speed."))
+  expect readouts(tab)[1] == "2/8"
+
+  tab.click("Restart (R)")
+  expect tab.texts(css(".cue")) == ["Crouch"]
+
+  // This is the ground under the figure's feet, which is the side of the mound.
+  expect hex_at(tab, ".side-view canvas", 82.0, 56.0) == "#ffb020"
+  follow_cues(tab, 25s)
+  expect readouts(tab)[1] == "5/8" and not tab.is_visible("Out of speed.")
 }

@@ -1,4 +1,4 @@
-import test_tabs { BrowserTab, css, open_blank_tab }
+import test_tabs { BrowserTab, css, open_blank_tab, wait }
 
 // A small window and few frames keep a test quick, since it draws without a GPU.
 pub fn open_plaza() -> BrowserTab {
@@ -10,3 +10,22 @@ pub fn open_plaza() -> BrowserTab {
 }
 
 pub fn readouts(tab: BrowserTab) -> List<Text> { tab.texts(css(".readouts dd")) }
+
+// Does as the cue says for a while, or until the run is over.
+pub fn follow_cues(tab: BrowserTab, time: Duration) {
+  var is_down = false
+  for _ in 0..time.ms() / 100 {
+    [cue] = tab.texts(css(".cue")) else break
+    if cue == "Crouch" and not is_down { tab.key_down("space") }
+    if cue == "Stand" and is_down { tab.key_up("space") }
+    is_down = cue == "Crouch"
+    wait(100ms)
+  }
+
+  if is_down { tab.key_up("space") }
+}
+
+pub fn hex_at(tab: BrowserTab, canvas: Str, x: F64, y: F64) -> Text {
+  color = tab.color_at(css(canvas), x, y)
+  "#{color.r.hex(2)}{color.g.hex(2)}{color.b.hex(2)}"
+}

@@ -1,6 +1,10 @@
 // What lies over the plaza during a run.
+import browser
 import icons { Icon }
+import ./draw/profile { draw_profile }
+import ./draw/shapes
 import ./game
+import ./rules/coach
 import ./rules/plaza
 import ./words
 
@@ -14,13 +18,57 @@ pub view Hud() {
       <div class="time"><dt>"Time"</dt><dd>{words.time(game.attempt.ticks())}</dd></div>
       <div><dt>"km/h"</dt><dd>{words.in_kmh(game.attempt.rider().speed()).to_fixed(0)}</dd></div>
     </dl>
+    <SideView/>
     if game.phase == :skating {
       <button class="pause panel" aria-label="Pause" on.click={game.pause()}>
         <Icon name={icons.pause}/>
       </button>
+      if game.attempt.has_stalled() { <StallNotice/> }
       if @count > 0 {
         <p class="countdown" role="timer" key={@count}>"{@count}"</p>
       }
     }
+  </div>
+}
+
+view SideView() {
+  live should_crouch = coach.calls_for_crouch(game.attempt.rider(), game.attempt.ground)
+
+  <div class="side-view panel">
+    if @should_crouch {
+      <p class="cue crouch">"Crouch"</p>
+    } else {
+      <p class="cue stand">"Stand"</p>
+    }
+    <canvas
+      role="img"
+      aria-label="The ground ahead, from the side"
+      on.mount={await follow_ground(element)}
+    ></canvas>
+  </div>
+}
+
+fn follow_ground(canvas: HTMLCanvasElement) {
+  pen = canvas.get_context("2d") else return
+  loop {
+    draw_profile(
+      pen,
+      shapes.fit_to_screen(pen),
+      game.attempt.pose_after(game.clock),
+      game.attempt.ground,
+    )
+    _ = await Window.next_frame()
+  }
+}
+
+view StallNotice() {
+  <div class="notice panel">
+    <p role="status">
+      <strong>"Out of speed."</strong>
+      " Rock back and forth in a dip, as on a swing, or start again."
+    </p>
+    <div class="row">
+      <button class="primary" on.click={game.start_run()}>"Restart (R)"</button>
+    </div>
   </div>
 }

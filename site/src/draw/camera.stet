@@ -32,7 +32,7 @@ pub fn Camera.overview(screen: Vector) -> Camera {
 pub fn Camera.following(rider: Rider, screen: Vector) -> Camera {
   Camera {
     center: project(rider.ahead(rider.speed() * 0.7), 1.0),
-    scale: (screen.x * screen.y).sqrt() / 20.0,
+    scale: (screen.x * screen.y).sqrt() / 22.0,
   }
 }
 

@@ -1,6 +1,11 @@
 import ../rules/history { years_between_runs }
 import ../rules/plaza { first_year }
 
+// style.css has these three too.
+pub const crouch = "#ffb020"
+pub const stand = "#19d3bd"
+pub const gate = "#ff3d81"
+
 // Each run has a color, which its skater's shirt, its ghost and its line on the map all share.
 const year_colors: List<Literal> = [
   "#ffc21a", "#ff8a1f", "#f5452c", "#e0338f", "#b043e0", "#6f55f2",

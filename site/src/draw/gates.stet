@@ -5,16 +5,15 @@ import ../rules/pavement { Pavement }
 import ../rules/plaza { gate_radius, gates }
 import ../rules/vector { Vector }
 import ./camera { on_ground }
+import ./colors
 import ./shapes { Pen, disc, ink, label, line, paper, polygon }
-
-pub const next_gate_color = "#ff3d81"
 
 const flag_colors: List<Text> = ["#ff3d81", "#ffd23f", "#19c3b1"]
 
 pub fn draw_ring(pen: Pen, gate: Int, ground: Pavement, seconds: F64) {
   edge = ring(gates[gate], gate_radius, ground)
   polygon(pen, edge, "rgb(255 61 129 / 0.38)")
-  line(pen, edge, next_gate_color, 0.16)
+  line(pen, edge, colors.gate, 0.16)
   ripple = seconds.floor_mod(1.2) / 1.2
   line(
     pen,
@@ -30,7 +29,7 @@ fn ring(center: Vector, radius: F64, ground: Pavement) -> List<Vector> {
 
 // The posts stand on a diagonal, so that the bunting shows whichever way the course runs.
 pub fn draw_gate(pen: Pen, gate: Int, ground: Pavement, gates_reached: Int) {
-  across = Vector.at_angle(if gate % 2 == 0 { -0.7 } else { 0.7 }) * gate_radius
+  across = Vector.at_angle(if gate % 2 == 0 { 0.7 } else { -0.7 }) * gate_radius
   (left, right) = (on_ground(gates[gate] - across, ground), on_ground(gates[gate] + across, ground))
   up = Vector(0.0, -3.0)
   string = List.filled_by(11, i => {
@@ -42,7 +41,7 @@ pub fn draw_gate(pen: Pen, gate: Int, ground: Pavement, gates_reached: Int) {
   for foot in [left, right] {
     line(pen, [foot, foot + Vector(1.6, -0.35)], shapes.shadow, 0.12)
     line(pen, [foot, foot + up], ink, 0.17)
-    line(pen, [foot, foot + up], if gate == gates_reached { next_gate_color } else { paper }, 0.09)
+    line(pen, [foot, foot + up], if gate == gates_reached { colors.gate } else { paper }, 0.09)
   }
 
   for i in 0..10 {
@@ -57,6 +56,6 @@ pub fn draw_gate(pen: Pen, gate: Int, ground: Pavement, gates_reached: Int) {
 
 pub fn draw_number(pen: Pen, gate: Int, center: Vector, radius: F64, is_next: Bool) {
   disc(pen, center, radius * 1.14, paper)
-  disc(pen, center, radius, if is_next { next_gate_color } else { ink })
+  disc(pen, center, radius, if is_next { colors.gate } else { ink })
   label(pen, "{gate + 1}", center, radius * 1.3, paper)
 }

@@ -8,6 +8,7 @@ import ../rules/vector { Vector }
 import ./beach
 import ./camera { Camera }
 import ./colors { color_of }
+import ./cues
 import ./gates
 import ./picture { Picture }
 import ./shapes { Pen }
@@ -38,6 +39,7 @@ pub fn Scene.draw(self, pen: Pen, screen: Vector, lens: Camera, picture: Picture
   beach.draw_curb(pen, @ground)
   @draw_markings(pen, seconds)
   for (_, figure) in @figures() { @draw_figure(pen, figure, picture) }
+  if @star is some(star) { cues.draw_gains(pen, star, @time) }
   pen.restore()
 }
 
@@ -45,11 +47,15 @@ fn Scene.gates_reached(self) -> Int { @star?.gates_reached_by(run.tick_at(@time)
 
 fn Scene.draw_markings(self, pen: Pen, seconds: F64) {
   star = @star else return
-  if @gates_reached() < plaza.gates.size {
+  rider = star.pose_after(@time)
+  cues.draw_trail(pen, star, @time)
+  if plaza.gates.get(@gates_reached()) is some(gate) {
     gates.draw_ring(pen, @gates_reached(), @ground, seconds)
+    cues.draw_compass(pen, rider, gate, @ground)
+    cues.draw_guide(pen, rider, @ground)
   }
 
-  skater.draw_shadow(pen, star.pose_after(@time), @ground)
+  skater.draw_shadow(pen, rider, @ground)
 }
 
 // Each figure comes with how far south it stands.

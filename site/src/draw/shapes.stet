@@ -46,6 +46,12 @@ pub fn label(pen: Pen, text: Str, center: Vector, size: F64, color: Str) {
   pen.restore()
 }
 
+// Draws a few characters on a small pill, sized in meters.
+pub fn tag(pen: Pen, text: Str, center: Vector, background: Str, color: Str) {
+  line(pen, [center - Vector(0.36, 0.0), center + Vector(0.36, 0.0)], background, 0.52)
+  label(pen, text, center, 0.34, color)
+}
+
 // Gives the canvas a pixel for each of the screen's, up to two across a CSS pixel, and has the pen
 // draw in CSS pixels. Returns the canvas's size in those.
 pub fn fit_to_screen(pen: Pen) -> Vector {

@@ -16,12 +16,21 @@ pub fn should_crouch(rider: Rider, ground: Pavement) -> Bool {
   is_place_to_crouch(rider, rider.speed() * 0.1, ground)
 }
 
+// The cue for a person comes earlier still, since they need time to react to it.
+pub fn calls_for_crouch(rider: Rider, ground: Pavement) -> Bool {
+  is_place_to_crouch(rider, rider.speed() * 0.28, ground)
+}
+
 pub fn steering(run: Run) -> Steering {
   gate = run.next_gate() else return :straight
   rider = run.rider()
 
   // A board goes on turning until it has stopped leaning.
   turn = turn_between(rider.heading + rider.lean * 0.2, (gate - rider.place).angle())
+
+  // Turning sharply for the gate would only spin a slow skater round in a dip, so let them swing.
+  is_swinging = rider.speed() < 2.5 and run.ground.slope_at(rider.place, rider.heading).abs() > 0.05
+  if is_swinging { return :straight }
   if turn < -0.08 { :left } else if turn > 0.08 { :right } else { :straight }
 }
 

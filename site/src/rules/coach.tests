@@ -21,3 +21,32 @@ test "neither coasting nor hammering the key gets round" {
 
   expect not run.is_complete()
 }
+
+// Finishes a run as a person might, by acting on each cue some ticks after it's given.
+fn obey_cues(edit run: Run, delay: Int) {
+  while not run.is_over() {
+    is_crouching = calls_for_crouch(run.pose_at(run.ticks() - delay), run.ground)
+    run.advance(Control { steering: steering(run), is_crouching })
+  }
+}
+
+test "someone who obeys the cues gets round, even if they take 0.4 seconds to react" {
+  var run = Run(Frozen.of(plaza.first_pavement(1).after(each(0, 25, 55))))
+  obey_cues(edit run, each(0, 12, 24))
+  expect run.is_complete()
+}
+
+fn stalled_run(ground: Frozen<Pavement>) -> Run {
+  var run = Run(ground)
+  while not run.has_stalled() and not run.is_over() {
+    run.advance(Control { steering: steering(run) })
+  }
+
+  run
+}
+
+test "someone who has stalled among the roots can pump their way out" {
+  var run = stalled_run(Frozen.of(plaza.first_pavement(1).after(each(0, 25, 55))))
+  obey_cues(edit run, 12)
+  expect run.is_complete()
+}

@@ -40,7 +40,7 @@ pub fn pump(before: Stance, after: Stance, bend: Int, energy: Int) -> Int {
 pub fn friction(energy: Int, meters: F64, lean: F64, is_on_rubble: Bool) -> Int {
   claim result >= 0
 
-  (rolling, drag) = if is_on_rubble { (0.04, 0.16) } else { (0.007, 0.028) }
+  (rolling, drag) = if is_on_rubble { (0.015, 0.17) } else { (0.007, 0.028) }
   per_meter = rolling + (drag + 0.015 * lean.abs()) * to_meters(energy)
   pavement.from_meters(per_meter * meters)
 }

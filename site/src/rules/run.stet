@@ -6,7 +6,7 @@ import ./plaza { gate_radius, gates }
 import ./rider { Rider, earned_its_speed, ticks_per_second }
 import ./vector { Vector }
 
-pub const time_limit = 90 * ticks_per_second
+pub const time_limit = 120 * ticks_per_second
 
 // `splits` has the tick at which each gate was reached.
 pub type Run {

@@ -27,9 +27,9 @@ test "a gate that's visited out of turn doesn't count" {
   expect run.splits.is_empty()
 }
 
-test "a run on level ground goes nowhere, stalls, and is over after ninety seconds" {
+test "a run on level ground goes nowhere, stalls, and is over after two minutes" {
   level = Frozen.of(Pavement.laid(2000, _ => 0.0, _ => 0.0))
-  run = Run.replayed(level, List.filled(6000, Control {}))
+  run = Run.replayed(level, List.filled(8000, Control {}))
   expect run.is_over() and not run.is_complete() and run.has_stalled()
-  expect (seconds(run.ticks()), run.distance(), run.top_speed()) == (90.0, 0.0, 0.0)
+  expect (seconds(run.ticks()), run.distance(), run.top_speed()) == (120.0, 0.0, 0.0)
 }
