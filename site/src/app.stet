@@ -1,3 +1,4 @@
+import ./aging { Aging }
 import ./game
 import ./hud { Hud }
 import ./input
@@ -10,6 +11,7 @@ view Page() {
     match game.phase {
       :title => <Title/>
       :skating | :paused => <Hud/>
+      :aging => <Aging/>
     }
     if game.phase == :paused { <PauseMenu/> }
   </main>

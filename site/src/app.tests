@@ -34,8 +34,8 @@ test "a pause stops the clock, and a restart goes back to the top of the same ye
 test "the plaza lies between the sea and the sand" {
   tab = open_plaza()
   wait(300ms)
-  sea = tab.color_at(css(".stage"), 700.0, 5.0)
-  sand = tab.color_at(css(".stage"), 700.0, 595.0)
+  sea = tab.color_at(css(".stage"), 600.0, 5.0)
+  sand = tab.color_at(css(".stage"), 600.0, 475.0)
   expect sea.b > sea.r and sand.r > sand.b
 }
 

@@ -1,16 +1,25 @@
 // The state of play, and all that changes it.
+import storage
 import ./input
 import ./rules/coach
 import ./rules/control { Control }
-import ./rules/history { History }
+import ./rules/history { History, years_between_runs }
 import ./rules/rider { ticks_per_second }
 import ./rules/run { Run }
+import ./rules/saved { Saved }
 
-pub type Phase = title | skating | paused
+pub type Phase = title | skating | paused | aging
 
 const countdown_seconds = 3.0
 
-pub var history = History(1)
+// After a run the camera draws back, and then the years go by one at a time.
+const seconds_before_aging = 1.0
+const seconds_per_year = 0.5
+const aging_seconds = 4.6
+
+live save = storage.slot("plaza", Saved {}, on.outside_change: follow_other_tab())
+
+pub var history = @save.value.replay()
 pub var phase = Phase.title
 pub var attempt = Run(@history.ground)
 pub var is_steered = false
@@ -18,9 +27,19 @@ pub var is_steered = false
 // This has the seconds since the phase began. During a run's countdown it's negative.
 pub var clock = 0.0
 
+live aging_year = {
+  latest = @history.runs.last()?.year() else @history.ground.year
+  passed =
+    ((@clock - seconds_before_aging) / seconds_per_year).to_int_clamped(0, years_between_runs)
+  if @phase == :aging { latest + passed } else { latest }
+}
+
+pub live aging_ground = @history.ground_in(@aging_year)
+
 pub fn set_steered(is_on: Bool) { @is_steered = is_on }
 
 pub fn start_run() {
+  if @history.is_complete() { return }
   input.release_all()
   @attempt = Run(@history.ground)
   @phase = :skating
@@ -36,10 +55,26 @@ pub fn resume() {
   if @phase == :paused { @phase = :skating }
 }
 
+// The run counts, however far it got, and the trees age.
+pub fn end_run() {
+  if @phase is not (:skating | :paused) { return }
+  @history.add_run(@attempt.controls)
+  @save.set(Saved.of_history(@history))
+  @phase = :aging
+  @clock = 0.0
+}
+
+// Another tab has moved the years on, so a run that's under way here is on ground that has gone.
+fn follow_other_tab() {
+  @phase = :title
+  @history = @save.value.replay()
+}
+
 pub fn pass_time(seconds: F64) {
   if @phase == :paused { return }
   @clock += seconds
   if @phase == :skating { skate() }
+  if @phase == :aging and @clock >= aging_seconds { @phase = :title }
 }
 
 fn skate() {
@@ -47,7 +82,7 @@ fn skate() {
     @attempt.advance(Control { steering: steering(), is_crouching: input.is_held(:crouch) })
   }
 
-  if @attempt.is_over() { @phase = :title }
+  if @attempt.is_over() { end_run() }
 }
 
 // The player's own steering overrules the coach's.

@@ -1,12 +1,29 @@
+import json
 import test_tabs { BrowserTab, css, open_blank_tab, wait }
+import ./rules/coach
+import ./rules/history { History }
+import ./rules/saved { Saved }
 
 // A small window and few frames keep a test quick, since it draws without a GPU.
-pub fn open_plaza() -> BrowserTab {
+pub fn open_plaza(save: Str? = none) -> BrowserTab {
   tab = open_blank_tab()
-  tab.resize(800, 600)
+  tab.resize(640, 480)
   tab.set_frame_rate(10)
+  if save is not none { tab.store(:local, "plaza", save) }
   tab.visit("/")
   tab
+}
+
+pub fn coached_history(runs: Int) -> History {
+  var history = History(1)
+  for _ in 0..runs { history.add_run(coach.skate(history.ground).controls) }
+  history
+}
+
+pub fn save_of(history: History) -> Text { json.encode(Saved.of_history(history)) }
+
+pub fn saved_in(tab: BrowserTab) -> Saved {
+  json.decode<Saved>(tab.stored(:local, "plaza") else "\{}")
 }
 
 pub fn readouts(tab: BrowserTab) -> List<Text> { tab.texts(css(".readouts dd")) }

@@ -69,6 +69,7 @@ view StallNotice() {
     </p>
     <div class="row">
       <button class="primary" on.click={game.start_run()}>"Restart (R)"</button>
+      <button on.click={game.end_run()}>"End the run here"</button>
     </div>
   </div>
 }

@@ -22,6 +22,9 @@ pub view PauseMenu() {
     <div class="row">
       <button class="primary" autofocus on.click={game.resume()}>"Resume"</button>
       <button on.click={game.start_run()}>"Restart"</button>
+      <button disabled={game.attempt.ticks() == 0} on.click={game.end_run()}>
+        "End the run here"
+      </button>
     </div>
     <Options/>
   </dialog.Dialog>

@@ -34,6 +34,7 @@ fn animate(canvas: HTMLCanvasElement) {
     shown = match game.phase {
       :title => Scene { ground: game.history.ground }
       :skating | :paused => Scene.of_run(game.attempt, game.clock)
+      :aging => Scene { ground: game.aging_ground }
     }
 
     projector.show(shown, seconds)
@@ -44,6 +45,6 @@ fn Projector.show(edit self, shown: Scene, seconds: F64) {
   screen = shapes.fit_to_screen(@pen)
   @age += seconds
   @lens = @lens.eased_toward(shown.best_camera(screen), seconds)
-  @studio.prepare(shown.ground, needs_detail: shown.star is not none)
-  shown.draw(@pen, screen, @lens, @studio.picture, @age)
+  @studio.prepare(shown.ground, seconds, needs_detail: shown.star is not none)
+  shown.draw(@pen, screen, @lens, @studio, @age)
 }

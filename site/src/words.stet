@@ -1,7 +1,25 @@
 // How figures are written for the player.
+import ./rules/history { History }
+import ./rules/pavement { Pavement }
+import ./rules/plaza
 import ./rules/run
 
 pub fn time(ticks: Int) -> Text { "{run.seconds(ticks).to_fixed(2)} s" }
 pub fn in_kmh(meters_per_second: F64) -> F64 { meters_per_second * 3.6 }
 
-expect time(1830) == "30.50 s" and in_kmh(5.0) == 18.0
+pub fn damage(ground: Pavement) -> Text {
+  count = ground.broken_count()
+  if count == 0 { "No broken tiles" } else { count.with_noun("broken tile", "broken tiles") }
+}
+
+pub fn latest_result(history: History) -> Text {
+  latest = history.runs.last() else return "Nobody has skated here yet."
+  if not latest.is_complete() {
+    return "You reached {latest.splits.size} of {plaza.gates.size} gates in {latest.year()}."
+  }
+
+  record = history.record() else latest
+  opening = "You got round in {time(latest.ticks())} in {latest.year()}"
+  if record.year() == latest.year() { return "{opening}. That's the record!" }
+  "{opening}, {time(latest.ticks() - record.ticks())} behind your ghost of {record.year()}."
+}

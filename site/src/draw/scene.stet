@@ -13,6 +13,7 @@ import ./gates
 import ./picture { Picture }
 import ./shapes { Pen }
 import ./skater { Outfit }
+import ./studio { Studio }
 import ./trees
 
 // The star is the run that the camera follows, and `time` is the seconds since it began.
@@ -28,17 +29,17 @@ pub fn Scene.best_camera(self, screen: Vector) -> Camera {
   Camera.following(star.pose_after(@time), screen)
 }
 
-pub fn Scene.draw(self, pen: Pen, screen: Vector, lens: Camera, picture: Picture, seconds: F64) {
+pub fn Scene.draw(self, pen: Pen, screen: Vector, lens: Camera, studio: Studio, seconds: F64) {
   pen.fill_style = beach.sand
   pen.fill_rect(0, 0, screen.x, screen.y)
   pen.save()
   origin = lens.to_screen(Vector {}, screen)
   pen.transform(lens.scale, 0, 0, lens.scale, origin.x, origin.y)
   beach.draw_beach(pen, seconds)
-  picture.draw_ground(pen)
+  studio.draw_ground(pen)
   beach.draw_curb(pen, @ground)
   @draw_markings(pen, seconds)
-  for (_, figure) in @figures() { @draw_figure(pen, figure, picture) }
+  for (_, figure) in @figures() { @draw_figure(pen, figure, studio.picture) }
   if @star is some(star) { cues.draw_gains(pen, star, @time) }
   pen.restore()
 }

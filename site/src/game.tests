@@ -1,0 +1,86 @@
+import test_tabs { css, wait }
+import ./helpers { coached_history, follow_cues, open_plaza, readouts, save_of, saved_in }
+
+with test_tabs
+
+test "a whole run is timed and saved, and then five years go by" {
+  set_time_limit(240s)
+  tab = open_plaza(save: save_of(coached_history(4)))
+  tab.click("Steer for me")
+  tab.click("Skate 1990")
+  follow_cues(tab, 60s)
+
+  tapes = saved_in(tab).tapes
+  seconds = (F64(tapes[4].size) / 60.0).to_fixed(2)
+  gap = (F64(tapes[4].size - tapes[3].size) / 60.0).to_fixed(2)
+  expect tapes.size == 5
+  expect tab.texts(css(".aging > *")) == [
+    "You got round in {seconds} s in 1990, {gap} s behind your ghost of 1985.",
+    "1990",
+    "56 broken tiles",
+  ]
+  wait(2200ms)
+  expect tab.texts(css(".aging strong")) == ["1992"]
+  wait(3s)
+  expect tab.is_visible("Skate 1995")
+  tab.reload()
+  expect tab.is_visible("Skate 1995")
+}
+
+// Returns a tape with each stretch of the same letter written once.
+fn moves_on(tape: Str) -> Text {
+  var moves = ""
+  for i, letter in tape.bytes {
+    if i == 0 or tape[i - 1] != letter { moves.push(letter) }
+  }
+
+  moves
+}
+
+test "the keys that are held are what's recorded, and a pause lets go of them" {
+  set_time_limit(120s)
+  tab = open_plaza()
+  tab.click("Skate 1970")
+  wait(3300ms)
+  for key in ["left", "space", "s", "d"] {
+    tab.key_down(key)
+    wait(200ms)
+  }
+
+  for key in ["space", "left"] {
+    tab.key_up(key)
+    wait(200ms)
+  }
+
+  tab.click("Pause")
+  tab.click("Resume")
+  wait(200ms)
+  tab.press("p")
+  tab.click("End the run here")
+  expect saved_in(tab).tapes.map(tape => moves_on(tape)) == ["SLlsrS"]
+}
+
+test "a run that hasn't begun can't be ended, and a restart ages nothing" {
+  tab = open_plaza()
+  tab.click("Skate 1970")
+  tab.click("Pause")
+  expect tab.is_disabled("End the run here")
+  tab.click("Restart")
+  expect readouts(tab)[0] == "1970" and saved_in(tab).tapes.is_empty()
+}
+
+test "a run is dropped if another tab moves the years on meanwhile" {
+  set_time_limit(120s)
+  (first, second) = (open_plaza(), open_plaza())
+  first.click("Skate 1970")
+  second.click("Skate 1970")
+  wait(3500ms)
+  second.click("Pause")
+  second.click("End the run here")
+  wait(200ms)
+  expect first.is_visible("Skate 1975") and saved_in(first).tapes.size == 1
+}
+
+test "a save that can't be read gives a fresh plaza" {
+  expect open_plaza(save: `{"tapes":["push!"]}`).is_visible("Skate 1970")
+}
