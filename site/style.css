@@ -44,6 +44,10 @@ body { background: #ecd5a7; }
 .title h1 small { display: block; margin-bottom: 0.15em; color: inherit; font-size: 0.5em; font-style: italic; font-weight: 400; }
 .title .primary { min-height: 3rem; font-size: 1.1rem; }
 
+@media (orientation: portrait) {
+  .title { inset: auto 0 0.75rem; translate: none; margin: auto; padding: 1.3rem; }
+}
+
 .menu { width: min(27rem, 100vw - 1.5rem); background: var(--paper); }
 .menu h2 { font-size: 1.8rem; }
 .options { --gap: 1.5rem; }
@@ -83,6 +87,10 @@ body { background: #ecd5a7; }
 
 .notice { inset: 5rem 0 auto; width: min(24rem, 100%); margin: auto; padding: 1rem; }
 .notice p { margin: 0 0 0.7rem; }
+
+.aging { inset: 0 0 auto; width: fit-content; margin: auto; padding: 0.7rem 1.5rem; text-align: center; }
+.aging p { margin: 0; }
+.aging strong { font: 700 3.2rem / 1.1 var(--font-heading); font-variant-numeric: lining-nums; }
 
 .countdown {
   inset: 14% 0 auto;

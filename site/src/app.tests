@@ -31,9 +31,14 @@ test "a pause stops the clock, and a restart goes back to the top of the same ye
   expect readouts(tab) == ["1970", "0/8", "0.00 s", "0"]
 }
 
-test "the plaza lies between the sea and the sand" {
+test "while the years pass, the whole plaza shows between the sea and the sand" {
+  set_time_limit(120s)
   tab = open_plaza()
-  wait(300ms)
+  tab.click("Skate 1970")
+  wait(3500ms)
+  tab.click("Pause")
+  tab.click("End the run here")
+  wait(3s)
   sea = tab.color_at(css(".stage"), 600.0, 5.0)
   sand = tab.color_at(css(".stage"), 600.0, 475.0)
   expect sea.b > sea.r and sand.r > sand.b

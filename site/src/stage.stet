@@ -1,11 +1,14 @@
 // The canvas that fills the window, and the loop that moves the game on and draws it.
+import ./demo { Demo }
 import ./draw/camera { Camera }
 import ./draw/scene { Scene }
 import ./draw/shapes { Pen }
 import ./draw/studio { Studio }
 import ./game
+import ./rules/plaza { first_year }
 
 import browser
+import ./rules/vector { Vector }
 
 // A longer gap between frames, as after a hidden tab, counts as only this many milliseconds.
 const longest_frame = 125.0
@@ -23,8 +26,10 @@ type Projector { pen: Pen, studio: Studio, lens: Camera, age: F64 = 0.0 }
 
 fn animate(canvas: HTMLCanvasElement) {
   pen = canvas.get_context("2d", alpha: false) else return
+  demo = Demo(game.history.ground_in(first_year))
+  is_calm = Window.matches_media("(prefers-reduced-motion: reduce)")
   lens = Camera.overview(shapes.fit_to_screen(pen))
-  var projector = Projector { pen, studio: Studio(game.history.ground), lens }
+  var projector = Projector { pen, studio: Studio(demo.star.ground), lens }
   var last_frame = await Window.next_frame()
   loop {
     now = await Window.next_frame()
@@ -32,8 +37,9 @@ fn animate(canvas: HTMLCanvasElement) {
     last_frame = now
     game.pass_time(seconds)
     shown = match game.phase {
-      :title => Scene { ground: game.history.ground }
-      :skating | :paused => Scene.of_run(game.attempt, game.clock)
+      :title =>
+        Scene.of_run(demo.star, demo.ghosts, demo.time_at(if is_calm { 0.0 } else { game.clock }))
+      :skating | :paused => Scene.of_run(game.attempt, game.history.runs, game.clock)
       :aging => Scene { ground: game.aging_ground }
     }
 
@@ -44,7 +50,16 @@ fn animate(canvas: HTMLCanvasElement) {
 fn Projector.show(edit self, shown: Scene, seconds: F64) {
   screen = shapes.fit_to_screen(@pen)
   @age += seconds
-  @lens = @lens.eased_toward(shown.best_camera(screen), seconds)
+  @lens = @lens.eased_toward(best_camera(shown, screen), seconds)
   @studio.prepare(shown.ground, seconds, needs_detail: shown.star is not none)
   shown.draw(@pen, screen, @lens, @studio, @age)
+}
+
+fn best_camera(shown: Scene, screen: Vector) -> Camera {
+  rider = shown.star?.pose_after(shown.time) else return Camera.overview(screen)
+  if game.phase == :title {
+    Camera.beside_title(rider, screen)
+  } else {
+    Camera.following(rider, screen)
+  }
 }

@@ -1,5 +1,6 @@
 // The plaza is seen from the south and above, with no perspective. So the ground can be painted
 // once, and the camera only has to slide and scale it. The flat picture is measured in meters too.
+import math { tau }
 import ../rules/curves { mix }
 import ../rules/grid
 import ../rules/pavement { Pavement }
@@ -18,6 +19,10 @@ pub fn on_ground(place: Vector, ground: Pavement) -> Vector {
   project(place, ground.meters_at(place))
 }
 
+pub fn ring(center: Vector, radius: F64, ground: Pavement) -> List<Vector> {
+  List.filled_by(41, i => on_ground(center + Vector.at_angle(F64(i) * tau / 40.0) * radius, ground))
+}
+
 // `scale` is in CSS pixels for each meter.
 pub data Camera { center: Vector, scale: F64 }
 
@@ -28,12 +33,19 @@ pub fn Camera.overview(screen: Vector) -> Camera {
   }
 }
 
-// The camera looks further ahead of a faster skater.
+// The camera looks further ahead of a faster skater, and shows little of the sand at either end.
 pub fn Camera.following(rider: Rider, screen: Vector) -> Camera {
-  Camera {
-    center: project(rider.ahead(rider.speed() * 0.7), 1.0),
-    scale: (screen.x * screen.y).sqrt() / 22.0,
-  }
+  scale = (screen.x * screen.y).sqrt() / 22.0
+  ahead = project(rider.ahead(rider.speed() * 0.7), 1.0)
+  margin = min(screen.x / scale / 2.0 - 2.0, grid.width / 2.0)
+  Camera { center: Vector(ahead.x.clamp(margin, grid.width - margin), ahead.y), scale }
+}
+
+// This keeps the skater clear of the title, which is to the left or, on a tall screen, below.
+pub fn Camera.beside_title(rider: Rider, screen: Vector) -> Camera {
+  scale = (screen.x * screen.y).sqrt() / 26.0
+  shift = if screen.x > screen.y { Vector(-230.0, 0.0) } else { Vector(0.0, 220.0) }
+  Camera { center: project(rider.ahead(rider.speed() * 0.35), 1.0) + shift / scale, scale }
 }
 
 pub fn Camera.eased_toward(self, goal: Camera, seconds: F64) -> Camera {

@@ -1,10 +1,10 @@
 // A gate is a ring on the ground, under a string of bunting that carries its number.
 import browser
-import math { pi, tau }
+import math { pi }
 import ../rules/pavement { Pavement }
 import ../rules/plaza { gate_radius, gates }
 import ../rules/vector { Vector }
-import ./camera { on_ground }
+import ./camera { on_ground, ring }
 import ./colors
 import ./shapes { Pen, disc, ink, label, line, paper, polygon }
 
@@ -21,10 +21,6 @@ pub fn draw_ring(pen: Pen, gate: Int, ground: Pavement, seconds: F64) {
     "rgb(255 255 255 / {1.0 - ripple})",
     0.08,
   )
-}
-
-fn ring(center: Vector, radius: F64, ground: Pavement) -> List<Vector> {
-  List.filled_by(41, i => on_ground(center + Vector.at_angle(F64(i) * tau / 40.0) * radius, ground))
 }
 
 // The posts stand on a diagonal, so that the bunting shows whichever way the course runs.

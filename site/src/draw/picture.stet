@@ -70,7 +70,7 @@ pub fn Picture.draw_ground(self, pen: Pen) {
 }
 
 pub fn Picture.draw_tree(self, pen: Pen, tree: Int, crown_opacity: F64) {
-  trees.draw_trunk(pen, tree, @ground)
+  trees.draw_trunk(pen, tree, @ground, crown_opacity)
   (center, reach) = trees.crown_of(tree, @ground)
   pen.global_alpha = crown_opacity
   pen.draw_image(@crowns[tree], center.x - reach, center.y - reach, 2.0 * reach, 2.0 * reach)

@@ -10,6 +10,7 @@ import ./camera { Camera }
 import ./colors { color_of }
 import ./cues
 import ./gates
+import ./ghosts { draw_ghost }
 import ./picture { Picture }
 import ./shapes { Pen }
 import ./skater { Outfit }
@@ -17,16 +18,18 @@ import ./studio { Studio }
 import ./trees
 
 // The star is the run that the camera follows, and `time` is the seconds since it began.
-pub data Scene { ground: Frozen<Pavement>, star: read Run? = none, time: F64 = 0.0 }
+pub data Scene {
+  ground: Frozen<Pavement>,
+  star: read Run? = none,
+  ghosts: [Frozen<Run>] = [],
+  time: F64 = 0.0,
+}
 
 // Something that stands up from the ground, and so hides what's north of it.
-type Figure = tree(Int) | gate(Int) | star
+type Figure = tree(Int) | gate(Int) | ghost(Int) | star
 
-pub fn Scene.of_run(star: Run, time: F64) -> Scene { Scene { ground: star.ground, star, time } }
-
-pub fn Scene.best_camera(self, screen: Vector) -> Camera {
-  star = @star else return Camera.overview(screen)
-  Camera.following(star.pose_after(@time), screen)
+pub fn Scene.of_run(star: Run, ghosts: [Frozen<Run>], time: F64) -> Scene {
+  Scene { ground: star.ground, star, ghosts, time }
 }
 
 pub fn Scene.draw(self, pen: Pen, screen: Vector, lens: Camera, studio: Studio, seconds: F64) {
@@ -64,6 +67,7 @@ fn Scene.figures(self) -> List<(F64, Figure)> {
   var figures = List<(F64, Figure)>()
   for tree, place in plaza.trees { figures.push((place.y, :tree(tree))) }
   for gate, place in plaza.gates { figures.push((place.y, :gate(gate))) }
+  for i, ghost in @ghosts { figures.push((ghost.pose_after(@time).place.y, :ghost(i))) }
   if @star is some(star) { figures.push((star.pose_after(@time).place.y, :star)) }
   figures.sort_with((a, b) => a.0 < b.0)
   figures
@@ -73,6 +77,10 @@ fn Scene.draw_figure(self, pen: Pen, figure: Figure, picture: Picture) {
   match figure {
     :tree(tree) => picture.draw_tree(pen, tree, @crown_opacity(tree))
     :gate(gate) => gates.draw_gate(pen, gate, @ground, @gates_reached())
+    :ghost(i) => {
+      star = @star else return
+      draw_ghost(pen, @ghosts[i], @time, star.pose_after(@time).place)
+    }
     :star => {
       star = @star else return
       skater.draw_skater(pen, star.pose_after(@time), @ground, Outfit.living(color_of(star.year())))

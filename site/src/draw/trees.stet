@@ -59,15 +59,17 @@ pub fn crown_of(tree: Int, ground: Pavement) -> (Vector, F64) {
   (on_ground(plaza.trees[tree], ground) + Vector(0.0, -1.5 - 1.6 * size), 2.4 * size)
 }
 
-pub fn draw_trunk(pen: Pen, tree: Int, ground: Pavement) {
+pub fn draw_trunk(pen: Pen, tree: Int, ground: Pavement, branch_opacity: F64) {
   (foot, size) = (on_ground(plaza.trees[tree], ground), size_in(ground.year))
   (crown, _) = crown_of(tree, ground)
   fork = foot + (crown - foot) * 0.42 + Vector(0.08, 0.0)
+  pen.global_alpha = branch_opacity
   for i in -2..=2 {
     elbow = fork + Vector(0.42 * F64(i), -0.5) * size
     line(pen, [fork, elbow, crown + Vector(0.6 * F64(i), 0.1) * size], "#4f3526", 0.13 * size)
   }
 
+  pen.global_alpha = 1
   line(pen, [foot - Vector(0.0, 0.1 * size), fork], "#4f3526", 0.5 * size)
   line(
     pen,

@@ -1,0 +1,16 @@
+// Behind the title, the coach skates a grown plaza among two ghosts, to show what's to come.
+import ./rules/coach
+import ./rules/pavement { Pavement }
+import ./rules/run { Run, seconds }
+
+pub data Demo { star: Run, ghosts: List<Frozen<Run>> }
+
+pub fn Demo.new(first_ground: Pavement) -> Demo {
+  Demo {
+    star: coach.skate(Frozen.of(first_ground.after(35))),
+    ghosts: [10, 20].map(years => Frozen.of(coach.skate(Frozen.of(first_ground.after(years))))),
+  }
+}
+
+// The demo leaves out the slow roll off the mound, and starts again when it ends.
+pub fn Demo.time_at(self, clock: F64) -> F64 { 5.0 + clock.floor_mod(seconds(@star.ticks()) - 5.0) }
