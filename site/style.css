@@ -42,7 +42,9 @@ body { background: #ecd5a7; }
 .title > * { margin: 0; }
 .title h1 { font-size: clamp(2.2rem, 10vw, 3.3rem); font-weight: 700; line-height: 1; }
 .title h1 small { display: block; margin-bottom: 0.15em; color: inherit; font-size: 0.5em; font-style: italic; font-weight: 400; }
-.title .primary { min-height: 3rem; font-size: 1.1rem; }
+.title button, .start { min-height: 3rem; }
+.title .start { flex: 1; }
+.start { padding-inline: 2rem; font-size: 1.1rem; }
 
 @media (orientation: portrait) {
   .title { inset: auto 0 0.75rem; translate: none; margin: auto; padding: 1.3rem; }
@@ -105,3 +107,46 @@ body { background: #ecd5a7; }
 }
 
 @keyframes pop { from { opacity: 0; scale: 1.4; } }
+
+/* Between runs */
+
+.review {
+  position: fixed;
+  inset: 0;
+  display: grid;
+  grid-template-columns: minmax(0, calc((100dvh - 15rem) * 12 / 7)) 26rem;
+  place-content: safe center;
+  gap: 1.2rem 1.6rem;
+  padding: clamp(0.8rem, 2vw, 1.6rem);
+  overflow-y: auto;
+  background: var(--paper);
+  animation: appear 0.4s;
+}
+.review > header { grid-column: 1 / -1; display: flex; flex-wrap: wrap; align-items: center; gap: 0.8rem 1.6rem; }
+.review hgroup { flex: 1 1 22rem; }
+.review h1 { font-size: clamp(1.6rem, 4vw, 2.4rem); font-weight: 700; font-variant-numeric: lining-nums; }
+.review aside { font-size: 0.9rem; --background: var(--paper); }
+.review aside > p { margin: 0.6rem 0; }
+.review :is(td, th) { padding-block: 0.2rem; }
+
+.contour-map { display: grid; align-content: start; gap: 0.7rem; margin: 0; }
+.contour-map > :first-child { border-radius: 0.6rem; box-shadow: 0 0 0 2px var(--ink); }
+.contour-map canvas { display: block; width: 100%; height: auto; }
+.contour-map figcaption { display: flex; flex-wrap: wrap; gap: 0.2rem 1.4rem; margin: 0; }
+.contour-map i { display: inline-block; margin-right: 0.4rem; vertical-align: middle; }
+.key-contour { width: 1.2rem; height: 2px; background: #a58b6c; }
+.key-broken { width: 0.5rem; height: 0.5rem; background: #7a3b22; }
+.key-tree { width: 0.8rem; height: 0.8rem; border-radius: 50%; background: #3f7d48; }
+.sliders { display: flex; flex-wrap: wrap; gap: 0.6rem 2rem; }
+.sliders label { flex: 1 1 12rem; margin: 0; }
+.sliders input { width: 100%; }
+
+.year-box { display: flex; align-items: center; gap: 0.45rem; }
+.year-box i { width: 1rem; height: 0.4rem; border-radius: 1rem; }
+.record { margin-right: 0.35rem; color: #a86a00; }
+
+@media (max-width: 60rem), (max-height: 32rem) {
+  .review { grid-template-columns: minmax(0, 1fr); }
+}
+
+@keyframes appear { from { opacity: 0; } }

@@ -3,7 +3,9 @@ import ./game
 import ./hud { Hud }
 import ./input
 import ./menus { PauseMenu, Title }
+import ./review { Review }
 import ./stage { Stage }
+import widgets/dialog
 
 view Page() {
   <main class="light" on.keydown={press(event)} on.keyup={input.release(event.code)}>
@@ -12,8 +14,10 @@ view Page() {
       :title => <Title/>
       :skating | :paused => <Hud/>
       :aging => <Aging/>
+      :review => <Review/>
     }
     if game.phase == :paused { <PauseMenu/> }
+    <dialog.ConfirmDialog/>
   </main>
 }
 

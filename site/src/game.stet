@@ -8,7 +8,7 @@ import ./rules/rider { ticks_per_second }
 import ./rules/run { Run }
 import ./rules/saved { Saved }
 
-pub type Phase = title | skating | paused | aging
+pub type Phase = title | skating | paused | aging | review
 
 const countdown_seconds = 3.0
 
@@ -23,6 +23,8 @@ pub var history = @save.value.replay()
 pub var phase = Phase.title
 pub var attempt = Run(@history.ground)
 pub var is_steered = false
+pub var hidden_years = Set<Int>()
+pub live ghosts = @history.runs.filter(run => not @hidden_years.has(run.year()))
 
 // This has the seconds since the phase began. During a run's countdown it's negative.
 pub var clock = 0.0
@@ -64,17 +66,31 @@ pub fn end_run() {
   @clock = 0.0
 }
 
-// Another tab has moved the years on, so a run that's under way here is on ground that has gone.
-fn follow_other_tab() {
-  @phase = :title
-  @history = @save.value.replay()
+pub fn review() { @phase = :review }
+
+pub fn set_shown(year: Int, is_shown: Bool) {
+  if is_shown { @hidden_years.swap_remove(year) } else { @hidden_years.add(year) }
 }
+
+pub fn plant_new_plaza() {
+  open(History(@history.seed +% 1))
+  @save.set(Saved.of_history(@history))
+}
+
+fn open(take other: History) {
+  @phase = :title
+  @history = other
+  @hidden_years = Set()
+}
+
+// Another tab has moved the years on, so a run that's under way here is on ground that has gone.
+fn follow_other_tab() { open(@save.value.replay()) }
 
 pub fn pass_time(seconds: F64) {
   if @phase == :paused { return }
   @clock += seconds
   if @phase == :skating { skate() }
-  if @phase == :aging and @clock >= aging_seconds { @phase = :title }
+  if @phase == :aging and @clock >= aging_seconds { review() }
 }
 
 fn skate() {

@@ -8,11 +8,30 @@ pub view Title() {
       "Under this mosaic, tree roots are slowly building a skate park. Ride it once every five years, through eight gates. No pushing allowed."
     </p>
     <Instructions/>
-    <button class="primary" autofocus on.click={game.start_run()}>
-      "Skate {game.history.ground.year}"
-    </button>
+    <div class="row">
+      <StartButton/>
+      if not game.history.runs.is_empty() { <button on.click={game.review()}>"See the map"</button> }
+    </div>
     <Options/>
   </section>
+}
+
+pub view StartButton() {
+  if game.history.is_complete() {
+    <button class="primary start" autofocus on.click={await offer_new_plaza()}>"Plant a new plaza"</button>
+  } else {
+    <button class="primary start" autofocus on.click={game.start_run()}>"Skate {game.history.ground.year}"</button>
+  }
+}
+
+pub fn offer_new_plaza() {
+  is_sure = await dialog.confirm(
+    "Start again from 1970?",
+    detail: "The roots will grow another way, and this plaza's ghosts will be gone for good.",
+    accept: "Start again",
+    is_destructive: true,
+  )
+  if is_sure { game.plant_new_plaza() }
 }
 
 pub view PauseMenu() {
@@ -50,7 +69,7 @@ view Instructions() {
   </ul>
 }
 
-view Options() {
+pub view Options() {
   <div class="row options">
     <label>
       <input

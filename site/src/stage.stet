@@ -39,8 +39,9 @@ fn animate(canvas: HTMLCanvasElement) {
     shown = match game.phase {
       :title =>
         Scene.of_run(demo.star, demo.ghosts, demo.time_at(if is_calm { 0.0 } else { game.clock }))
-      :skating | :paused => Scene.of_run(game.attempt, game.history.runs, game.clock)
+      :skating | :paused => Scene.of_run(game.attempt, game.ghosts, game.clock)
       :aging => Scene { ground: game.aging_ground }
+      :review => continue
     }
 
     projector.show(shown, seconds)

@@ -12,6 +12,18 @@ pub fn damage(ground: Pavement) -> Text {
   if count == 0 { "No broken tiles" } else { count.with_noun("broken tile", "broken tiles") }
 }
 
+pub fn headline(history: History) -> Text { "{history.ground.year}: {state_of_plaza(history.runs.size)}" }
+
+table state_of_plaza(runs: Size) -> Str {
+  0..=1 => "the first ripples"
+  2..=3 => "the roots take hold"
+  4..=5 => "ripples become rollers"
+  6..=7 => "a skate park nobody built"
+  8..=9 => "ramps and rubble"
+  10..=11 => "broken ridges"
+  else => "the trees have won"
+}
+
 pub fn latest_result(history: History) -> Text {
   latest = history.runs.last() else return "Nobody has skated here yet."
   if not latest.is_complete() {

@@ -5,7 +5,7 @@ import ../rules/pavement { Pavement }
 import ../rules/plaza
 import ./mosaic { Mosaic }
 import ./relief { Relief, headroom, picture_height }
-import ./shapes { Pen }
+import ./shapes { Pen, blank_sheet }
 import ./trees
 
 const strip_count = 72
@@ -53,16 +53,6 @@ fn paint_crown(tree: Int, ground: Pavement, scale: F64) -> HTMLCanvasElement {
   sheet.translate(reach, reach)
   trees.draw_crown(sheet, tree, ground.year)
   sheet.canvas
-}
-
-// Returns a pen that draws in meters, on a canvas of its own.
-fn blank_sheet(width: F64, height: F64, scale: F64) -> Pen {
-  canvas = document.create_element("canvas")
-  canvas.width = (width * scale).floor()
-  canvas.height = (height * scale).floor()
-  pen = canvas.get_context("2d") else panic("a new canvas has no other kind of context")
-  pen.scale(scale, scale)
-  pen
 }
 
 pub fn Picture.draw_ground(self, pen: Pen) {

@@ -66,3 +66,13 @@ pub fn fit_to_screen(pen: Pen) -> Vector {
   pen.line_join = :round
   size
 }
+
+// Returns a pen that draws in meters, on a canvas of its own.
+pub fn blank_sheet(width: F64, height: F64, scale: F64) -> Pen {
+  canvas = document.create_element("canvas")
+  canvas.width = (width * scale).floor()
+  canvas.height = (height * scale).floor()
+  pen = canvas.get_context("2d") else panic("a new canvas has no other kind of context")
+  pen.scale(scale, scale)
+  pen
+}

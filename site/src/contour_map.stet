@@ -1,0 +1,44 @@
+// The contour map and its two sliders.
+import ./draw/chart { draw_chart }
+import ./game
+import ./rules/plaza { first_year }
+import ./rules/run
+import ./words
+import browser
+import extra/zoomable { Zoomable }
+
+pub view ContourMap() {
+  var year = game.history.runs.last()?.year() else first_year
+  var time = 0.0
+  live ground = game.history.ground_in(@year)
+  live longest = run.seconds(game.history.runs.map(run => run.ticks()).max() else 0).ceil()
+
+  task paint {
+    restart on @year, @time, game.hidden_years
+
+    await next_draw()
+    pen = document.element("canvas#chart").get_context("2d") else return
+    draw_chart(pen, @ground, game.ghosts, @time)
+  }
+
+  <figure class="contour-map">
+    <Zoomable label="Contour map">
+      <canvas id="chart" width="2160" height="1260" role="img" aria-label="Your lines over the ground of {@year}"></canvas>
+    </Zoomable>
+    <figcaption>
+      <span><i class="key-contour"></i>"Contours 10 cm apart"</span>
+      <span><i class="key-broken"></i>{words.damage(@ground)}</span>
+      <span><i class="key-tree"></i>"Tree"</span>
+    </figcaption>
+    <div class="sliders">
+      <label>
+        <span>"The ground in "<b>"{@year}"</b></span>
+        <input type="range" aria-label="Year of the ground" min={first_year} max={game.history.ground.year} value={edit @year}/>
+      </label>
+      <label>
+        <span>"Each skater after "<b>"{@time.to_fixed(1)} s"</b></span>
+        <input type="range" aria-label="Seconds into each run" min="0" max={@longest} step="0.1" value={edit @time}/>
+      </label>
+    </div>
+  </figure>
+}

@@ -1,0 +1,94 @@
+// The screen between runs, where the lines are compared.
+import fields
+import icons { Icon }
+import extra/data_table
+import ./contour_map { ContourMap }
+import ./draw/colors { color_of }
+import ./game
+import ./menus { Options, StartButton }
+import ./rules/plaza
+import ./rules/run { Run }
+import ./words
+
+// `ticks` is none for a run that fell short, which so sorts last.
+data Row { year: Int, ticks: Int?, gates: Int, top_speed: F64, distance: F64 }
+pub Row is fields.Fields
+
+fn Row.of_run(run: Run) -> Row {
+  Row {
+    year: run.year(),
+    ticks: if run.is_complete() { run.ticks() } else { none },
+    gates: run.splits.size,
+    top_speed: run.top_speed(),
+    distance: run.distance(),
+  }
+}
+
+pub view Review() {
+  <div class="review">
+    <header>
+      <hgroup>
+        <h1>{words.headline(game.history)}</h1>
+        <p>{words.latest_result(game.history)}</p>
+      </hgroup>
+      <Options/>
+      <StartButton/>
+    </header>
+    <ContourMap/>
+    <aside>
+      <RunTable/>
+      <p class="muted">"Clear a year's box to hide its line and its ghost."</p>
+      if not game.history.is_complete() {
+        <button on.click={await menus.offer_new_plaza()}>"Plant a new plaza"</button>
+      }
+    </aside>
+  </div>
+}
+
+view RunTable() {
+  live columns = [
+    data_table.column("year", "Year"),
+    data_table.column("ticks", "Time"),
+    data_table.column("top_speed", "Top km/h"),
+    data_table.column("distance", "Line"),
+  ]
+  live rows = game.history.runs.map(run => Row.of_run(run))
+  live table = data_table.table(@rows, row => "{row.year}", @columns, default_sort: "-year")
+
+  <data_table.Table table={@table} label="Runs" cards={false}>
+    view cell(row, field) {
+      match field {
+        "year" => <YearBox year={row.year}/>
+        "ticks" => <Outcome row={row}/>
+        "top_speed" => "{words.in_kmh(row.top_speed).to_fixed(1)}"
+        else => "{row.distance.to_fixed(0)} m"
+      }
+    }
+  </data_table.Table>
+}
+
+view YearBox(year: Int) {
+  <label class="year-box">
+    <input
+      type="checkbox"
+      aria-label="Show {year}"
+      checked={not game.hidden_years.has(year)}
+      on.change={game.set_shown(year, checked)}
+    />
+    <i style.background-color={color_of(year)}></i>
+    "{year}"
+  </label>
+}
+
+view Outcome(row: Row) {
+  if game.history.record()?.year() == row.year {
+    <span class="record" role="img" aria-label="The record" title="The record">
+      <Icon name={icons.trophy}/>
+    </span>
+  }
+  if row.ticks is some(ticks) {
+    {words.time(ticks)}
+  } else {
+    "{row.gates}/{plaza.gates.size} gates"
+  }
+}

@@ -1,0 +1,105 @@
+import test_tabs { BrowserTab, css, in_row, wait }
+import ./helpers { coached_history, hex_at, open_plaza, save_of, saved_in }
+import ./rules/control { Control }
+import ./rules/grid
+import ./rules/history { History }
+import ./rules/vector { Vector }
+
+with test_tabs
+
+fn open_map(history: History) -> BrowserTab {
+  tab = open_plaza(save: save_of(history))
+  tab.click("See the map")
+  tab
+}
+
+fn chart_color(tab: BrowserTab, place: Vector) -> Text {
+  scale = tab.bounding_box(css("#chart")).width / 72.0
+  hex_at(tab, "#chart", place.x * scale, place.y * scale)
+}
+
+// Two whole runs, and then one that coasts straight off the mound for ten seconds.
+fn three_runs() -> History {
+  var history = coached_history(2)
+  history.add_run(List.filled(600, Control {}))
+  history
+}
+
+// Works out a row's last two figures from the run's places and energies.
+fn figures_of(run: Run) -> Text {
+  var meters = 0.0, energy = 0
+  for i in 1..run.poses.size {
+    step = run.poses[i].place - run.poses[i - 1].place
+    meters += step.x.hypot(step.y)
+    energy = max(energy, run.poses[i].energy)
+  }
+
+  "{((19.62e-6 * F64(energy)).sqrt() * 3.6).to_fixed(1)} {meters.to_fixed(0)} m"
+}
+
+fn time_of(run: Run) -> Text { "{(F64(run.controls.size) / 60.0).to_fixed(2)} s" }
+
+test "the table has each run's figures, and a short run that missed gates isn't the record" {
+  history = three_runs()
+  tab = open_map(history)
+  expect tab.texts(css("hgroup > *"))
+    == ["1985: the roots take hold", "You reached 1 of 8 gates in 1980."]
+  expect tab.texts(css("tbody tr")) == [
+    "1980 1/8 gates {figures_of(history.runs[2])}",
+    "1975 {time_of(history.runs[1])} {figures_of(history.runs[1])}",
+    "1970 {time_of(history.runs[0])} {figures_of(history.runs[0])}",
+  ]
+  expect tab.count(css(".record")) == 1 and tab.is_visible(in_row("1975", css(".record")))
+  tab.click("Time")
+  expect tab.texts(css(".year-box")) == ["1975", "1970", "1980"]
+}
+
+test "the map draws each line where its run went, and a dot where it had got to" {
+  history = three_runs()
+  tab = open_map(history)
+  place = history.runs[2].poses[420].place
+  beside = place + Vector(0.0, 0.4)
+  expect chart_color(tab, place) == "#f5452c" and chart_color(tab, beside) != "#f5452c"
+  tab.type("Seconds into each run", "7")
+  expect chart_color(tab, beside) == "#f5452c"
+  tab.click("Show 1980")
+  expect chart_color(tab, place) != "#f5452c"
+}
+
+test "the map marks a tile as broken from the year that it broke" {
+  set_time_limit(120s)
+  history = coached_history(8)
+  (before, after) = (history.ground_in(2002), history.ground_in(2003))
+  tile = List.filled_by(grid.tile_count, tile => tile).first_where(tile => {
+    is_clear_of_lines = grid.center(tile).distance_to(Vector(17.0, 21.0)) < 1.5
+    is_clear_of_lines and after.broken[tile] and not before.broken[tile]
+  }) else panic("no tile broke there in 2003")
+
+  tab = open_map(history)
+  tab.type("Year of the ground", "2002")
+  expect chart_color(tab, grid.center(tile)) != "#7a3b22"
+  tab.type("Year of the ground", "2003")
+  expect chart_color(tab, grid.center(tile)) == "#7a3b22"
+  expect tab.is_visible("{after.broken.filter(it => it).size} broken tiles")
+  tab.type("Year of the ground", "1970")
+  expect tab.is_visible("No broken tiles")
+}
+
+test "after the twelfth run there's only a new plaza, which has to be confirmed" {
+  set_time_limit(120s)
+  tab = open_plaza(save: save_of(coached_history(11)))
+  tab.click("Skate 2025")
+  wait(3500ms)
+  tab.click("Pause")
+  tab.click("End the run here")
+  wait(5s)
+  expect tab.texts(css("h1")) == ["2030: the trees have won"]
+  expect tab.texts(css(".start")) == ["Plant a new plaza"]
+
+  tab.click("Plant a new plaza")
+  tab.click("Cancel")
+  expect saved_in(tab).tapes.size == 12
+  tab.click("Plant a new plaza")
+  tab.click("Start again")
+  expect tab.is_visible("Skate 1970") and saved_in(tab).tapes.is_empty() and saved_in(tab).seed == 2
+}
