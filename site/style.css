@@ -75,6 +75,9 @@ body { background: #ecd5a7; }
 .readouts .time dd { min-width: 6.2ch; }
 .pause { right: 0; width: 3rem; height: 3rem; padding: 0; }
 
+.split-time { top: 5rem; margin: 0; padding: 0.2rem 0.8rem; font-size: 0.9rem; }
+.back { inset: auto 0 0; width: fit-content; min-height: 3rem; margin: auto; padding-inline: 1.5rem; }
+
 .side-view {
   inset: auto 0 0;
   display: flex;
@@ -125,9 +128,9 @@ body { background: #ecd5a7; }
 .review > header { grid-column: 1 / -1; display: flex; flex-wrap: wrap; align-items: center; gap: 0.8rem 1.6rem; }
 .review hgroup { flex: 1 1 22rem; }
 .review h1 { font-size: clamp(1.6rem, 4vw, 2.4rem); font-weight: 700; font-variant-numeric: lining-nums; }
-.review aside { font-size: 0.9rem; --background: var(--paper); }
+.review aside { font-size: 0.9rem; --background: var(--paper); --card: var(--paper); }
 .review aside > p { margin: 0.6rem 0; }
-.review :is(td, th) { padding-block: 0.2rem; }
+.review :is(td, th) { padding: 0.2rem 0.35rem; background: var(--paper); }
 
 .contour-map { display: grid; align-content: start; gap: 0.7rem; margin: 0; }
 .contour-map > :first-child { border-radius: 0.6rem; box-shadow: 0 0 0 2px var(--ink); }
@@ -142,6 +145,7 @@ body { background: #ecd5a7; }
 .sliders input { width: 100%; }
 
 .year-box { display: flex; align-items: center; gap: 0.45rem; }
+.year-box input { margin: 0; }
 .year-box i { width: 1rem; height: 0.4rem; border-radius: 1rem; }
 .record { margin-right: 0.35rem; color: #a86a00; }
 

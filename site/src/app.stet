@@ -1,11 +1,11 @@
+import widgets/dialog
 import ./aging { Aging }
 import ./game
-import ./hud { Hud }
+import ./hud { Hud, ReplayHud }
 import ./input
 import ./menus { PauseMenu, Title }
 import ./review { Review }
 import ./stage { Stage }
-import widgets/dialog
 
 view Page() {
   <main class="light" on.keydown={press(event)} on.keyup={input.release(event.code)}>
@@ -15,6 +15,7 @@ view Page() {
       :skating | :paused => <Hud/>
       :aging => <Aging/>
       :review => <Review/>
+      :watching(index) => <ReplayHud run={game.history.runs[index]}/>
     }
     if game.phase == :paused { <PauseMenu/> }
     <dialog.ConfirmDialog/>
@@ -22,6 +23,7 @@ view Page() {
 }
 
 fn press(event: KeyEvent) {
+  if game.phase is :watching(_) and event.key == "Escape" { game.review() }
   if game.phase != :skating or event.ctrl or event.alt or event.meta { return }
   if input.button_for(event.code) is some(button) {
     input.hold(event.code, button)

@@ -1,11 +1,11 @@
 // The contour map and its two sliders.
+import browser
+import extra/zoomable { Zoomable }
 import ./draw/chart { draw_chart }
 import ./game
 import ./rules/plaza { first_year }
 import ./rules/run
 import ./words
-import browser
-import extra/zoomable { Zoomable }
 
 pub view ContourMap() {
   var year = game.history.runs.last()?.year() else first_year
@@ -23,7 +23,13 @@ pub view ContourMap() {
 
   <figure class="contour-map">
     <Zoomable label="Contour map">
-      <canvas id="chart" width="2160" height="1260" role="img" aria-label="Your lines over the ground of {@year}"></canvas>
+      <canvas
+        id="chart"
+        width="2160"
+        height="1260"
+        role="img"
+        aria-label="Your lines over the ground of {@year}"
+      ></canvas>
     </Zoomable>
     <figcaption>
       <span><i class="key-contour"></i>"Contours 10 cm apart"</span>
@@ -33,11 +39,24 @@ pub view ContourMap() {
     <div class="sliders">
       <label>
         <span>"The ground in "<b>"{@year}"</b></span>
-        <input type="range" aria-label="Year of the ground" min={first_year} max={game.history.ground.year} value={edit @year}/>
+        <input
+          type="range"
+          aria-label="Year of the ground"
+          min={first_year}
+          max={game.history.ground.year}
+          value={edit @year}
+        />
       </label>
       <label>
         <span>"Each skater after "<b>"{@time.to_fixed(1)} s"</b></span>
-        <input type="range" aria-label="Seconds into each run" min="0" max={@longest} step="0.1" value={edit @time}/>
+        <input
+          type="range"
+          aria-label="Seconds into each run"
+          min="0"
+          max={@longest}
+          step="0.1"
+          value={edit @time}
+        />
       </label>
     </div>
   </figure>

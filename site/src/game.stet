@@ -8,7 +8,7 @@ import ./rules/rider { ticks_per_second }
 import ./rules/run { Run }
 import ./rules/saved { Saved }
 
-pub type Phase = title | skating | paused | aging | review
+pub type Phase = title | skating | paused | aging | review | watching(run_index: Int)
 
 const countdown_seconds = 3.0
 
@@ -24,7 +24,12 @@ pub var phase = Phase.title
 pub var attempt = Run(@history.ground)
 pub var is_steered = false
 pub var hidden_years = Set<Int>()
-pub live ghosts = @history.runs.filter(run => not @hidden_years.has(run.year()))
+
+// A run that's being watched has only the ghosts that came before it.
+pub live ghosts = {
+  count = if @phase is :watching(index) { index } else { @history.runs.size }
+  @history.runs[..count].filter(run => not @hidden_years.has(run.year()))
+}
 
 // This has the seconds since the phase began. During a run's countdown it's negative.
 pub var clock = 0.0
@@ -68,6 +73,12 @@ pub fn end_run() {
 
 pub fn review() { @phase = :review }
 
+pub fn watch(year: Int) {
+  index = @history.runs.find_where(run => run.year() == year) else return
+  @phase = :watching(index)
+  @clock = -1.5
+}
+
 pub fn set_shown(year: Int, is_shown: Bool) {
   if is_shown { @hidden_years.swap_remove(year) } else { @hidden_years.add(year) }
 }
@@ -89,8 +100,12 @@ fn follow_other_tab() { open(@save.value.replay()) }
 pub fn pass_time(seconds: F64) {
   if @phase == :paused { return }
   @clock += seconds
-  if @phase == :skating { skate() }
-  if @phase == :aging and @clock >= aging_seconds { review() }
+  match @phase {
+    :skating => skate()
+    :aging if @clock >= aging_seconds => review()
+    :watching(index) if run.tick_at(@clock - 1.0) >= @history.runs[index].ticks() => review()
+    else => {}
+  }
 }
 
 fn skate() {

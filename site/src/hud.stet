@@ -6,18 +6,22 @@ import ./draw/shapes
 import ./game
 import ./rules/coach
 import ./rules/plaza
+import ./rules/run { Run, tick_at }
 import ./words
 
 pub view Hud() {
   live count = (-game.clock).ceil().to_int_clamped(0, 3)
 
   <div class="hud">
-    <dl class="readouts panel">
-      <div><dt>"Year"</dt><dd>"{game.attempt.year()}"</dd></div>
-      <div><dt>"Gates"</dt><dd>"{game.attempt.splits.size}/{plaza.gates.size}"</dd></div>
-      <div class="time"><dt>"Time"</dt><dd>{words.time(game.attempt.ticks())}</dd></div>
-      <div><dt>"km/h"</dt><dd>{words.in_kmh(game.attempt.rider().speed()).to_fixed(0)}</dd></div>
-    </dl>
+    <Readouts
+      year={game.attempt.year()}
+      gates={game.attempt.splits.size}
+      ticks={game.attempt.ticks()}
+      speed={game.attempt.rider().speed()}
+    />
+    if words.latest_split(game.attempt, game.history) is some(split) {
+      <p class="split-time panel">{split}</p>
+    }
     <SideView/>
     if game.phase == :skating {
       <button class="pause panel" aria-label="Pause" on.click={game.pause()}>
@@ -29,6 +33,29 @@ pub view Hud() {
       }
     }
   </div>
+}
+
+pub view ReplayHud(run: Frozen<Run>) {
+  live tick = tick_at(game.clock).clamp(0, run.ticks())
+
+  <div class="hud">
+    <Readouts
+      year={run.year()}
+      gates={run.gates_reached_by(@tick)}
+      ticks={@tick}
+      speed={run.pose_at(@tick).speed()}
+    />
+    <button class="back panel" autofocus on.click={game.review()}>"Back to the map"</button>
+  </div>
+}
+
+view Readouts(year: Int, gates: Int, ticks: Int, speed: F64) {
+  <dl class="readouts panel">
+    <div><dt>"Year"</dt><dd>"{year}"</dd></div>
+    <div><dt>"Gates"</dt><dd>"{gates}/{plaza.gates.size}"</dd></div>
+    <div class="time"><dt>"Time"</dt><dd>{words.time(ticks)}</dd></div>
+    <div><dt>"km/h"</dt><dd>{words.in_kmh(speed).to_fixed(0)}</dd></div>
+  </dl>
 }
 
 view SideView() {

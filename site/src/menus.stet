@@ -10,7 +10,9 @@ pub view Title() {
     <Instructions/>
     <div class="row">
       <StartButton/>
-      if not game.history.runs.is_empty() { <button on.click={game.review()}>"See the map"</button> }
+      if not game.history.runs.is_empty() {
+        <button on.click={game.review()}>"See the map"</button>
+      }
     </div>
     <Options/>
   </section>
@@ -18,9 +20,13 @@ pub view Title() {
 
 pub view StartButton() {
   if game.history.is_complete() {
-    <button class="primary start" autofocus on.click={await offer_new_plaza()}>"Plant a new plaza"</button>
+    <button class="primary start" autofocus on.click={await offer_new_plaza()}>
+      "Plant a new plaza"
+    </button>
   } else {
-    <button class="primary start" autofocus on.click={game.start_run()}>"Skate {game.history.ground.year}"</button>
+    <button class="primary start" autofocus on.click={game.start_run()}>
+      "Skate {game.history.ground.year}"
+    </button>
   }
 }
 

@@ -51,6 +51,7 @@ view RunTable() {
     data_table.column("ticks", "Time"),
     data_table.column("top_speed", "Top km/h"),
     data_table.column("distance", "Line"),
+    data_table.actions_column("Watch", width: 48),
   ]
   live rows = game.history.runs.map(run => Row.of_run(run))
   live table = data_table.table(@rows, row => "{row.year}", @columns, default_sort: "-year")
@@ -61,7 +62,8 @@ view RunTable() {
         "year" => <YearBox year={row.year}/>
         "ticks" => <Outcome row={row}/>
         "top_speed" => "{words.in_kmh(row.top_speed).to_fixed(1)}"
-        else => "{row.distance.to_fixed(0)} m"
+        "distance" => "{row.distance.to_fixed(0)} m"
+        else => <WatchButton year={row.year}/>
       }
     }
   </data_table.Table>
@@ -82,7 +84,7 @@ view YearBox(year: Int) {
 
 view Outcome(row: Row) {
   if game.history.record()?.year() == row.year {
-    <span class="record" role="img" aria-label="The record" title="The record">
+    <span class="record" role="img" aria-label="The record">
       <Icon name={icons.trophy}/>
     </span>
   }
@@ -91,4 +93,10 @@ view Outcome(row: Row) {
   } else {
     "{row.gates}/{plaza.gates.size} gates"
   }
+}
+
+view WatchButton(year: Int) {
+  <button class="ghost icon small" aria-label="Watch {year}" on.click={game.watch(year)}>
+    <Icon name={icons.play}/>
+  </button>
 }

@@ -1,5 +1,5 @@
 import test_tabs { BrowserTab, css, in_row, wait }
-import ./helpers { coached_history, hex_at, open_plaza, save_of, saved_in }
+import ./helpers { coached_history, hex_at, open_plaza, readouts, save_of, saved_in }
 import ./rules/control { Control }
 import ./rules/grid
 import ./rules/history { History }
@@ -102,4 +102,19 @@ test "after the twelfth run there's only a new plaza, which has to be confirmed"
   tab.click("Plant a new plaza")
   tab.click("Start again")
   expect tab.is_visible("Skate 1970") and saved_in(tab).tapes.is_empty() and saved_in(tab).seed == 2
+}
+
+test "a run can be watched to its end or left early, and neither ages the trees" {
+  set_time_limit(120s)
+  var history = coached_history(1)
+  history.add_run(List.filled(60, Control {}))
+  tab = open_map(history)
+  tab.click("Watch 1975")
+  wait(3s)
+  expect readouts(tab)[..3] == ["1975", "0/8", "1.00 s"]
+  wait(1s)
+  tab.click("Watch 1970")
+  expect readouts(tab)[0] == "1970"
+  tab.press("escape")
+  expect tab.is_visible("Skate 1980") and saved_in(tab).tapes.size == 2
 }

@@ -2,7 +2,7 @@
 import ./rules/history { History }
 import ./rules/pavement { Pavement }
 import ./rules/plaza
-import ./rules/run
+import ./rules/run { Run }
 
 pub fn time(ticks: Int) -> Text { "{run.seconds(ticks).to_fixed(2)} s" }
 pub fn in_kmh(meters_per_second: F64) -> F64 { meters_per_second * 3.6 }
@@ -12,16 +12,18 @@ pub fn damage(ground: Pavement) -> Text {
   if count == 0 { "No broken tiles" } else { count.with_noun("broken tile", "broken tiles") }
 }
 
-pub fn headline(history: History) -> Text { "{history.ground.year}: {state_of_plaza(history.runs.size)}" }
+pub fn headline(history: History) -> Text {
+  "{history.ground.year}: {state_of_plaza(history.runs.size)}"
+}
 
 table state_of_plaza(runs: Size) -> Str {
-  0..=1 => "the first ripples"
-  2..=3 => "the roots take hold"
-  4..=5 => "ripples become rollers"
-  6..=7 => "a skate park nobody built"
-  8..=9 => "ramps and rubble"
+  0..=1   => "the first ripples"
+  2..=3   => "the roots take hold"
+  4..=5   => "ripples become rollers"
+  6..=7   => "a skate park nobody built"
+  8..=9   => "ramps and rubble"
   10..=11 => "broken ridges"
-  else => "the trees have won"
+  else    => "the trees have won"
 }
 
 pub fn latest_result(history: History) -> Text {
@@ -34,4 +36,20 @@ pub fn latest_result(history: History) -> Text {
   opening = "You got round in {time(latest.ticks())} in {latest.year()}"
   if record.year() == latest.year() { return "{opening}. That's the record!" }
   "{opening}, {time(latest.ticks() - record.ticks())} behind your ghost of {record.year()}."
+}
+
+// Compares a run with the record, at the last gate that it reached.
+pub fn latest_split(attempt: Run, history: History) -> Text? {
+  (split, record) = (try attempt.splits.last(), try history.record())
+  gate = attempt.splits.size
+  gap = split - record.splits[gate - 1]
+  standing = if gap == 0 {
+    "level with"
+  } else if gap < 0 {
+    "{time(-gap)} ahead of"
+  } else {
+    "{time(gap)} behind"
+  }
+
+  "Gate {gate}: {standing} {record.year()}"
 }

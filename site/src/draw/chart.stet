@@ -1,4 +1,5 @@
 // The contour map, which shows one year's ground from straight above, under any years' lines.
+import browser
 import ../rules/contours { contours_of }
 import ../rules/curves { mix }
 import ../rules/grid { tile_count, tile_side }
@@ -11,7 +12,6 @@ import ./gates { draw_number }
 import ./mosaic { to_byte }
 import ./relief { light_on }
 import ./shapes { Pen, blank_sheet, disc, ink, label, line, paper }
-import browser
 
 const contour_color = "rgb(110 78 48 / 0.6)"
 const broken_color = "#7a3b22"
@@ -28,7 +28,10 @@ pub fn draw_chart(pen: Pen, ground: Pavement, runs: [Frozen<Run>], time: F64) {
   draw_landmarks(pen)
 
   in_order = runs.sorted_by(run => run.year() == ground.year)
-  for run in in_order { draw_line(pen, run, if run.year() == ground.year { 0.36 } else { 0.16 }) }
+  for run in in_order {
+    draw_line(pen, run, if run.year() == ground.year { 0.36 } else { 0.16 })
+  }
+
   for gate, place in plaza.gates { draw_number(pen, gate, place, 0.75, false) }
   for run in in_order {
     disc(pen, run.pose_after(time).place, 0.68, ink)
