@@ -41,13 +41,19 @@ body { background: #ecd5a7; }
 }
 .title > * { margin: 0; }
 .title h1 { font-size: clamp(2.2rem, 10vw, 3.3rem); font-weight: 700; line-height: 1; }
-.title h1 small { display: block; margin-bottom: 0.15em; color: inherit; font-size: 0.5em; font-style: italic; font-weight: 400; }
+.title h1 small { display: block; margin-bottom: 0.15em; color: inherit; font-size: 0.5em; font-style: italic; letter-spacing: 0; font-weight: 400; }
 .title button, .start { min-height: 3rem; }
 .title .start { flex: 1; }
 .start { padding-inline: 2rem; font-size: 1.1rem; }
 
 @media (orientation: portrait) {
   .title { inset: auto 0 0.75rem; translate: none; margin: auto; padding: 1.3rem; }
+}
+
+@media (max-height: 30rem) {
+  .title { gap: 0.55rem; padding: 0.9rem 1.2rem; font-size: 0.85rem; }
+  .title h1 { font-size: 1.6rem; }
+  .title .instructions { gap: 0.2rem; }
 }
 
 .menu { width: min(27rem, 100vw - 1.5rem); background: var(--paper); }
@@ -107,6 +113,23 @@ body { background: #ecd5a7; }
   font: 700 4.5rem / 7rem var(--font-sans);
   text-align: center;
   animation: pop 0.25s ease-out;
+}
+
+.pads { inset: auto 0 0; display: none; gap: 0.7rem; }
+.pad { width: 5rem; height: 5rem; font-size: 1.2rem; font-weight: 700; touch-action: none; }
+.pad svg { width: 2rem; height: 2rem; }
+.pad-crouch { width: 7.5rem; margin-left: auto; background: var(--crouch); }
+.pad[aria-pressed="true"] { background: var(--ink); color: var(--paper); }
+
+@media (pointer: coarse) {
+  .pads { display: flex; }
+  .stage { touch-action: none; }
+  .instructions .keys { display: none; }
+  .side-view { bottom: 5.8rem; height: 5rem; }
+}
+
+@media (pointer: coarse) and (orientation: landscape) {
+  .side-view { inset: auto 8.3rem 0 11.5rem; width: auto; max-width: 32rem; }
 }
 
 @keyframes pop { from { opacity: 0; scale: 1.4; } }

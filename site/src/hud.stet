@@ -7,6 +7,7 @@ import ./game
 import ./rules/coach
 import ./rules/plaza
 import ./rules/run { Run, tick_at }
+import ./touch { TouchPads }
 import ./words
 
 pub view Hud() {
@@ -23,6 +24,7 @@ pub view Hud() {
       <p class="split-time panel">{split}</p>
     }
     <SideView/>
+    <TouchPads/>
     if game.phase == :skating {
       <button class="pause panel" aria-label="Pause" on.click={game.pause()}>
         <Icon name={icons.pause}/>

@@ -69,7 +69,8 @@ fn draw_contours(pen: Pen, ground: Pavement) {
       pen.line_to(segment.to.x, segment.to.y)
     }
 
-    pen.line_width = width
+    // On a small screen, a finer line would break up.
+    pen.line_width = width * max(800.0 / F64(max(pen.canvas.client_width, 1)), 1.0)
     pen.stroke()
   }
 }

@@ -25,13 +25,17 @@ pub fn draw_guide(pen: Pen, rider: Rider, ground: Pavement) {
   }
 }
 
+const arrow_outline: List<(F64, F64)> = [
+  (4.6, 0.0), (3.7, 0.55), (3.7, 0.2), (2.7, 0.2), (2.7, -0.2), (3.7, -0.2), (3.7, -0.55), (4.6, 0.0),
+]
+
 pub fn draw_compass(pen: Pen, rider: Rider, gate: Vector, ground: Pavement) {
   if rider.place.distance_to(gate) < 6.0 { return }
   out = Vector.at_angle((gate - rider.place).angle())
-  side = out.turned_right() * 0.55
-  corners: List<Vector> = [out * 4.2, out * 3.1 + side, out * 3.4, out * 3.1 - side, out * 4.2]
   height = ground.meters_at(rider.place + out * 3.6)
-  arrow = corners.map(corner => camera.project(rider.place + corner, height))
+  arrow = arrow_outline.map(((along, aside)) => {
+    camera.project(rider.place + out * along + out.turned_right() * aside, height)
+  })
   polygon(pen, arrow, colors.gate)
   line(pen, arrow, ink, 0.05)
 }
