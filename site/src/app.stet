@@ -4,7 +4,9 @@ import ./game
 import ./hud { Hud, ReplayHud }
 import ./input
 import ./menus { PauseMenu, Title }
+import ./options
 import ./review { Review }
+import ./sound { Sound }
 import ./stage { Stage }
 
 view Page() {
@@ -18,6 +20,7 @@ view Page() {
       :watching(index) => <ReplayHud run={game.history.runs[index]}/>
     }
     if game.phase == :paused { <PauseMenu/> }
+    if options.has_sound and game.phase is :skating | :aging { <Sound/> }
     <dialog.ConfirmDialog/>
   </main>
 }

@@ -1,5 +1,5 @@
 import test_tabs { becomes_true, css, wait }
-import ./helpers { follow_cues, hex_at, open_plaza, readouts }
+import ./helpers { coached_history, follow_cues, hex_at, open_plaza, readouts, save_of }
 
 with test_tabs
 
@@ -59,4 +59,21 @@ test "a player who follows the cues keeps going, and one who doesn't is told tha
   expect hex_at(tab, ".side-view canvas", 82.0, 56.0) == "#ffb020"
   follow_cues(tab, 25s)
   expect readouts(tab)[1] == "5/8" and not tab.is_visible("Out of speed.")
+}
+
+test "the switches are remembered" {
+  set_time_limit(120s)
+  tab = open_plaza()
+  tab.click("Steer for me")
+  tab.click("Sound")
+  tab.reload()
+  expect tab.is_checked("Steer for me") and not tab.is_checked("Sound")
+}
+
+test "clicking and typing at random breaks nothing" {
+  set_time_limit(240s)
+  tab = open_plaza(save: save_of(coached_history(2)))
+  tab.set_frame_rate(2)
+  tab.click("See the map")
+  tab.run_random_steps(40)
 }

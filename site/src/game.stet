@@ -1,6 +1,7 @@
 // The state of play, and all that changes it.
 import storage
 import ./input
+import ./options
 import ./rules/coach
 import ./rules/control { Control }
 import ./rules/history { History, years_between_runs }
@@ -22,7 +23,6 @@ live save = storage.slot("plaza", Saved {}, on.outside_change: follow_other_tab(
 pub var history = @save.value.replay()
 pub var phase = Phase.title
 pub var attempt = Run(@history.ground)
-pub var is_steered = false
 pub var hidden_years = Set<Int>()
 
 // A run that's being watched has only the ghosts that came before it.
@@ -43,11 +43,11 @@ live aging_year = {
 
 pub live aging_ground = @history.ground_in(@aging_year)
 
-pub fn set_steered(is_on: Bool) { @is_steered = is_on }
-
 pub fn start_run() {
   if @history.is_complete() { return }
-  input.release_all()
+
+  // A finger that was on a pad when the last run ended has never been heard to lift.
+  if @phase != :skating { input.release_all() }
   @attempt = Run(@history.ground)
   @phase = :skating
   @clock = -countdown_seconds
@@ -118,7 +118,7 @@ fn skate() {
 
 // The player's own steering overrules the coach's.
 fn steering() -> control.Steering {
-  if @is_steered and input.steering() == :straight {
+  if options.is_steered and input.steering() == :straight {
     coach.steering(@attempt)
   } else {
     input.steering()

@@ -1,5 +1,6 @@
 import widgets/dialog
 import ./game
+import ./options { Options }
 
 pub view Title() {
   <section class="title panel">
@@ -73,18 +74,4 @@ view Instructions() {
       <span class="keys"><kbd>"←"</kbd>" "<kbd>"→"</kbd></span>
     </li>
   </ul>
-}
-
-pub view Options() {
-  <div class="row options">
-    <label>
-      <input
-        type="checkbox"
-        role="switch"
-        checked={game.is_steered}
-        on.change={game.set_steered(checked)}
-      />
-      "Steer for me"
-    </label>
-  </div>
 }

@@ -5,7 +5,8 @@ import extra/data_table
 import ./contour_map { ContourMap }
 import ./draw/colors { color_of }
 import ./game
-import ./menus { Options, StartButton }
+import ./menus { StartButton }
+import ./options { Options }
 import ./rules/plaza
 import ./rules/run { Run }
 import ./words

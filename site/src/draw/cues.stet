@@ -26,7 +26,8 @@ pub fn draw_guide(pen: Pen, rider: Rider, ground: Pavement) {
 }
 
 const arrow_outline: List<(F64, F64)> = [
-  (4.6, 0.0), (3.7, 0.55), (3.7, 0.2), (2.7, 0.2), (2.7, -0.2), (3.7, -0.2), (3.7, -0.55), (4.6, 0.0),
+  (4.6, 0.0), (3.7, 0.55), (3.7, 0.2), (2.7, 0.2), (2.7, -0.2), (3.7, -0.2), (3.7, -0.55),
+  (4.6, 0.0),
 ]
 
 pub fn draw_compass(pen: Pen, rider: Rider, gate: Vector, ground: Pavement) {
@@ -36,6 +37,7 @@ pub fn draw_compass(pen: Pen, rider: Rider, gate: Vector, ground: Pavement) {
   arrow = arrow_outline.map(((along, aside)) => {
     camera.project(rider.place + out * along + out.turned_right() * aside, height)
   })
+
   polygon(pen, arrow, colors.gate)
   line(pen, arrow, ink, 0.05)
 }
