@@ -17,6 +17,13 @@ pub type History {
   // The trees age five years after each run, and each run is on the pavement of its own year.
   claim @ground.year == first_year + 5 * @runs.size
   claim every i, run in @runs { run.ground.year == first_year + 5 * i }
+  // A ghost's ground is today's, less just what the roots have lifted since its year.
+  claim every run in @runs {
+    every tile in 0..tile_count {
+      run.ground.heights[tile]
+        == @ground.heights[tile] - (@ground.year - run.ground.year) * @ground.lifts[tile]
+    }
+  }
   // No tile that was broken under an earlier skater is whole today.
   claim every run in @runs {
     every tile in 0..tile_count {

@@ -64,7 +64,11 @@ fn strain(heights: [Int], tile: Tile) -> Int {
 }
 
 pub fn Pavement.after(self, years: Size) -> Pavement {
-  claim result.year == @year + years
+  claim result.year == @year + years and result.lifts == @lifts
+  claim every tile in 0..tile_count {
+    result.heights[tile] == @heights[tile] + years * @lifts[tile]
+  }
+
   claim every tile in 0..tile_count {
     if @broken[tile] { result.broken[tile] }
   }

@@ -74,3 +74,20 @@ test "a curb or a trunk turns a skater back, and takes most of their speed" {
   after = ride(Rider { place, heading: 0.0, energy: 2 * meter }, level, 90, _ => false)
   expect after.place.x < place.x and after.energy < meter / 2
 }
+
+test "a skater stays on the plaza, and covers no more ground than their speed allows" (
+  moves: List<(Control, u8)>,
+) {
+  var rider = eastbound(66.0, 3 * meter)
+  for (control, ticks) in moves {
+    for _ in 0..ticks % 32 {
+      next = rider.after_tick(control, rollers)
+      expect 0.0 < next.place.x < grid.width and 0.0 < next.place.y < grid.depth
+
+      // The tick's pump comes before its roll, and gravity adds under a millimeter to that.
+      speed = speed_of(max(rider.energy + next.pumped, 0))
+      expect rider.place.distance_to(next.place) < speed / 60.0 + 0.001
+      rider = next
+    }
+  }
+}

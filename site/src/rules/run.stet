@@ -40,10 +40,18 @@ pub fn Run.new(ground: Frozen<Pavement>) -> Run {
 }
 
 pub fn Run.replayed(ground: Frozen<Pavement>, controls: [Control]) -> Run {
-  claim result.ground == ground
+  claim result.ground == ground and result.controls.size <= controls.size
+  claim result.controls == controls[..result.controls.size]
+  claim result.is_over() or result.controls.size == controls.size
 
   var run = Run(ground)
-  for control in controls { run.advance(control) }
+  for tick, control in controls {
+    invariant run.controls.size <= tick and run.controls == controls[..run.controls.size]
+    invariant run.is_over() or run.controls.size == tick
+
+    run.advance(control)
+  }
+
   run
 }
 
