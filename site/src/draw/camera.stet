@@ -26,10 +26,12 @@ pub fn ring(center: Vector, radius: F64, ground: Pavement) -> List<Vector> {
 // `scale` is in CSS pixels for each meter.
 pub data Camera { center: Vector, scale: F64 }
 
+// On a tall screen the whole plaza would be tiny, so there its ends are left out.
 pub fn Camera.overview(screen: Vector) -> Camera {
+  fitting = min(screen.x / (grid.width + 4.0), screen.y / (grid.depth * tilt + 8.0))
   Camera {
     center: project(Vector(grid.width, grid.depth) / 2.0, 2.0),
-    scale: min(screen.x / (grid.width + 4.0), screen.y / (grid.depth * tilt + 8.0)),
+    scale: max(fitting, screen.y / 60.0),
   }
 }
 
