@@ -46,6 +46,8 @@ body { background: #ecd5a7; }
 .title .start { flex: 1; }
 .start { padding-inline: 2rem; font-size: 1.1rem; }
 
+.caption { position: fixed; top: 0.9rem; right: 0.9rem; margin: 0; padding: 0.2rem 0.9rem; font: italic 1rem var(--font-heading); }
+
 @media (orientation: portrait) {
   .title { inset: auto 0 0.75rem; translate: none; margin: auto; padding: 1.3rem; }
 }

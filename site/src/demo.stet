@@ -3,11 +3,13 @@ import ./rules/coach
 import ./rules/pavement { Pavement }
 import ./rules/run { Run, seconds }
 
+pub const demo_year = 2005
+
 pub data Demo { star: Run, ghosts: List<Frozen<Run>> }
 
 pub fn Demo.new(first_ground: Pavement) -> Demo {
   Demo {
-    star: coach.skate(Frozen.of(first_ground.after(35))),
+    star: coach.skate(Frozen.of(first_ground.after(demo_year - first_ground.year))),
     ghosts: [10, 20].map(years => Frozen.of(coach.skate(Frozen.of(first_ground.after(years))))),
   }
 }

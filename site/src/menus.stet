@@ -1,4 +1,5 @@
 import widgets/dialog
+import ./demo { demo_year }
 import ./game
 import ./options { Options }
 
@@ -17,6 +18,7 @@ pub view Title() {
     </div>
     <Options/>
   </section>
+  <p class="caption panel">"A glimpse of {demo_year}"</p>
 }
 
 pub view StartButton() {
@@ -52,6 +54,7 @@ pub view PauseMenu() {
         "End the run here"
       </button>
     </div>
+    <small class="muted">"A run that you end still counts, and five years go by."</small>
     <Options/>
   </dialog.Dialog>
 }

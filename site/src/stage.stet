@@ -13,6 +13,9 @@ import ./rules/vector { Vector }
 // A longer gap between frames, as after a hidden tab, counts as only this many milliseconds.
 const longest_frame = 125.0
 
+live first_ground = game.history.ground_in(first_year)
+live preview = Demo(@first_ground)
+
 pub view Stage() {
   <canvas
     class="stage"
@@ -26,10 +29,9 @@ type Projector { pen: Pen, studio: Studio, lens: Camera, age: F64 = 0.0 }
 
 fn animate(canvas: HTMLCanvasElement) {
   pen = canvas.get_context("2d", alpha: false) else return
-  demo = Demo(game.history.ground_in(first_year))
   is_calm = Window.matches_media("(prefers-reduced-motion: reduce)")
   lens = Camera.overview(shapes.fit_to_screen(pen))
-  var projector = Projector { pen, studio: Studio(demo.star.ground), lens }
+  var projector = Projector { pen, studio: Studio(@preview.star.ground), lens }
   var last_frame = await Window.next_frame()
   loop {
     now = await Window.next_frame()
@@ -37,8 +39,11 @@ fn animate(canvas: HTMLCanvasElement) {
     last_frame = now
     game.pass_time(seconds)
     shown = match game.phase {
-      :title =>
-        Scene.of_run(demo.star, demo.ghosts, demo.time_at(if is_calm { 0.0 } else { game.clock }))
+      :title => Scene.of_run(
+        @preview.star,
+        @preview.ghosts,
+        @preview.time_at(if is_calm { 0.0 } else { game.clock }),
+      )
       :skating | :paused => Scene.of_run(game.attempt, game.ghosts, game.clock)
       :aging => Scene { ground: game.aging_ground }
       :watching(index) => Scene.of_run(game.history.runs[index], game.ghosts, game.clock)
