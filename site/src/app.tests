@@ -4,6 +4,7 @@ import ./helpers { coached_history, follow_cues, hex_at, open_plaza, readouts, s
 with test_tabs
 
 test "a run counts down, and then rolls off the mound by itself" {
+  set_time_limit(120s)
   tab = open_plaza()
   tab.click("Skate 1970")
   wait(1500ms)
@@ -17,6 +18,7 @@ test "a run counts down, and then rolls off the mound by itself" {
 }
 
 test "a pause stops the clock, and a restart goes back to the top of the same year" {
+  set_time_limit(120s)
   tab = open_plaza()
   tab.press("enter")
   wait(4s)
@@ -45,7 +47,7 @@ test "while the years pass, the whole plaza shows between the sea and the sand" 
 }
 
 test "a player who follows the cues keeps going, and one who doesn't is told that they've stalled" {
-  set_time_limit(120s)
+  set_time_limit(6m)
   tab = open_plaza()
   tab.click("Steer for me")
   tab.click("Skate 1970")

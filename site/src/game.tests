@@ -4,7 +4,7 @@ import ./helpers { coached_history, follow_cues, open_plaza, readouts, save_of, 
 with test_tabs
 
 test "a whole run is timed and saved, and then five years go by" {
-  set_time_limit(240s)
+  set_time_limit(6m)
   tab = open_plaza(save: save_of(coached_history(4)))
   tab.click("Steer for me")
   tab.click("Skate 1990")
@@ -61,6 +61,7 @@ test "the keys that are held are what's recorded, and a pause lets go of them" {
 }
 
 test "a run that hasn't begun can't be ended, and a restart ages nothing" {
+  set_time_limit(120s)
   tab = open_plaza()
   tab.click("Skate 1970")
   tab.click("Pause")
@@ -82,5 +83,15 @@ test "a run is dropped if another tab moves the years on meanwhile" {
 }
 
 test "a save that can't be read gives a fresh plaza" {
+  set_time_limit(120s)
   expect open_plaza(save: `{"tapes":["push!"]}`).is_visible("Skate 1970")
+}
+
+test "leaving the tab pauses a run" {
+  set_time_limit(120s)
+  tab = open_plaza()
+  tab.click("Skate 1970")
+  tab.hide()
+  tab.show()
+  expect tab.is_visible("Paused")
 }

@@ -40,6 +40,7 @@ fn figures_of(run: Run) -> Text {
 fn time_of(run: Run) -> Text { "{(F64(run.controls.size) / 60.0).to_fixed(2)} s" }
 
 test "the table has each run's figures, and a short run that missed gates isn't the record" {
+  set_time_limit(120s)
   history = three_runs()
   tab = open_map(history)
   expect tab.texts(css("hgroup > *"))
@@ -55,6 +56,7 @@ test "the table has each run's figures, and a short run that missed gates isn't 
 }
 
 test "the map draws each line where its run went, and a dot where it had got to" {
+  set_time_limit(120s)
   history = three_runs()
   tab = open_map(history)
   place = history.runs[2].poses[420].place

@@ -25,6 +25,9 @@ test "the skater and a ghost are each drawn where they have got to, unless the g
   seconds = readouts(tab)[2].cut(' ').0.to_float() else panic("the time is a number")
   tick = (seconds * 60.0).round().to_int_clamped()
   coasting = Run.replayed(history.ground, List.filled(tick, Control {}))
+  gap = F64(coasting.splits[0] - history.runs[0].splits[0]) / 60.0
+  expect tab.texts(css(".split-time")) == ["Gate 1: {gap.to_fixed(2)} s behind 1970"]
+
   screen = Vector(640.0, 480.0)
   lens = Camera.following(coasting.rider(), screen)
   living = lens.to_screen(chest_of(coasting, tick), screen)
