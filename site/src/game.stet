@@ -38,7 +38,7 @@ live aging_year = {
   latest = @history.runs.last()?.year() else @history.ground.year
   passed =
     ((@clock - seconds_before_aging) / seconds_per_year).to_int_clamped(0, years_between_runs)
-  if @phase == :aging { latest + passed } else { latest }
+  min(latest + passed, @history.ground.year)
 }
 
 pub live aging_ground = @history.ground_in(@aging_year)

@@ -120,3 +120,14 @@ test "a run can be watched to its end or left early, and neither ages the trees"
   tab.press("escape")
   expect tab.is_visible("Skate 1980") and saved_in(tab).tapes.size == 2
 }
+
+test "a heavy contour crosses the mound where it's a meter high" {
+  set_time_limit(120s)
+  tab = open_map(coached_history(1))
+  scale = tab.bounding_box(css("#chart")).width / 72.0
+
+  // The mound is 1.7 m high at (4, 9). It's down to 1 m some 3.52 m north, and to 0.85 m at 4 m.
+  on_line = tab.color_at(css("#chart"), 4.0 * scale, 5.48 * scale)
+  between_lines = tab.color_at(css("#chart"), 4.0 * scale, 5.0 * scale)
+  expect on_line.r < between_lines.r - 50
+}

@@ -1,4 +1,5 @@
 // The canvas that fills the window, and the loop that moves the game on and draws it.
+import browser
 import ./demo { Demo }
 import ./draw/camera { Camera }
 import ./draw/scene { Scene }
@@ -6,8 +7,6 @@ import ./draw/shapes { Pen }
 import ./draw/studio { Studio }
 import ./game
 import ./rules/plaza { first_year }
-
-import browser
 import ./rules/vector { Vector }
 
 // A longer gap between frames, as after a hidden tab, counts as only this many milliseconds.
