@@ -36,9 +36,9 @@ The proofs are about calls that return, and don't rule out a panic.
 
 **After each run the trees age five years, and each ghost replays against the pavement of its own year.** It's proved that a plaza's runs are five years apart, that a ghost's ground is today's less just what the roots have lifted since, and that each of its poses follows from the one before, by its recorded control and on that ground. Adding a run changes no earlier one. Saving and loading the controls is only tested.
 
-It's also proved that a gate counts only if the skater was inside it, and after the one before.
+It's also proved that a gate counts only if the skater was inside it, and after the one before. Measuring who is inside is only tested.
 
-**Nothing that the page shows is proved.** Page tests play it by keys and touch, and read back the readouts, the table, and pixels of the skater, a ghost, the side view and the map. Ordinary tests cover the contours, the shading, the splits and each pump's worth, and check that eight plazas can be finished in every year. The sound's code runs in the page tests, but no test hears it.
+**Nothing that the page shows is proved.** Page tests play it by keys and touch, and read back the readouts, the table, and pixels of the skater, a ghost, the cues, the side view and the map. Ordinary tests cover the contours, the shading, the splits and each pump's worth, and check that eight plazas can be finished in every year. The sound's code runs in the page tests, but no test hears it.
 
 ## The code
 
