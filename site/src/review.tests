@@ -55,6 +55,28 @@ test "the table has each run's figures, and a short run that missed gates isn't 
   expect tab.texts(css(".year-box")) == ["1975", "1970", "1980"]
 }
 
+const earlier_save: [u8] = embed "rules/earlier_saves/twelve_runs.json"
+
+test "a browser replays an earlier save to the same times, speeds and lines" {
+  set_time_limit(120s)
+  tab = open_plaza(save: earlier_save.utf8())
+  tab.click("See the map")
+  expect tab.texts(css("tbody tr")) == [
+    "2025 29.72 s 26.7 166 m",
+    "2020 27.60 s 28.0 168 m",
+    "2015 27.03 s 28.0 169 m",
+    "2010 26.38 s 29.6 169 m",
+    "2005 25.97 s 30.8 169 m",
+    "2000 25.90 s 30.3 170 m",
+    "1995 26.10 s 29.8 170 m",
+    "1990 26.47 s 29.0 169 m",
+    "1985 27.13 s 27.6 168 m",
+    "1980 28.12 s 26.3 167 m",
+    "1975 29.65 s 24.5 165 m",
+    "1970 31.98 s 21.8 164 m",
+  ]
+}
+
 test "the map draws each line where its run went, and a dot where it had got to" {
   set_time_limit(120s)
   history = three_runs()
