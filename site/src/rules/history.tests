@@ -27,3 +27,25 @@ test "the record is the quickest run that reached every gate" {
   expect history.runs[2].ticks() < history.runs[1].ticks()
   expect history.record()?.year() == 1980
 }
+
+// This finds the neighbors by itself, and shares no code with the pavement.
+fn spread_round(column: Int, row: Int, heights: [Int]) -> Int {
+  around = [(column - 1, row), (column + 1, row), (column, row - 1), (column, row + 1)]
+    .filter(((x, y)) => 0 <= x < 144 and 0 <= y < 84)
+    .map(((x, y)) => heights[y * 144 + x])
+    .sorted()
+  around[around.size - 1] - around[0]
+}
+
+test "in each year of a plaza, just the tiles whose neighbors have differed by over 40 cm are broken" {
+  var history = History(each(1, 2)), broken = List.filled(144 * 84, false)
+  for _ in 0..12 { history.add_run([]) }
+  for year in 1970..=2030 {
+    ground = history.ground_in(year)
+    for tile in 0..broken.size {
+      if spread_round(tile % 144, tile / 144, ground.heights) > 400_000 { broken[tile] = true }
+    }
+
+    expect ground.broken == broken
+  }
+}

@@ -17,18 +17,42 @@ pub fn from_meters(meters: F64) -> Int {
 
 // `lifts` has how far the roots raise each tile in a year.
 pub type Pavement {
+  pub readonly laid_in: Int,
   pub readonly year: Int,
   pub readonly heights: List<Int>,
   pub readonly lifts: List<u32>,
   pub readonly broken: List<Bool>,
 }
   claim @heights.size == tile_count and @lifts.size == tile_count and @broken.size == tile_count
+  claim @laid_in <= @year
+  // A tile is broken exactly if its neighbors have differed beyond the limit after some year.
+  claim every tile in 0..tile_count {
+    @broken[tile] == has_been_beyond_limit(@heights, @lifts, @year - @laid_in, tile)
+  }
+
+spec fn has_been_beyond_limit(heights: [Int], lifts: [u32], age: Int, tile: Tile) -> Bool {
+  require heights.size == tile_count and lifts.size == tile_count
+
+  any years_ago in 0..age { was_beyond_limit(heights, lifts, years_ago, tile) }
+}
+
+// The limit is written out here, so that the claims don't follow a slip in `break_limit`.
+spec fn was_beyond_limit(heights: [Int], lifts: [u32], years_ago: Int, tile: Tile) -> Bool {
+  require heights.size == tile_count and lifts.size == tile_count
+
+  any a in grid.neighbors(tile) {
+    any b in grid.neighbors(tile) {
+      (heights[a] - years_ago * lifts[a]) - (heights[b] - years_ago * lifts[b]) > 400_000
+    }
+  }
+}
 
 pub fn Pavement.laid(year: Int, height: fn(Vector) -> F64, lift: fn(Vector) -> F64) -> Pavement {
-  claim result.year == year
+  claim result.year == year and result.laid_in == year
   claim every tile in 0..tile_count { not result.broken[tile] }
 
   Pavement {
+    laid_in: year,
     year,
     heights: List.filled_by(tile_count, tile => from_meters(height(grid.center(tile)))),
     lifts: List.filled_by(tile_count, tile => u32(from_meters(lift(grid.center(tile))))),
@@ -44,7 +68,7 @@ spec fn neighbors_differ_beyond_limit(pavement: Pavement, tile: Tile) -> Bool {
 
 // Nothing else changes a pavement once it's laid.
 pub fn Pavement.age_one_year(edit self) {
-  claim @year == old @year + 1 and @lifts == old @lifts
+  claim @year == old @year + 1 and @lifts == old @lifts and @laid_in == old @laid_in
   claim every tile in 0..tile_count { @heights[tile] == old @heights[tile] + @lifts[tile] }
   claim every tile in 0..tile_count {
     @broken[tile] == (old @broken[tile] or neighbors_differ_beyond_limit(self, tile))
@@ -64,7 +88,7 @@ fn strain(heights: [Int], tile: Tile) -> Int {
 }
 
 pub fn Pavement.after(self, years: Size) -> Pavement {
-  claim result.year == @year + years and result.lifts == @lifts
+  claim result.year == @year + years and result.lifts == @lifts and result.laid_in == @laid_in
   claim every tile in 0..tile_count {
     result.heights[tile] == @heights[tile] + years * @lifts[tile]
   }
