@@ -30,8 +30,15 @@ pub type History {
       if run.ground.broken[tile] { @ground.broken[tile] }
     }
   }
+  // Every pavement here was laid together, over the same roots.
+  claim every run in @runs {
+    run.ground.laid_in == @ground.laid_in and run.ground.lifts == @ground.lifts
+  }
 
 pub fn History.new(seed: u32) -> History {
+  claim result.seed == seed and result.runs.is_empty()
+  claim result.ground == Frozen.of(plaza.first_pavement(seed))
+
   History { seed, ground: Frozen.of(plaza.first_pavement(seed)) }
 }
 
@@ -41,6 +48,8 @@ pub fn History.add_run(edit self, controls: [Control]) {
   claim @runs.size == old @runs.size + 1
   claim every i, earlier in old @runs { identical(@runs[i], earlier) }
   claim @runs[@runs.size - 1].ground == old @ground
+  claim @runs[@runs.size - 1].follows(controls)
+  claim @seed == old @seed
 
   @runs.push(Frozen.of(Run.replayed(@ground, controls)))
   @ground = Frozen.of(@ground.after(years_between_runs))
@@ -56,7 +65,10 @@ pub fn History.record(self) -> Frozen<Run>? {
 // Returns the pavement as it was in a year from the first to the present.
 pub fn History.ground_in(self, year: Int) -> Frozen<Pavement> {
   require first_year <= year <= @ground.year
-  claim result.year == year
+  claim result.year == year and result.laid_in == @ground.laid_in and result.lifts == @ground.lifts
+  claim every tile in 0..tile_count {
+    result.heights[tile] == @ground.heights[tile] - (@ground.year - year) * @ground.lifts[tile]
+  }
 
   run = @runs.get((year - first_year) / years_between_runs) else return @ground
   if run.year() == year { run.ground } else { Frozen.of(run.ground.after(year - run.year())) }

@@ -39,10 +39,15 @@ pub fn Run.new(ground: Frozen<Pavement>) -> Run {
   Run { ground, poses: [Rider { place: plaza.start, heading: plaza.start_heading }] }
 }
 
+// The run took these controls in order, and left out only those that came after it was over.
+pub spec fn Run.follows(self, controls: [Control]) -> Bool {
+  @controls.size <= controls.size
+    and @controls == controls[..@controls.size]
+    and (@is_over() or @controls.size == controls.size)
+}
+
 pub fn Run.replayed(ground: Frozen<Pavement>, controls: [Control]) -> Run {
-  claim result.ground == ground and result.controls.size <= controls.size
-  claim result.controls == controls[..result.controls.size]
-  claim result.is_over() or result.controls.size == controls.size
+  claim result.ground == ground and result.follows(controls)
 
   var run = Run(ground)
   for tick, control in controls {
