@@ -59,6 +59,17 @@ pub fn History.is_complete(self) -> Bool { @runs.size == runs_per_plaza }
 
 // Only a run that reached every gate can hold the record, and a tie doesn't take it.
 pub fn History.record(self) -> Frozen<Run>? {
+  claim (result is none) == every run in @runs { run.splits.size < 8 }
+  claim if result is some(best) {
+    best.splits.size == 8 and any run in @runs { identical(run, best) }
+  }
+
+  claim if result is some(best) {
+    every run in @runs {
+      if run.splits.size == 8 { (best.ticks(), best.year()) <= (run.ticks(), run.year()) }
+    }
+  }
+
   @runs.filter(run => run.is_complete()).min_by(run => run.ticks())
 }
 

@@ -17,7 +17,7 @@ pub type Run {
 }
   claim @poses.size == @controls.size + 1 and @controls.size <= time_limit
   // A run starts from rest, and each pose follows from the one before on this run's own pavement.
-  claim @poses[0].energy == 0
+  claim @poses[0].energy == 0 and identical(@poses[0].place, plaza.start)
   claim every tick, control in @controls {
     identical(@poses[tick + 1], @poses[tick].after_tick(control, @ground))
   }
@@ -30,6 +30,8 @@ pub type Run {
     tick < @poses.size and is_in_gate(@poses[tick].place, gates[gate])
   }
   claim every gate in 1..@splits.size { @splits[gate - 1] < @splits[gate] }
+  // The clock stops at the last gate.
+  claim if @splits.size == gates.size { @splits[gates.size - 1] == @controls.size }
 
 fn is_in_gate(place: Vector, gate: Vector) -> Bool { place.distance_to(gate) <= gate_radius }
 
@@ -67,6 +69,12 @@ pub fn Run.advance(edit self, control: Control) {
     identical(self, old self)
   } else {
     @controls == old @controls + [control]
+  }
+
+  // The next gate counts as soon as the skater is inside it.
+  claim if not old @is_over() {
+    reached = is_in_gate(@rider().place, gates[old @splits.size])
+    @splits == (if reached { old @splits + [@ticks()] } else { old @splits })
   }
 
   if @is_over() { return }
