@@ -9,7 +9,13 @@ pub const upright = 10
 pub type Stance = Int where 0 <= it <= upright
 
 // The speed is in meters a second.
-pub fn speed_of(energy: Int) -> F64 { (2.0 * gravity * to_meters(energy)).sqrt() }
+pub fn speed_of(energy: Int) -> F64 {
+  claim if 0 <= energy <= 1_000_000_000 {
+    result >= 0.0 and (result * result - 19.62e-6 * F64(energy)).abs() <= 1e-9
+  }
+
+  (2.0 * gravity * to_meters(energy)).sqrt()
+}
 
 // Legs can make no more of a bend than this, however sharp it is.
 const sharpest_bend = 250_000

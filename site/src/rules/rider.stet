@@ -34,11 +34,21 @@ pub spec fn earned_its_speed(before: Rider, after: Rider, ground: Pavement) -> B
   drop = ground.height_at(before.place) - ground.height_at(after.place)
   bend = ground.bend_at(before.place, before.heading)
   allowance = if is_well_timed(before.stance, after.stance, bend) { strongest_pump } else { 0 }
-  after.energy <= before.energy + drop + allowance
+  after.pumped <= allowance and after.energy <= before.energy + drop + allowance
+}
+
+// A skater stays put, or else goes along their heading just as far as their speed carries them.
+// That's their speed after the tick's pump, which comes before its roll.
+pub spec fn earned_its_distance(before: Rider, after: Rider, ground: Pavement) -> Bool {
+  energy = Size.of(max(before.energy + after.pumped, 0)) else return false
+  meters = meters_in_a_tick(speed_of(energy), ground.slope_at(before.place, after.heading))
+  identical(after.place, before.place)
+    or identical(after.place, before.place + Vector.at_angle(after.heading) * meters)
 }
 
 pub fn Rider.after_tick(self, control: Control, ground: Pavement) -> Rider {
   claim earned_its_speed(self, result, ground)
+  claim earned_its_distance(self, result, ground)
   claim result.stance == (@stance + (if control.is_crouching { -1 } else { 1 })).clamp(0, upright)
 
   var rider = self
@@ -64,7 +74,7 @@ fn Rider.carve(edit self, steering: F64, ground: Pavement) {
 
 fn Rider.roll(edit self, ground: Pavement) {
   slope = ground.slope_at(@place, @heading)
-  meters = max(@speed() - 0.5 * gravity * slope * tick, 0.0) * tick
+  meters = meters_in_a_tick(@speed(), slope)
   target = @ahead(meters)
   if obstacle_at(target) is some(facing) { return @glance_off(facing) }
 
@@ -79,6 +89,15 @@ fn Rider.roll(edit self, ground: Pavement) {
     // A skater who stalls on a climb rolls back down it.
     if slope > 0.03 { @heading += pi }
   }
+}
+
+fn meters_in_a_tick(speed: F64, slope: F64) -> F64 {
+  // That's a sixtieth of the speed, give or take 1.4 mm for gravity on a slope of one in one.
+  claim if 0.0 <= speed <= 1000.0 and slope.abs() <= 10_000.0 {
+    result >= 0.0 and (result - speed / 60.0).abs() <= 0.0014 * slope.abs() + 1e-9
+  }
+
+  max(speed - 0.5 * gravity * slope * tick, 0.0) * tick
 }
 
 // If a curb or a trunk is at this place, returns the angle that its side faces.

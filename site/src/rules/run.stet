@@ -3,7 +3,7 @@
 import ./control { Control }
 import ./pavement { Pavement }
 import ./plaza { gate_radius, gates }
-import ./rider { Rider, earned_its_speed, ticks_per_second }
+import ./rider { Rider, earned_its_distance, earned_its_speed, ticks_per_second }
 import ./vector { Vector }
 
 pub const time_limit = 120 * ticks_per_second
@@ -23,6 +23,9 @@ pub type Run {
   }
   claim every tick in 0..@controls.size {
     earned_its_speed(@poses[tick], @poses[tick + 1], @ground)
+  }
+  claim every tick in 0..@controls.size {
+    earned_its_distance(@poses[tick], @poses[tick + 1], @ground)
   }
   // A gate counts only if the skater was in it, and after the one before.
   claim @splits.size <= gates.size

@@ -33,3 +33,24 @@ test "a run on level ground goes nowhere, stalls, and is over after two minutes"
   expect run.is_over() and not run.is_complete() and run.has_stalled()
   expect (seconds(run.ticks()), run.distance(), run.top_speed()) == (120.0, 0.0, 0.0)
 }
+
+test "on whole tiles and broken ones, in every year, each step is as long as its speed allows" {
+  var ground = plaza.first_pavement(each(1, 2)), steps_on_rubble = 0
+  for _ in 0..12 {
+    run = coach.skate(Frozen.of(ground))
+    for tick in 0..run.ticks() {
+      (before, after) = (run.poses[tick], run.poses[tick + 1])
+      step = (after.place.x - before.place.x).hypot(after.place.y - before.place.y)
+      if step == 0.0 { continue }
+
+      // Gravity makes under a millimeter's difference in a tick.
+      speed = (19.62e-6 * F64(max(before.energy + after.pumped, 0))).sqrt()
+      expect (step - speed / 60.0).abs() < 0.001
+      if ground.is_broken_at(before.place) { steps_on_rubble += 1 }
+    }
+
+    ground = ground.after(5)
+  }
+
+  expect steps_on_rubble > 100
+}
