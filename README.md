@@ -20,6 +20,7 @@ It's a web page that draws on a 2D canvas, written in Stet. Stet's pages are exp
 
 A touch screen gets three pads. The dots ahead of the board and the side view are amber where you should crouch, and teal where you should stand. What each pump gained or lost floats up in km/h. With **Steer for me**, you only have to pump. Broken tiles show red earth, and slow you down.
 
+- A pump works even from a dead stop, and that's the way out of a stall. Standing up once in a deep dip gives about 8 km/h, and crouching on a crest starts you too. On level ground a pump gives nothing.
 - A run ends at the eighth gate, after two minutes, or when you choose **End the run here**. Each of those ages the trees. A restart doesn't.
 - Only a run that reached every gate can hold the record.
 - On the map you can slide through the years, see where each skater was at any moment, hide a line and its ghost, and watch a run again.

@@ -10,6 +10,7 @@ pub type Stance = Int where 0 <= it <= upright
 
 // The speed is in meters a second.
 pub fn speed_of(energy: Int) -> F64 {
+  claim if energy == 0 { result == 0.0 }
   claim if 0 <= energy <= 1_000_000_000 {
     result >= 0.0 and (result * result - 19.62e-6 * F64(energy)).abs() <= 1e-9
   }

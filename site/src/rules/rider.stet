@@ -49,6 +49,18 @@ pub spec fn earned_its_distance(before: Rider, after: Rider, ground: Pavement) -
 pub fn Rider.after_tick(self, control: Control, ground: Pavement) -> Rider {
   claim earned_its_speed(self, result, ground)
   claim earned_its_distance(self, result, ground)
+
+  // A well-timed pump pays even from a dead stop, which is the way out of a stall.
+  spec bend = ground.bend_at(@place, @heading)
+  claim if is_well_timed(@stance, result.stance, bend) and max(bend, -bend) >= 100 {
+    result.pumped > 0
+  }
+
+  // But where it's level, a skater who has stopped stays stopped, whatever they do.
+  claim if @energy == 0 and bend == 0 and ground.slope_at(@place, result.heading) == 0.0 {
+    result.energy == 0 and result.pumped == 0 and identical(result.place, @place)
+  }
+
   claim result.stance == (@stance + (if control.is_crouching { -1 } else { 1 })).clamp(0, upright)
 
   var rider = self
@@ -96,6 +108,8 @@ fn meters_in_a_tick(speed: F64, slope: F64) -> F64 {
   claim if 0.0 <= speed <= 1000.0 and slope.abs() <= 10_000.0 {
     result >= 0.0 and (result - speed / 60.0).abs() <= 0.0014 * slope.abs() + 1e-9
   }
+
+  claim if speed == 0.0 and slope == 0.0 { result == 0.0 }
 
   max(speed - 0.5 * gravity * slope * tick, 0.0) * tick
 }

@@ -35,6 +35,33 @@ test "on level ground, nothing that a skater does adds speed" (
   }
 }
 
+test "on level ground, a skater at a dead stop goes nowhere, whatever they do" (
+  moves: List<(Control, u8)>,
+) {
+  var rider = eastbound(30.0, 0)
+  one_pump: List<(Control, u8)> = [(Control { is_crouching: true }, 10), (Control {}, 10)]
+  for (control, ticks) in one_pump + moves {
+    for _ in 0..ticks % 32 {
+      rider = rider.after_tick(control, level)
+      expect (rider.energy, rider.pumped, rider.place) == (0, 0, Vector(30.0, 5.0))
+    }
+  }
+}
+
+// The ground is flat for half a meter each side of the skater, and then rises or falls.
+test "from a dead stop, only standing in a dip or crouching on a crest gets a skater going" {
+  (is_dip, is_crouching) = (each(true, false), each(true, false))
+  side_slope = if is_dip { 0.2 } else { -0.2 }
+  ground = shaped(place => 1.0 + side_slope * ((place.x - 30.0).abs() - 0.5).clamp(0.0, 2.0))
+  start = Rider { ..eastbound(30.0, 0), stance: if is_crouching { upright } else { 0 } }
+  after = ride(start, ground, 10, _ => is_crouching)
+  if is_dip == is_crouching {
+    expect after.energy == 0 and after.place == start.place
+  } else {
+    expect 7.0 < after.speed() * 3.6 < 9.0 and after.place.x > 30.1
+  }
+}
+
 test "two seconds down a slope of one in ten give the speed that a physics book does" {
   // That's 9.81 * (0.1 - 0.007) * 2, less a little for the air.
   expect 1.78 < ride(eastbound(5.0, 0), downhill, 120, _ => false).speed() < 1.83

@@ -34,6 +34,20 @@ test "a run on level ground goes nowhere, stalls, and is over after two minutes"
   expect (seconds(run.ticks()), run.distance(), run.top_speed()) == (120.0, 0.0, 0.0)
 }
 
+test "a skater who has coasted to rest in a dip crouches for nothing, and stands for 8 km/h" {
+  var run = Run(Frozen.of(plaza.first_pavement(1).after(35))), ticks_at_rest = 0
+  while ticks_at_rest < 30 and not run.is_over() {
+    run.advance(Control { steering: coach.steering(run) })
+    ticks_at_rest = if run.rider().energy == 0 { ticks_at_rest + 1 } else { 0 }
+  }
+
+  rest = run.rider().place
+  for _ in 0..10 { run.advance(Control { is_crouching: true }) }
+  expect run.rider().energy == 0 and run.rider().place == rest
+  for _ in 0..10 { run.advance(Control {}) }
+  expect 8.0 < run.rider().speed() * 3.6 < 9.0 and run.rider().place.distance_to(rest) > 0.2
+}
+
 test "on whole tiles and broken ones, in every year, each step is as long as its speed allows" {
   var ground = plaza.first_pavement(each(1, 2)), steps_on_rubble = 0
   for _ in 0..12 {
