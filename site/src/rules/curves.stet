@@ -1,7 +1,13 @@
 import math { pi, tau }
 
 // Returns the number that's `share` of the way from `from` to `to`.
-pub fn mix(from: F64, to: F64, share: F64) -> F64 { from + (to - from) * share }
+pub fn mix(from: F64, to: F64, share: F64) -> F64 {
+  claim if from.abs() <= 1e10 and to.abs() <= 1e10 and 0.0 <= share <= 1.0 {
+    min(from, to) - 0.001 <= result <= max(from, to) + 0.001
+  }
+
+  from + (to - from) * share
+}
 
 // Rises smoothly from 0, where `x` is `from`, to 1, where it's `to`, and is level beyond them.
 pub fn ease(x: F64, from: F64, to: F64) -> F64 {

@@ -22,7 +22,7 @@ pub fn speed_of(energy: Int) -> F64 {
 const sharpest_bend = 250_000
 
 // No tick of pumping is worth more than a drop of 4 cm.
-pub const strongest_pump = 40_000
+const strongest_pump = 40_000
 
 // `bend` is positive in a dip, and negative on a crest.
 pub spec fn is_well_timed(before: Stance, after: Stance, bend: Int) -> Bool {
@@ -35,7 +35,7 @@ pub fn pump(before: Stance, after: Stance, bend: Int, energy: Int) -> Int {
   claim if result > 0 { is_well_timed(before, after, bend) }
   claim if result < 0 { is_well_timed(after, before, bend) }
   claim if is_well_timed(before, after, bend) and max(bend, -bend) >= 100 { result > 0 }
-  claim result <= strongest_pump
+  claim result <= strongest_pump and result <= max(bend, -bend) / 6
 
   percent = 12 + energy.clamp(0, 2 * meter) * 2 / meter
   work = bend.clamp(-sharpest_bend, sharpest_bend) * percent / 100

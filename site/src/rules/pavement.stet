@@ -110,9 +110,45 @@ pub fn Pavement.height_at(self, place: Vector) -> Int {
   (column, east) = between_tiles(place.x, columns)
   (row, south) = between_tiles(place.y, rows)
   tile = row * columns + column
-  upper = mix(F64(@heights[tile]), F64(@heights[tile + 1]), east)
-  lower = mix(F64(@heights[tile + columns]), F64(@heights[tile + columns + 1]), east)
-  mix(upper, lower, south).round().to_int_clamped(0, 1000 * meter)
+  blend(
+    @heights[tile],
+    @heights[tile + 1],
+    @heights[tile + columns],
+    @heights[tile + columns + 1],
+    east,
+    south,
+  )
+}
+
+// The heights go from west to east, with the northern pair first.
+fn blend(a: Int, b: Int, c: Int, d: Int, east: F64, south: F64) -> Int {
+  // The surface is never above or below all four tiles, so it adds no slope of its own.
+  spec lowest = min(min(a, b), min(c, d))
+  spec highest = max(max(a, b), max(c, d))
+  spec is_in_range =
+    0 <= lowest and highest <= 1000 * meter and 0.0 <= east <= 1.0 and 0.0 <= south <= 1.0
+  claim if is_in_range { lowest <= result <= highest }
+
+  (upper, lower) = (mix(F64(a), F64(b), east), mix(F64(c), F64(d), east))
+  height = mix(upper, lower, south)
+  prove if is_in_range {
+    lowest <= height.round().to_int_clamped(0, 1000 * meter) <= highest
+  } by {
+    rounds_into(upper, lower, height, lowest, highest)
+  }
+
+  height.round().to_int_clamped(0, 1000 * meter)
+}
+
+proof fn rounds_into(upper: F64, lower: F64, height: F64, lowest: Int, highest: Int) {
+  require 0 <= lowest <= highest <= 1000 * meter
+  require F64(lowest) - 0.01 <= upper <= F64(highest) + 0.01
+  require F64(lowest) - 0.01 <= lower <= F64(highest) + 0.01
+  require min(upper, lower) - 0.001 <= height <= max(upper, lower) + 0.001
+  claim lowest <= height.round().to_int_clamped(0, 1000 * meter) <= highest
+
+  prove F64(lowest) - 0.1 <= height <= F64(highest) + 0.1
+  prove F64(lowest) - 0.7 <= height.round() <= F64(highest) + 0.7
 }
 
 pub fn Pavement.meters_at(self, place: Vector) -> F64 { to_meters(@height_at(place)) }
@@ -132,6 +168,8 @@ pub fn Pavement.bend_at(self, place: Vector, heading: F64) -> Int {
 
 // Returns the last tile whose middle comes before `meters`, and the share of the way to the next.
 pub fn between_tiles(meters: F64, count: Int) -> (Int, F64) {
+  claim if meters.abs() <= 1000.0 { 0.0 <= result.1 <= 1.0 }
+
   tiles = meters / tile_side - 0.5
   before = tiles.to_int_clamped(0, count - 2)
   (before, (tiles - F64(before)).clamp(0.0, 1.0))

@@ -34,3 +34,19 @@ test "the surface runs evenly between tiles, and is level past the outermost" {
   expect slope.height_at(Vector(-5.0, 0.0)) == 27_500
   expect slope.height_at(Vector(500.0, 500.0)) == 7_592_500
 }
+
+test "the surface weighs the tiles round a place by how near they are, broken or not" {
+  rough =
+    Pavement.laid(2000, place => (place.x * 7.3 + place.y * place.y).floor_mod(1.0), _ => 0.01)
+  ground = rough.after(each(0, 30))
+  for i in 0..100 {
+    place = Vector(0.3 + 0.72 * F64(i), 0.3 + 0.418 * F64(i * 37 % 100))
+    var expected = 0.0
+    for tile, height in ground.heights {
+      gap = (grid.center(tile) - place) / 0.5
+      expected += F64(height) * max(1.0 - gap.x.abs(), 0.0) * max(1.0 - gap.y.abs(), 0.0)
+    }
+
+    expect (F64(ground.height_at(place)) - expected).abs() < 0.51
+  }
+}

@@ -3,7 +3,7 @@ import math { pi }
 import ./control { Control }
 import ./curves { mix, turn_between }
 import ./energy {
-  Stance, friction, gravity, is_well_timed, pump, speed_of, strongest_pump, upright,
+  Stance, friction, gravity, is_well_timed, pump, speed_of, upright,
 }
 import ./grid
 import ./pavement { Pavement }
@@ -29,11 +29,14 @@ pub data Rider {
 pub fn Rider.speed(self) -> F64 { speed_of(@energy) }
 pub fn Rider.ahead(self, meters: F64) -> Vector { @place + Vector.at_angle(@heading) * meters }
 
-// Speed comes only from slopes and well-timed changes of stance.
+// Speed comes only from slopes and well-timed changes of stance. A tick of pumping is worth at most
+// a third of the dip's depth or the crest's height, and never more than 4 cm.
 pub spec fn earned_its_speed(before: Rider, after: Rider, ground: Pavement) -> Bool {
-  drop = ground.height_at(before.place) - ground.height_at(after.place)
-  bend = ground.bend_at(before.place, before.heading)
-  allowance = if is_well_timed(before.stance, after.stance, bend) { strongest_pump } else { 0 }
+  (height, reach) = (ground.height_at(before.place), Vector.at_angle(before.heading))
+  drop = height - ground.height_at(after.place)
+  bend = ground.height_at(before.place + reach) + ground.height_at(before.place - reach) - 2 * height
+  most = min(max(bend, -bend) / 6, 40_000)
+  allowance = if is_well_timed(before.stance, after.stance, bend) { most } else { 0 }
   after.pumped <= allowance and after.energy <= before.energy + drop + allowance
 }
 

@@ -36,7 +36,16 @@ pub type Run {
   // The clock stops at the last gate.
   claim if @splits.size == gates.size { @splits[gates.size - 1] == @controls.size }
 
-fn is_in_gate(place: Vector, gate: Vector) -> Bool { place.distance_to(gate) <= gate_radius }
+fn is_in_gate(place: Vector, gate: Vector) -> Bool {
+  // A gate reaches 2.2 m from its middle.
+  spec east = gate.x - place.x
+  spec south = gate.y - place.y
+  claim if east.abs() <= 1000.0 and south.abs() <= 1000.0 {
+    if result { east * east + south * south <= 4.840001 } else { east * east + south * south >= 4.839999 }
+  }
+
+  place.distance_to(gate) <= gate_radius
+}
 
 pub fn Run.new(ground: Frozen<Pavement>) -> Run {
   claim result.ground == ground and result.controls.is_empty()
