@@ -9,6 +9,9 @@ import ./review { Review }
 import ./sound { Sound }
 import ./stage { Stage }
 
+// A new plaza erases every ghost, so the player is always asked first.
+claim before game.plant_new_plaza() { dialog.confirm returned true }
+
 view Page() {
   <main class="light" on.keydown={press(event)} on.keyup={input.release(event.code)}>
     <Stage/>

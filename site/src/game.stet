@@ -25,6 +25,9 @@ pub var phase = Phase.title
 pub var attempt = Run(@history.ground)
 pub var hidden_years = Set<Int>()
 
+// The history keeps only a run's controls, so a run on any other ground would leave a false ghost.
+tested claim if @phase is :skating | :paused { @attempt.ground == @history.ground }
+
 // A run that's being watched has only the ghosts that came before it.
 pub live ghosts = {
   count = if @phase is :watching(index) { index } else { @history.runs.size }

@@ -44,7 +44,7 @@ fn animate(canvas: HTMLCanvasElement) {
         @preview.time_at(if is_calm { 0.0 } else { game.clock }),
       )
       :skating | :paused => Scene.of_run(game.attempt, game.ghosts, game.clock)
-      :aging => Scene { ground: game.aging_ground }
+      :aging => Scene.deserted(game.aging_ground)
       :watching(index) => Scene.of_run(game.history.runs[index], game.ghosts, game.clock)
       :review => continue
     }

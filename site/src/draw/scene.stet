@@ -18,12 +18,14 @@ import ./studio { Studio }
 import ./trees
 
 // The star is the run that the camera follows, and `time` is the seconds since it began.
-pub data Scene {
-  ground: Frozen<Pavement>,
-  star: read Run? = none,
+pub type Scene {
+  pub readonly ground: Frozen<Pavement>,
+  pub readonly star: read Run? = none,
   ghosts: [Frozen<Run>] = [],
-  time: F64 = 0.0,
+  pub readonly time: F64 = 0.0,
 }
+  // A run is only ever shown on its own pavement.
+  claim if @star is some(star) { @ground == star.ground }
 
 // Something that stands up from the ground, and so hides what's north of it.
 type Figure = tree(Int) | gate(Int) | ghost(Int) | star
@@ -32,7 +34,11 @@ pub fn Scene.of_run(star: Run, ghosts: [Frozen<Run>], time: F64) -> Scene {
   Scene { ground: star.ground, star, ghosts, time }
 }
 
+pub fn Scene.deserted(ground: Frozen<Pavement>) -> Scene { Scene { ground } }
+
 pub fn Scene.draw(self, pen: Pen, screen: Vector, lens: Camera, studio: Studio, seconds: F64) {
+  proved require studio.picture.ground == @ground
+
   pen.fill_style = beach.sand
   pen.fill_rect(0, 0, screen.x, screen.y)
   pen.save()

@@ -16,6 +16,7 @@ pub type Studio {
   fading: Picture? = none,
   fading_opacity: F64 = 0.0,
 }
+  claim if @sharp is some(sharp) { sharp.ground == @picture.ground }
 
 pub fn Studio.new(ground: Frozen<Pavement>) -> Studio {
   coarse = Frozen.of(Mosaic(22))
@@ -23,6 +24,8 @@ pub fn Studio.new(ground: Frozen<Pavement>) -> Studio {
 }
 
 pub fn Studio.prepare(edit self, ground: Frozen<Pavement>, seconds: F64, needs_detail: Bool) {
+  claim @picture.ground == ground
+
   @fading_opacity -= seconds / fade_seconds
   if @fading_opacity <= 0.0 { @fading = none }
   if @picture.ground != ground {
