@@ -1,9 +1,20 @@
-import test_tabs { css, wait }
+import test_tabs { BrowserTab, css, wait }
+import ./draw/mosaic { Mosaic }
+import ./draw/relief { Relief, headroom, picture_height }
 import ./helpers { coached_history, hex_at, open_plaza, readouts, save_of }
 import ./rules/control { Control }
+import ./rules/history { History }
+import ./rules/pavement { Pavement }
 import ./rules/run { Run }
 
 with test_tabs
+
+const window_size = Vector(640.0, 480.0)
+
+fn tick_shown(tab: BrowserTab) -> Int {
+  seconds = readouts(tab)[2].cut(' ').0.to_float() else panic("the time is a number")
+  (seconds * 60.0).round().to_int_clamped()
+}
 
 fn chest_of(run: Run, tick: Int) -> Vector {
   pose = run.poses[tick]
@@ -22,13 +33,12 @@ test "the skater, the cues and a ghost are drawn in their places, unless the gho
   tab.click("Pause")
   wait(1500ms)
 
-  seconds = readouts(tab)[2].cut(' ').0.to_float() else panic("the time is a number")
-  tick = (seconds * 60.0).round().to_int_clamped()
+  tick = tick_shown(tab)
   coasting = Run.replayed(history.ground, List.filled(tick, Control {}))
   gap = F64(coasting.splits[0] - history.runs[0].splits[0]) / 60.0
   expect tab.texts(css(".split-time")) == ["Gate 1: {gap.to_fixed(2)} s behind 1970"]
 
-  screen = Vector(640.0, 480.0)
+  screen = window_size
   lens = Camera.following(coasting.rider(), screen)
   living = lens.to_screen(chest_of(coasting, tick), screen)
   expect hex_at(tab, ".stage", living.x, living.y) == "#ff8a1f"
@@ -52,4 +62,153 @@ test "the skater, the cues and a ghost are drawn in their places, unless the gho
   ghost = lens.to_screen(chest_of(history.runs[0], tick), screen)
   color = tab.color_at(css(".stage"), ghost.x, ghost.y)
   expect (color.g > color.b + 80) == not is_hidden
+}
+
+// Lets the years go by, with runs that never leave the start.
+fn idle_until(year: Int, take history: History) -> History {
+  var later = history
+  while later.ground.year < year { later.add_run([]) }
+  later
+}
+
+fn camera_at_start() -> Camera {
+  Camera.following(Run(History(1).ground).rider(), window_size)
+}
+
+// Pictures are compared along columns of this many pixels, to the right of the window's middle.
+const column_height = 200
+
+// `greens` has how green a pavement's picture is at each of those pixels.
+data Candidate { seed: u32, year: Int, greens: List<Int> }
+
+// Returns the seed and the year of the pavement whose picture is most like what's on the stage.
+fn pavement_shown(tab: BrowserTab, lens: Camera, is_sharp: Bool = false) -> (u32, Int) {
+  pixels = List.filled_by(70 * column_height, i => {
+    Vector(F64(280 + i / column_height * 5) + 0.5, F64(160 + i % column_height) + 0.5)
+  })
+
+  points = pixels.map(pixel => lens.center + (pixel - window_size / 2.0) / lens.scale)
+  mosaic = Mosaic(if is_sharp { 56 } else { 22 })
+  var candidates = List<Candidate>()
+  for seed in [u32(1), 2] {
+    history = idle_until(2030, History(seed))
+    for year in 1970..=2030 by 5 {
+      candidates.push(Candidate {
+        seed,
+        year,
+        greens: greens_at(points, history.ground_in(year), mosaic),
+      })
+    }
+  }
+
+  // Most pixels hardly change in five years, so this reads those where a wave's edge has moved, and
+  // that no tree's crown hides.
+  in_view = List.filled_by(pixels.size, i => Int(i)).filter(i => not is_near_a_tree(points[i]))
+  var samples = List<(Int, Int)>()
+  for next in 1..candidates.size {
+    (before, after) = (candidates[next - 1].greens, candidates[next].greens)
+    telling = in_view.sorted_by(i => -(before[i] - after[i]).abs())
+    for i in telling[..6] {
+      samples.push((i, Int(tab.color_at(css(".stage"), pixels[i].x, pixels[i].y).g)))
+    }
+  }
+
+  ranked = candidates.sorted_by(it => samples.sum(((i, green)) => (it.greens[i] - green).abs()))
+  (ranked[0].seed, ranked[0].year)
+}
+
+fn is_near_a_tree(point: Vector) -> Bool {
+  plaza.trees.any(tree => point.distance_to(camera.project(tree, 4.0)) < 6.0)
+}
+
+fn greens_at(points: [Vector], ground: Pavement, mosaic: Mosaic) -> List<Int> {
+  (relief, scale) = (Relief(ground), F64(mosaic.pixels_per_meter))
+  points.chunks(column_height).list().flat_map(column => {
+    strip = relief.paint_strip((column[0].x * scale).to_int_clamped(), 1, mosaic)
+    column.map(point => {
+      y = ((point.y + headroom) / picture_height * F64(strip.height)).to_int_clamped()
+      Int(strip.rgba[4 * y + 1])
+    })
+  })
+}
+
+test "the title shows 2005, with the roots of whichever plaza is planted" {
+  set_time_limit(240s)
+  tab = open_plaza(save: save_of(idle_until(2030, History(1))))
+
+  // This holds the title's skater still, five seconds into their run.
+  tab.set_reduced_motion(true)
+  tab.reload()
+  wait(2800ms)
+  expect pavement_shown(tab, camera_of_title(1)) == (1, 2005)
+
+  tab.click("Plant a new plaza")
+  tab.click("Start again")
+  wait(2800ms)
+  expect pavement_shown(tab, camera_of_title(2)) == (2, 2005)
+}
+
+fn camera_of_title(seed: u32) -> Camera {
+  Camera.beside_title(Demo(History(seed).ground).star.poses[300], window_size)
+}
+
+test "a run is skated on its own year's picture, whether that's before or after the title's" {
+  set_time_limit(240s)
+  year = each(1970, 2025)
+  tab = open_plaza(save: save_of(idle_until(year, History(1))))
+  tab.click("Skate {year}")
+  tab.click("Pause")
+  wait(3s)
+  expect pavement_shown(tab, camera_at_start()) == (1, year)
+
+  // By now the sharp picture has taken the coarse one's place.
+  wait(5s)
+  expect pavement_shown(tab, camera_at_start(), is_sharp: true) == (1, year)
+}
+
+test "a watched run is shown on its own year's pavement, and the next run on today's" {
+  set_time_limit(240s)
+  tab = open_plaza(save: save_of(idle_until(2025, History(1))))
+  tab.click("See the map")
+  for year in [2020, 1975] {
+    tab.click("Watch {year}")
+    wait(2300ms)
+    expect pavement_shown(tab, camera_at_start()) == (1, year)
+    tab.click("Back to the map")
+  }
+
+  tab.click("Skate 2025")
+  wait(2800ms)
+  expect pavement_shown(tab, camera_at_start()) == (1, 2025)
+}
+
+test "the time-lapse ends on the next run's pavement" {
+  set_time_limit(240s)
+  tab = open_plaza(save: save_of(idle_until(1990, History(1))))
+  tab.click("Skate 1990")
+  wait(3500ms)
+  tab.click("Pause")
+  tab.click("End the run here")
+  wait(4200ms)
+  expect pavement_shown(tab, Camera.overview(window_size)) == (1, 1995)
+}
+
+test "a ghost rides at its own year's height, where today's ground is far higher" {
+  set_time_limit(240s)
+  history = idle_until(2025, coached_history(1))
+  tab = open_plaza(save: save_of(history))
+  tab.click("Skate 2025")
+  wait(8700ms)
+  tab.click("Pause")
+  wait(1500ms)
+
+  tick = tick_shown(tab)
+  (ghost, living) = (history.runs[0], Run.replayed(history.ground, List.filled(tick, Control {})))
+  place = ghost.poses[tick].place
+  expect history.ground.meters_at(place) - ghost.ground.meters_at(place) > 0.4
+
+  // This is the dark end of the tag that floats over the ghost, which is half a meter tall.
+  tag = camera.on_ground(place, ghost.ground) + Vector(0.53, -2.9)
+  pixel = Camera.following(living.rider(), window_size).to_screen(tag, window_size)
+  expect hex_at(tab, ".stage", pixel.x, pixel.y) == "#191b26"
 }
