@@ -95,3 +95,26 @@ test "leaving the tab pauses a run" {
   tab.show()
   expect tab.is_visible("Paused")
 }
+
+test "a run ends by itself after two minutes, and that ages the trees" {
+  set_time_limit(6m)
+  tab = open_plaza()
+  tab.click("Skate 1970")
+  tab.resize(160, 120)
+  tab.set_frame_rate(8)
+  wait(122s)
+  expect saved_in(tab).tapes.is_empty()
+  wait(7s)
+  expect saved_in(tab).tapes == ["S".repeat(7200)] and tab.is_visible("Skate 1975")
+}
+
+test "a run is dropped if another tab plants a new plaza meanwhile" {
+  set_time_limit(120s)
+  (first, second) = (open_plaza(save: save_of(coached_history(1))), open_plaza())
+  first.click("Skate 1975")
+  second.click("See the map")
+  second.click("Plant a new plaza")
+  second.click("Start again")
+  wait(200ms)
+  expect first.is_visible("Skate 1970") and saved_in(first) == Saved { seed: 2 }
+}

@@ -9,9 +9,9 @@ test "the gates can be reached in every year, whichever way the roots have grown
   }
 }
 
-test "neither coasting nor hammering the key gets round" {
+test "neither coasting nor hammering the key gets round, in any year" {
   ticks_per_stance = each(1, 4, 10, 100_000)
-  var run = Run(Frozen.of(plaza.first_pavement(1).after(each(0, 30))))
+  var run = Run(Frozen.of(plaza.first_pavement(1).after(5 * each(0..12))))
   while not run.is_over() {
     run.advance(Control {
       steering: steering(run),
