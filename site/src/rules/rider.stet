@@ -2,9 +2,7 @@
 import math { pi }
 import ./control { Control }
 import ./curves { mix, turn_between }
-import ./energy {
-  Stance, friction, gravity, is_well_timed, pump, speed_of, upright,
-}
+import ./energy { Stance, friction, gravity, is_well_timed, pump, speed_of, upright }
 import ./grid
 import ./pavement { Pavement }
 import ./plaza
@@ -34,7 +32,8 @@ pub fn Rider.ahead(self, meters: F64) -> Vector { @place + Vector.at_angle(@head
 pub spec fn earned_its_speed(before: Rider, after: Rider, ground: Pavement) -> Bool {
   (height, reach) = (ground.height_at(before.place), Vector.at_angle(before.heading))
   drop = height - ground.height_at(after.place)
-  bend = ground.height_at(before.place + reach) + ground.height_at(before.place - reach) - 2 * height
+  bend =
+    ground.height_at(before.place + reach) + ground.height_at(before.place - reach) - 2 * height
   most = min(max(bend, -bend) / 6, 40_000)
   allowance = if is_well_timed(before.stance, after.stance, bend) { most } else { 0 }
   after.pumped <= allowance and after.energy <= before.energy + drop + allowance

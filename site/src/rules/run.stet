@@ -41,7 +41,11 @@ fn is_in_gate(place: Vector, gate: Vector) -> Bool {
   spec east = gate.x - place.x
   spec south = gate.y - place.y
   claim if east.abs() <= 1000.0 and south.abs() <= 1000.0 {
-    if result { east * east + south * south <= 4.840001 } else { east * east + south * south >= 4.839999 }
+    if result {
+      east * east + south * south <= 4.840001
+    } else {
+      east * east + south * south >= 4.839999
+    }
   }
 
   place.distance_to(gate) <= gate_radius
@@ -65,6 +69,7 @@ pub fn Run.replayed(ground: Frozen<Pavement>, controls: [Control]) -> Run {
 
   var run = Run(ground)
   for tick, control in controls {
+    // The run has taken the controls so far, or as many of them as it lasted for.
     invariant run.controls.size <= tick and run.controls == controls[..run.controls.size]
     invariant run.is_over() or run.controls.size == tick
 
