@@ -31,19 +31,37 @@ A touch screen gets three pads. The dots ahead of the board and the side view ar
 
 The proofs are about calls that return, and don't rule out a panic.
 
-**Speed comes only from slopes and well-timed changes of stance.** It's proved that a run starts from rest, and that in no tick does a skater gain more energy than the height that they dropped, unless they were rising in a dip or sinking on a crest. Then they gain at most 4 cm's worth more. Reading a height or a dip from the tiles, and turning energy into distance, are only tested. So is the fact that good timing gets you round, and that coasting or hammering the key doesn't.
+**Speed comes only from slopes and well-timed changes of stance.**
 
-**A tile breaks only when its neighbors' heights differ beyond the limit, and never mends.** Its neighbors are the tiles that share a side with it, and the limit is 40 cm between any two of them. It's proved that after each year a tile is broken exactly if it already was or its neighbors now differ by more than that, and that no tile that was broken under an earlier skater is whole today.
+- Proved: a run starts from rest, and in no tick does a skater gain more energy than the height that they dropped, unless they were rising in a dip or sinking on a crest. That adds at most a third of the dip's depth or the crest's height, taken a meter to either side, and never more than 4 cm's worth.
+- Proved: in each tick a skater stays put, or goes along their heading just as far as their speed and the slope carry them, on whole tiles or broken ones. The formulas for speed and distance are proved for speeds up to 140 m/s.
+- Proved: a skater at a dead stop stays there if the ground has no slope and no dip or crest, whatever they press.
+- Only tested: finding the four tiles round a place, reading a slope, and turning a heading into a direction. Blending four heights is proved to stay between them. Tests also measure every step of whole runs in every year, and show that a pump gets a skater going from a dead stop in a dip or on a crest.
+- Only tested: good timing gets you round, and coasting or hammering the key, three times a second or more, doesn't. A steady beat of about one pump a second often does, though slowly.
 
-**After each run the trees age five years, and each ghost replays against the pavement of its own year.** It's proved that a plaza's runs are five years apart, that a ghost's ground is today's less just what the roots have lifted since, and that each of its poses follows from the one before, by its recorded control and on that ground. Adding a run changes no earlier one. Saving and loading the controls is only tested.
+**A tile breaks only when its neighbors' heights differ beyond the limit, and never mends.** Its neighbors are the tiles that share a side with it, and the limit is 40 cm between any two of them.
 
-It's also proved that a gate counts only if the skater was inside it, and after the one before. Measuring who is inside is only tested.
+- Proved, of every pavement that the game makes: a tile is broken exactly if its neighbors differed by more than that after some year since it was laid. No tile that was broken under an earlier skater is whole today.
+- Only tested: where the roots grow, and how fast.
 
-**Nothing that the page shows is proved.** Page tests play it by keys and touch, and read back the readouts, the table, and pixels of the skater, a ghost, the cues, the side view and the map. Ordinary tests cover the contours, the shading, the splits and each pump's worth, and check that eight plazas can be finished in every year. The sound's code runs in the page tests, but no test hears it.
+**After each run the trees age five years, and each ghost replays against the pavement of its own year.**
+
+- Proved: a plaza's runs are five years apart, and the ground of a ghost, or of any past year, is today's less just what the roots have lifted since. Each of a ghost's poses follows from the one before, by its recorded control and on that ground. Adding a run changes no earlier one.
+- Proved: a save has the seed and every run's controls, and loading it replays them in order on that seed's plaza.
+- Only tested: writing that save to the browser and reading it back, and that the run being played is on today's ground.
+- Only tested: a saved ghost keeps its line when the code changes. Two saves from the first version have to replay to the same millimeter. One has twelve whole runs, and the other has crashes and stalls.
+
+**Gates and the record.** It's proved that the next gate counts exactly when the skater comes within 2.2 m of its middle, and that the clock stops at the last. The record is proved to be the quickest run that reached every gate, or the earliest of those that tie.
+
+**What the page shows.**
+
+- Proved: the run that the camera follows is drawn with its own pavement, and the picture under it was made for that pavement. That leaves out the last picture, which fades away over it for half a second. The page plants a new plaza only after the player has said yes.
+- Only tested: which run or year each screen picks, and every pixel. Page tests tell from the pixels which year's pavement is behind the title, a run, a watched run and the end of the time-lapse, and that a ghost rides at its own year's height. They play by keys and touch, and read back the readouts, the table, and pixels of the skater, the cues, the side view and the map.
+- Ordinary tests cover the contours, the shading, the splits and each pump's worth, and check that eight plazas can be finished in every year. The sound's code runs in the page tests, but no test hears it.
 
 ## The code
 
-- site/src/rules has the pavement, the physics and the history, with their claims, and knows nothing of the page. A save holds only a seed and the controls, so a change to the physics or the roots would send saved ghosts along other lines.
+- site/src/rules has the pavement, the physics and the history, with their claims, and knows nothing of the page. A save holds only a seed and the controls, so a change to the physics or the roots would send saved ghosts along other lines. The saves in its earlier_saves folder catch that, so don't record them again to get a test to pass.
 - site/src/draw paints the canvases.
 - site/src/game.stet has the state of play, and the files beside it have the screens.
 
