@@ -37,7 +37,7 @@ The proofs are about calls that return, and don't rule out a panic.
 - Proved: in each tick a skater stays put, or goes along their heading just as far as their speed and the slope carry them, on whole tiles or broken ones. The formulas for speed and distance are proved for speeds up to 140 m/s.
 - Proved: a skater at a dead stop stays there if the ground has no slope and no dip or crest, whatever they press.
 - Only tested: finding the four tiles round a place, reading a slope, and turning a heading into a direction. Blending four heights is proved to stay between them. Tests also measure every step of whole runs in every year, and show that a pump gets a skater going from a dead stop in a dip or on a crest.
-- Only tested: good timing gets you round, and coasting or hammering the key, three times a second or more, doesn't. A steady beat of about one pump a second often does, though slowly.
+- Only tested: good timing gets you round, and coasting or hammering the key, three times a second or more, doesn't. With **Steer for me**, a blind beat of one pump a second often does, though slowly. No test covers that.
 
 **A tile breaks only when its neighbors' heights differ beyond the limit, and never mends.** Its neighbors are the tiles that share a side with it, and the limit is 40 cm between any two of them.
 
