@@ -1,4 +1,4 @@
-import test_tabs { css, wait }
+import test_tabs { BrowserTab, css, wait }
 import ./helpers { coached_history, follow_cues, open_plaza, readouts, save_of, saved_in }
 
 with test_tabs
@@ -117,4 +117,20 @@ test "a run is dropped if another tab plants a new plaza meanwhile" {
   second.click("Start again")
   wait(200ms)
   expect first.is_visible("Skate 1970") and saved_in(first) == Saved { seed: 2 }
+}
+
+fn end_run_early(tab: BrowserTab) {
+  wait(3500ms)
+  tab.click("Pause")
+  tab.click("End the run here")
+}
+
+// A tab that's frozen, or in the browser's back/forward cache, doesn't hear of another's save.
+test "a tab that slept through five runs doesn't save its own over them" {
+  set_time_limit(120s)
+  tab = open_plaza()
+  tab.store(:local, "plaza", save_of(coached_history(5)), is_heard: false)
+  tab.click("Skate 1970")
+  end_run_early(tab)
+  expect saved_in(tab).tapes.size == 5 and tab.is_visible("Skate 1995")
 }
