@@ -1,3 +1,4 @@
+import json
 import test_tabs { BrowserTab, css, wait }
 import ./helpers { coached_history, follow_cues, open_plaza, readouts, save_of, saved_in }
 
@@ -133,4 +134,42 @@ test "a tab that slept through five runs doesn't save its own over them" {
   tab.click("Skate 1970")
   end_run_early(tab)
   expect saved_in(tab).tapes.size == 5 and tab.is_visible("Skate 1995")
+}
+
+test "no way of saving replaces what this tab hasn't seen, whatever that is" {
+  set_time_limit(240s)
+  is_planting = each(false, true)
+  theirs = each(
+    Saved { seed: 1, tapes: ["SS", "ss"] },
+    Saved { seed: 1, tapes: ["ss"] },
+    Saved { seed: 2, tapes: ["SS"] },
+  )
+  tab = open_plaza(save: json.encode(Saved { seed: 1, tapes: ["SS"] }))
+  if is_planting {
+    tab.click("See the map")
+    tab.click("Plant a new plaza")
+  } else {
+    tab.click("Skate 1975")
+  }
+
+  tab.store(:local, "plaza", json.encode(theirs), is_heard: false)
+  if is_planting { tab.click("Start again") } else { end_run_early(tab) }
+  expect saved_in(tab) == theirs
+  expect tab.texts(css(".title .start")) == ["Skate {1970 + 5 * theirs.tapes.size}"]
+}
+
+test "runs that couldn't be saved stay in the tab, and are saved with the next that can be" {
+  set_time_limit(120s)
+  tab = open_plaza()
+  tab.set_storage_full(true)
+  tab.click("Skate 1970")
+  end_run_early(tab)
+  wait(5s)
+  expect tab.is_visible("Your changes couldn't be saved on this device.")
+  tab.hide()
+  tab.show()
+  tab.set_storage_full(false)
+  tab.click("Skate 1975")
+  end_run_early(tab)
+  expect saved_in(tab).tapes.size == 2
 }
