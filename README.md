@@ -25,7 +25,7 @@ A touch screen gets three pads. The dots ahead of the board and the side view ar
 - Only a run that reached every gate can hold the record.
 - On the map you can slide through the years, see where each skater was at any moment, hide a line and its ghost, and watch a run again.
 - After twelve runs the trees have won, and you can plant a new plaza, whose roots grow another way.
-- Runs are kept in your browser. If another tab adds one, this tab drops what it was doing and goes back to the title.
+- Runs are kept in your browser. If another tab adds one or plants a new plaza, this tab drops what it was doing and goes back to the title. A tab that was asleep does that when it wakes, and doesn't save over what it missed.
 
 ## The rules, and how they're checked
 

@@ -69,9 +69,9 @@ pub fn resume() {
 pub fn end_run() {
   if @phase is not (:skating | :paused) { return }
   @history.add_run(@attempt.controls)
-  @save.set(Saved.of_history(@history))
   @phase = :aging
   @clock = 0.0
+  save_or_follow()
 }
 
 pub fn review() { @phase = :review }
@@ -88,7 +88,14 @@ pub fn set_shown(year: Int, is_shown: Bool) {
 
 pub fn plant_new_plaza() {
   open(History(@history.seed +% 1))
-  @save.set(Saved.of_history(@history))
+  save_or_follow()
+}
+
+// A tab that was frozen may have missed another's save. Then that save stands, and the slot calls
+// `follow_other_tab` as it finds out.
+fn save_or_follow() {
+  (seen, newer) = (@save.value, Saved.of_history(@history))
+  @save.change(it => if it == seen { it = copy newer })
 }
 
 fn open(take other: History) {
@@ -133,5 +140,13 @@ task pause_when_away {
   loop {
     await Window.wait_for(["blur"])
     pause()
+  }
+}
+
+// This spares a player from skating a year that went by while this tab was frozen.
+task catch_up_on_return {
+  loop {
+    await Window.wait_for(["focus", "pageshow"])
+    @save.read_again()
   }
 }

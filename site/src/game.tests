@@ -173,3 +173,12 @@ test "runs that couldn't be saved stay in the tab, and are saved with the next t
   end_run_early(tab)
   expect saved_in(tab).tapes.size == 2
 }
+
+test "a tab that slept catches up as soon as the player comes back to it" {
+  set_time_limit(120s)
+  tab = open_plaza()
+  tab.hide()
+  tab.store(:local, "plaza", json.encode(Saved { tapes: ["SS"] }), is_heard: false)
+  tab.show()
+  expect tab.is_visible("Skate 1975")
+}
