@@ -182,3 +182,13 @@ test "a tab that slept catches up as soon as the player comes back to it" {
   tab.show()
   expect tab.is_visible("Skate 1975")
 }
+
+test "a question about erasing one plaza doesn't stay open over the next" {
+  set_time_limit(120s)
+  tab = open_plaza(save: json.encode(Saved { seed: 1, tapes: ["SS"] }))
+  tab.click("See the map")
+  tab.click("Plant a new plaza")
+  expect tab.is_visible("Start again")
+  tab.store(:local, "plaza", json.encode(Saved { seed: 2, tapes: ["SS", "ss"] }))
+  expect not tab.is_visible("Start again")
+}
