@@ -192,3 +192,26 @@ test "a question about erasing one plaza doesn't stay open over the next" {
   tab.store(:local, "plaza", json.encode(Saved { seed: 2, tapes: ["SS", "ss"] }))
   expect not tab.is_visible("Start again")
 }
+
+test "whatever a tab is doing, another's save leaves it just as a reload would" {
+  set_time_limit(6m)
+  clicks: List<Text> = each(
+    ["Skate 1975"],
+    ["Skate 1975", "Pause"],
+    ["Skate 1975", "Pause", "End the run here"],
+    ["See the map"],
+    ["See the map", "Watch 1970"],
+    ["See the map", "Plant a new plaza"],
+  )
+  tab = open_plaza(save: json.encode(Saved { seed: 1, tapes: ["SS"] }))
+  for target in clicks {
+    if target == "Pause" { wait(3500ms) }
+    tab.click(target)
+  }
+
+  tab.store(:local, "plaza", json.encode(Saved { seed: 2 }))
+  wait(200ms)
+  followed = tab.screen()
+  tab.reload()
+  expect followed == tab.screen() and saved_in(tab) == Saved { seed: 2 }
+}
