@@ -23,7 +23,7 @@ pub view Title() {
 
 pub view StartButton() {
   if game.history.is_complete() {
-    <button class="primary start" autofocus on.click={await offer_new_plaza()}>
+    <button class="primary start" autofocus on.click={offer_new_plaza()}>
       "Plant a new plaza"
     </button>
   } else {
@@ -33,7 +33,9 @@ pub view StartButton() {
   }
 }
 
-pub fn offer_new_plaza() {
+pub action offer_new_plaza() {
+  skip if running
+
   is_sure = await dialog.confirm(
     "Start again from 1970?",
     detail: "The roots will grow another way, and this plaza's ghosts will be gone for good.",
@@ -41,6 +43,13 @@ pub fn offer_new_plaza() {
     is_destructive: true,
   )
   if is_sure { game.plant_new_plaza() }
+}
+
+// The question is about the ghosts that the player saw, so it goes if another tab changes them.
+task withdraw_offer {
+  restart on game.history
+
+  offer_new_plaza.stop()
 }
 
 pub view PauseMenu() {

@@ -40,7 +40,7 @@ pub view Review() {
       <RunTable/>
       <p class="muted">"Clear a year's box to hide its line and its ghost."</p>
       if not game.history.is_complete() {
-        <button on.click={await menus.offer_new_plaza()}>"Plant a new plaza"</button>
+        <button on.click={menus.offer_new_plaza()}>"Plant a new plaza"</button>
       }
     </aside>
   </div>
