@@ -12,3 +12,10 @@ test "a pump is reported once, with the speed that it added to what coasting wou
   expect (pumping.poses[130].speed() - coasting.poses[130].speed() - pump.gain).abs() < 0.005
   expect pumps_between(coasting, 20, 150).is_empty()
 }
+
+test "a skater who crouches at a dead stop in a dip is told that they lost nothing" {
+  dip = Pavement.laid(2000, place => 0.2 * max((place.x - 5.8).abs() - 0.6, 0.0), _ => 0.0)
+  run = Run.replayed(Frozen.of(dip), List.filled(20, Control { is_crouching: true }))
+  expect run.top_speed() == 0.0
+  expect pumps_between(run, 0, 20) == [Pump { tick: 10, gain: 0.0 }]
+}
