@@ -52,6 +52,11 @@ pub fn Rider.after_tick(self, control: Control, ground: Pavement) -> Rider {
   claim earned_its_speed(self, result, ground)
   claim earned_its_distance(self, result, ground)
 
+  // The player is told what was pumped, so it has to be what they really gained or lost. Beyond it
+  // and the drop, the books only ever lose energy.
+  spec drop = ground.height_at(@place) - ground.height_at(result.place)
+  claim @energy + result.pumped >= 0 and result.energy <= @energy + result.pumped + drop
+
   // A well-timed pump pays even from a dead stop, which is the way out of a stall.
   spec bend = ground.bend_at(@place, @heading)
   claim if is_well_timed(@stance, result.stance, bend) and max(bend, -bend) >= 100 {
