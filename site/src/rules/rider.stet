@@ -42,7 +42,7 @@ pub spec fn earned_its_speed(before: Rider, after: Rider, ground: Pavement) -> B
 // A skater stays put, or else goes along their heading just as far as their speed carries them.
 // That's their speed after the tick's pump, which comes before its roll.
 pub spec fn earned_its_distance(before: Rider, after: Rider, ground: Pavement) -> Bool {
-  energy = Size.of(max(before.energy + after.pumped, 0)) else return false
+  energy = Size.of(before.energy + after.pumped) else return false
   meters = meters_in_a_tick(speed_of(energy), ground.slope_at(before.place, after.heading))
   identical(after.place, before.place)
     or identical(after.place, before.place + Vector.at_angle(after.heading) * meters)
@@ -79,8 +79,8 @@ pub fn Rider.after_tick(self, control: Control, ground: Pavement) -> Rider {
 
 fn Rider.change_stance(edit self, is_crouching: Bool, ground: Pavement) {
   stance = if is_crouching { max(@stance - 1, 0) } else { min(@stance + 1, upright) }
-  @pumped = pump(@stance, stance, ground.bend_at(@place, @heading), @energy)
-  @energy = max(@energy + @pumped, 0)
+  @pumped = max(pump(@stance, stance, ground.bend_at(@place, @heading), @energy), -@energy)
+  @energy += @pumped
   @stance = stance
 }
 

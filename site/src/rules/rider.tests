@@ -112,7 +112,7 @@ test "a skater stays on the plaza, and covers no more ground than their speed al
       expect 0.0 < next.place.x < grid.width and 0.0 < next.place.y < grid.depth
 
       // The tick's pump comes before its roll, and gravity adds under a millimeter to that.
-      speed = speed_of(max(rider.energy + next.pumped, 0))
+      speed = speed_of(rider.energy + next.pumped)
       expect rider.place.distance_to(next.place) < speed / 60.0 + 0.001
       rider = next
     }

@@ -58,7 +58,7 @@ test "on whole tiles and broken ones, in every year, each step is as long as its
       if step == 0.0 { continue }
 
       // Gravity makes under a millimeter's difference in a tick.
-      speed = (19.62e-6 * F64(max(before.energy + after.pumped, 0))).sqrt()
+      speed = (19.62e-6 * F64(before.energy + after.pumped)).sqrt()
       expect (step - speed / 60.0).abs() < 0.001
       if ground.is_broken_at(before.place) { steps_on_rubble += 1 }
     }
