@@ -35,6 +35,7 @@ pub fn pump(before: Stance, after: Stance, bend: Int, energy: Int) -> Int {
   claim if result > 0 { is_well_timed(before, after, bend) }
   claim if result < 0 { is_well_timed(after, before, bend) }
   claim if is_well_timed(before, after, bend) and max(bend, -bend) >= 100 { result > 0 }
+  claim if is_well_timed(after, before, bend) and max(bend, -bend) >= 100 { result < 0 }
   claim result <= strongest_pump and result <= max(bend, -bend) / 6
 
   percent = 12 + energy.clamp(0, 2 * meter) * 2 / meter

@@ -63,7 +63,12 @@ pub fn Rider.after_tick(self, control: Control, ground: Pavement) -> Rider {
     result.pumped > 0
   }
 
-  // But where it's level, a skater who has stopped stays stopped, whatever they do.
+  // A badly timed one costs any skater who has speed to lose, or hammering the key would be a push.
+  claim if is_well_timed(result.stance, @stance, bend) and max(bend, -bend) >= 100 and @energy > 0 {
+    result.pumped < 0
+  }
+
+  // Where it's level, a skater who has stopped stays stopped, whatever they do.
   claim if @energy == 0 and bend == 0 and ground.slope_at(@place, result.heading) == 0.0 {
     result.energy == 0 and result.pumped == 0 and identical(result.place, @place)
   }
