@@ -79,3 +79,15 @@ test "clicking and typing at random breaks nothing" {
   tab.click("See the map")
   tab.run_random_steps(40)
 }
+
+test "a pause lasts even if Escape is held long enough to repeat" {
+  set_time_limit(120s)
+  tab = open_plaza()
+  tab.click("Skate 1970")
+  tab.key_down("escape")
+  tab.key_repeat("escape")
+  tab.key_up("escape")
+  expect tab.is_visible("Paused")
+  tab.press("escape")
+  expect not tab.is_visible("Paused")
+}
