@@ -91,3 +91,29 @@ test "a pause lasts even if Escape is held long enough to repeat" {
   tab.press("escape")
   expect not tab.is_visible("Paused")
 }
+
+test "a key that's still held from one screen does nothing on the next" {
+  set_time_limit(6m)
+  key = each("space", "enter")
+  (before, last): (List<Text>, Text) = each(
+    (["Skate 1975"], "Pause"),
+    (["Skate 1975", "Pause"], "End the run here"),
+    (["See the map"], "Watch 1970"),
+    (["See the map", "Watch 1970"], "Back to the map"),
+  )
+  tab = open_plaza(save: save_of(coached_history(1)))
+  for target in before {
+    if target == "Pause" { wait(3500ms) }
+    tab.click(target)
+  }
+
+  // Enter presses a button as it goes down, and Space only as it comes up.
+  tab.focus(last)
+  tab.key_down(key)
+  if key == "space" { tab.click(last) }
+  if last == "End the run here" { wait(5s) }
+  buttons = tab.texts(css("button"))
+  tab.key_repeat(key)
+  tab.key_up(key)
+  expect tab.texts(css("button")) == buttons
+}
