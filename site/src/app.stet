@@ -29,6 +29,7 @@ view Page() {
 }
 
 fn press(event: KeyEvent) {
+  input.ignore_held_key(event)
   if game.phase is :watching(_) and event.key == "Escape" { game.review() }
   if game.phase != :skating or event.ctrl or event.alt or event.meta { return }
   if input.button_for(event.code) is some(button) {

@@ -27,3 +27,8 @@ pub table button_for(key_code: Str) -> Button? {
 pub fn hold(source: Str, button: Button) { @held[source] = button }
 pub fn release(source: Str) { _ = @held.swap_remove(source) }
 pub fn release_all() { @held = Map() }
+
+// A key that's still held from the last screen would press this one's button, or close its dialog.
+pub fn ignore_held_key(event: KeyEvent) {
+  if event.repeat and event.key is " " | "Enter" | "Escape" { event.prevent_default() }
+}

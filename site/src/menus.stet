@@ -1,6 +1,7 @@
 import widgets/dialog
 import ./demo { demo_year }
 import ./game
+import ./input
 import ./options { Options }
 
 pub view Title() {
@@ -53,7 +54,12 @@ task withdraw_offer {
 }
 
 pub view PauseMenu() {
-  <dialog.Dialog class="menu" aria-label="Paused" on.close={game.resume()}>
+  <dialog.Dialog
+    class="menu"
+    aria-label="Paused"
+    on.close={game.resume()}
+    on.keydown={input.ignore_held_key(event)}
+  >
     <h2>"Paused"</h2>
     <Instructions/>
     <div class="row">
