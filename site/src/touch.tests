@@ -1,5 +1,10 @@
-import test_tabs { BrowserTab, css, open_blank_tab }
+import test_tabs { BoundingBox, BrowserTab, becomes_true, css, open_blank_tab }
+import ./draw/camera { Camera }
 import ./helpers { coached_history, save_of }
+import ./rules/coach
+import ./rules/control { Control }
+import ./rules/run { Run }
+import ./rules/vector { Vector }
 
 with test_tabs
 
@@ -43,4 +48,33 @@ test "the map and the controls fit a phone that's held either way" {
   boxes = tab.bounding_boxes(css(".hud .panel"))
   expect boxes.size == 6
   for i, box in boxes { expect not boxes[..i].any(other => other.overlaps(box)) }
+}
+
+// Coasts to a stall among the trees, where the camera is on the skater, and returns the same run.
+fn coast_to_a_stall(tab: BrowserTab) -> Run {
+  tab.tap("Steer for me")
+  tab.tap("Skate 1980")
+  tab.resize(160, 120)
+  tab.set_frame_rate(8)
+  expect becomes_true(60s, () => tab.is_visible("Out of speed."))
+  var run = Run(coached_history(2).ground)
+  while not run.has_stalled() { run.advance(Control { steering: coach.steering(run) }) }
+  run
+}
+
+// A standing skater takes up about 1.4 m by 2.8 m of the picture.
+fn skater_on_screen(run: Run, width: Int, height: Int) -> BoundingBox {
+  screen = Vector(F64(width), F64(height))
+  lens = Camera.following(run.rider(), screen)
+  feet = camera.on_ground(run.rider().place, run.ground)
+  corner = lens.to_screen(feet - Vector(0.7, 2.5), screen)
+  BoundingBox { x: corner.x, y: corner.y, width: 1.4 * lens.scale, height: 2.8 * lens.scale }
+}
+
+test "on a phone held sideways, the notice of a stall leaves the skater in sight" {
+  set_time_limit(240s)
+  tab = open_on_phone(740, 360)
+  run = coast_to_a_stall(tab)
+  tab.resize(740, 360)
+  expect not tab.bounding_box(css(".notice")).overlaps(skater_on_screen(run, 740, 360))
 }
