@@ -71,10 +71,19 @@ fn skater_on_screen(run: Run, width: Int, height: Int) -> BoundingBox {
   BoundingBox { x: corner.x, y: corner.y, width: 1.4 * lens.scale, height: 2.8 * lens.scale }
 }
 
-test "on a phone held sideways, the notice of a stall leaves the skater in sight" {
-  set_time_limit(240s)
+test "on screens of any shape, the notice of a stall hides neither the skater nor a control" {
+  set_time_limit(6m)
   tab = open_on_phone(740, 360)
   run = coast_to_a_stall(tab)
-  tab.resize(740, 360)
-  expect not tab.bounding_box(css(".notice")).overlaps(skater_on_screen(run, 740, 360))
+  for (width, height) in [
+    (640, 360), (740, 360), (932, 430), (640, 480), (1024, 500), (1280, 600), (1024, 768),
+    (360, 640),
+  ] {
+    tab.resize(width, height)
+    notice = tab.bounding_box(css(".notice"))
+    needed = tab.bounding_boxes(css(".readouts, .pause, .side-view, .pad"))
+      + [skater_on_screen(run, width, height)]
+    expect not needed.any(box => box.overlaps(notice))
+    expect not tab.overflows_horizontally(css(".notice"))
+  }
 }
