@@ -101,6 +101,13 @@ body { background: #ecd5a7; }
 .notice { inset: 5rem 0 auto; width: min(24rem, 100%); margin: auto; padding: 1rem; }
 .notice p { margin: 0 0 0.7rem; }
 
+/* On a low screen it would hide the skater, so it goes between the readouts and the pause button. */
+@media (orientation: landscape) and (max-height: 40rem) {
+  .notice { inset: 0 3.5rem auto auto; width: clamp(14.7rem, 100% - 23.5rem, 24rem); padding: 0.45rem 0.6rem; font-size: 0.8rem; line-height: 1.25; }
+  .notice p { margin-bottom: 0.35rem; }
+  .notice button { padding-inline: 0.5rem; font-size: inherit; }
+}
+
 .aging { inset: 0 0 auto; width: fit-content; margin: auto; padding: 0.7rem 1.5rem; text-align: center; }
 .aging p { margin: 0; }
 .aging strong { font: 700 3.2rem / 1.1 var(--font-heading); font-variant-numeric: lining-nums; }
