@@ -8,6 +8,17 @@ It's a web page that draws on a 2D canvas, written in Stet. Stet's pages are exp
     stet prove
     stet test           # needs Chromium
 
+## Questions for the owner
+
+Changing any of the first three would send saved ghosts along other lines, so those wait on the fourth.
+
+1. **Should a steady beat get you round?** With **Steer for me**, one pump a second, blind to the ground, finished 81 of the 120 years of the first ten plazas. Its best was about 31 s, and good timing takes 26 to 32 s on the first plaza. Each gain still comes in a dip or on a crest, but a badly timed pump costs a stopped skater nothing, so luck pays. Pumps could instead weaken at low speed.
+2. **Is a pump from a dead stop a push?** Today it gives about 8 km/h in a deep dip. If it gave nothing, a stall in a dip would end the run.
+3. **Should crouching on a crest give speed?** The spec names only dips. Today it counts as well timed, even from a dead stop.
+4. **Should saves have a version?** They hold only a seed and the controls, so the physics and the roots can't be retuned without one.
+5. **Should the page say when a save can't be read?** Today it opens a fresh plaza without a word. The next save moves the old text to the browser's key `plaza.unread`, and nothing in the page brings it back. Only a damaged save, or one from another version, gets there.
+6. **May a crash lose the latest run?** A browser that's killed can lose its last minute of saves. Stet's `:unsent` storage would keep them, but existing saves would have to be moved there.
+
 ## How to play
 
 | To | Press |
@@ -33,11 +44,12 @@ The proofs are about calls that return, and don't rule out a panic.
 
 **Speed comes only from slopes and well-timed changes of stance.**
 
-- Proved: a run starts from rest, and in no tick does a skater gain more energy than the height that they dropped, unless they were rising in a dip or sinking on a crest. That adds at most a third of the dip's depth or the crest's height, taken a meter to either side, and never more than 4 cm's worth.
+- Proved: a run starts from rest, and in no tick does a skater gain more energy than the height that they dropped, unless they were rising in a dip or sinking on a crest. Each tick of that adds at most a third of the dip's depth or the crest's height, taken a meter to either side, and never more than 4 cm's worth. A whole pump lasts ten ticks.
+- Proved: sinking in a dip or rising on a crest costs a moving skater speed, and no tick's pump is counted as losing more than they had. How much it costs is only tested.
 - Proved: in each tick a skater stays put, or goes along their heading just as far as their speed and the slope carry them, on whole tiles or broken ones. The formulas for speed and distance are proved for speeds up to 140 m/s.
 - Proved: a skater at a dead stop stays there if the ground has no slope and no dip or crest, whatever they press.
 - Only tested: finding the four tiles round a place, reading a slope, and turning a heading into a direction. Blending four heights is proved to stay between them. Tests also measure every step of whole runs in every year, and show that a pump gets a skater going from a dead stop in a dip or on a crest.
-- Only tested: good timing gets you round, and coasting or hammering the key, three times a second or more, doesn't. With **Steer for me**, a blind beat of one pump a second often does, though slowly. No test covers that.
+- Only tested: good timing gets you round, and coasting or hammering the key, three times a second or more, doesn't. A slower blind beat often does, as the first question above says. No test covers that.
 
 **A tile breaks only when its neighbors' heights differ beyond the limit, and never mends.** Its neighbors are the tiles that share a side with it, and the limit is 40 cm between any two of them.
 
@@ -48,14 +60,14 @@ The proofs are about calls that return, and don't rule out a panic.
 
 - Proved: a plaza's runs are five years apart, and the ground of a ghost, or of any past year, is today's less just what the roots have lifted since. Each of a ghost's poses follows from the one before, by its recorded control and on that ground. Adding a run changes no earlier one.
 - Proved: a save has the seed and every run's controls, and loading it replays them in order on that seed's plaza.
-- Only tested: writing that save to the browser and reading it back, and that the run being played is on today's ground.
+- Only tested: writing that save to the browser and reading it back, that a tab doesn't save over runs that it hasn't seen, and that the run being played is on today's ground. The browser has no lock, so two tabs that save within a few milliseconds can still lose a run.
 - Only tested: a saved ghost keeps its line when the code changes. Two saves from the first version have to replay to the same millimeter. One has twelve whole runs, and the other has crashes and stalls.
 
 **Gates and the record.** It's proved that the next gate counts exactly when the skater comes within 2.2 m of its middle, and that the clock stops at the last. The record is proved to be the quickest run that reached every gate, or the earliest of those that tie.
 
 **What the page shows.**
 
-- Proved: the run that the camera follows is drawn with its own pavement, and the picture under it was made for that pavement. That leaves out the last picture, which fades away over it for half a second. The page plants a new plaza only after the player has said yes.
+- Proved: the run that the camera follows is drawn with its own pavement, and the picture under it was made for that pavement. That leaves out the last picture, which fades away over it for half a second. The page plants a new plaza only after the player has said yes. That the question goes away if another tab changes the plaza is only tested.
 - Only tested: which run or year each screen picks, and every pixel. Page tests tell from the pixels which year's pavement is behind the title, a run, a watched run and the end of the time-lapse, and that a ghost rides at its own year's height. They play by keys and touch, and read back the readouts, the table, and pixels of the skater, the cues, the side view and the map.
 - Ordinary tests cover the contours, the shading, the splits and each pump's worth, and check that eight plazas can be finished in every year. The sound's code runs in the page tests, but no test hears it.
 
