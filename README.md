@@ -8,17 +8,6 @@ It's a web page that draws on a 2D canvas, written in Stet. Stet's pages are exp
     stet prove
     stet test           # needs Chromium
 
-## Questions for the owner
-
-Changing any of the first three would send saved ghosts along other lines, so those wait on the fourth.
-
-1. **Should a steady beat get you round?** With **Steer for me**, one pump a second, blind to the ground, finished 81 of the 120 years of the first ten plazas. Its best was about 31 s, and good timing takes 26 to 32 s on the first plaza. Each gain still comes in a dip or on a crest, but a badly timed pump costs a stopped skater nothing, so luck pays. Pumps could instead weaken at low speed.
-2. **Is a pump from a dead stop a push?** Today it gives about 8 km/h in a deep dip. If it gave nothing, a stall in a dip would end the run.
-3. **Should crouching on a crest give speed?** The spec names only dips. Today it counts as well timed, even from a dead stop.
-4. **Should saves have a version?** They hold only a seed and the controls, so the physics and the roots can't be retuned without one.
-5. **Should the page say when a save can't be read?** Today it opens a fresh plaza without a word. The next save moves the old text to the browser's key `plaza.unread`, and nothing in the page brings it back. Only a damaged save, or one from another version, gets there.
-6. **May a crash lose the latest run?** A browser that's killed can lose its last minute of saves. Stet's `:unsent` storage would keep them, but existing saves would have to be moved there.
-
 ## How to play
 
 | To | Press |
@@ -31,12 +20,20 @@ Changing any of the first three would send saved ghosts along other lines, so th
 
 A touch screen gets three pads. The dots ahead of the board and the side view are amber where you should crouch, and teal where you should stand. What each pump gained or lost floats up in km/h. With **Steer for me**, you only have to pump. Broken tiles show red earth, and slow you down.
 
-- A pump works even from a dead stop, and that's the way out of a stall. Standing up once in a deep dip gives about 8 km/h, and crouching on a crest starts you too. On level ground a pump gives nothing.
+- Crouching on a crest gives speed, just as standing in a dip does.
+- A pump from a dead stop isn't a push, and it's the way out of a stall. Standing up once in a deep dip gives about 8 km/h, and crouching on a crest starts you too. On level ground a pump gives nothing.
+- A steady beat that's blind to the ground may get you round, since a badly timed pump costs a stopped skater nothing. Good timing is quicker.
 - A run ends at the eighth gate, after two minutes, or when you choose **End the run here**. Each of those ages the trees. A restart doesn't.
 - Only a run that reached every gate can hold the record.
 - On the map you can slide through the years, see where each skater was at any moment, hide a line and its ghost, and watch a run again.
 - After twelve runs the trees have won, and you can plant a new plaza, whose roots grow another way.
 - Runs are kept in your browser. If another tab adds one or plants a new plaza, this tab drops what it was doing and goes back to the title. A tab that was asleep does that when it wakes, and doesn't save over what it missed.
+
+## Limits
+
+- The physics and the roots stay as they are. So a save holds only a seed and the controls, and needs no version.
+- A browser that's killed may lose its last minute of saves.
+- Two tabs that save within a few milliseconds may lose a run, since the browser has no lock.
 
 ## The rules, and how they're checked
 
@@ -49,7 +46,7 @@ The proofs are about calls that return, and don't rule out a panic.
 - Proved: in each tick a skater stays put, or goes along their heading just as far as their speed and the slope carry them, on whole tiles or broken ones. The formulas for speed and distance are proved for speeds up to 140 m/s.
 - Proved: a skater at a dead stop stays there if the ground has no slope and no dip or crest, whatever they press.
 - Only tested: finding the four tiles round a place, reading a slope, and turning a heading into a direction. Blending four heights is proved to stay between them. Tests also measure every step of whole runs in every year, and show that a pump gets a skater going from a dead stop in a dip or on a crest.
-- Only tested: good timing gets you round, and coasting or hammering the key, three times a second or more, doesn't. A slower blind beat often does, as the first question above says. No test covers that.
+- Only tested: good timing gets you round, and coasting or hammering the key, three times a second or more, doesn't. A slower blind beat often does, and no test covers that.
 
 **A tile breaks only when its neighbors' heights differ beyond the limit, and never mends.** Its neighbors are the tiles that share a side with it, and the limit is 40 cm between any two of them.
 
@@ -60,7 +57,7 @@ The proofs are about calls that return, and don't rule out a panic.
 
 - Proved: a plaza's runs are five years apart, and the ground of a ghost, or of any past year, is today's less just what the roots have lifted since. Each of a ghost's poses follows from the one before, by its recorded control and on that ground. Adding a run changes no earlier one.
 - Proved: a save has the seed and every run's controls, and loading it replays them in order on that seed's plaza.
-- Only tested: writing that save to the browser and reading it back, that a tab doesn't save over runs that it hasn't seen, and that the run being played is on today's ground. The browser has no lock, so two tabs that save within a few milliseconds can still lose a run.
+- Only tested: writing that save to the browser and reading it back, that a tab doesn't save over runs that it hasn't seen, and that the run being played is on today's ground.
 - Only tested: a saved ghost keeps its line when the code changes. Two saves from the first version have to replay to the same millimeter. One has twelve whole runs, and the other has crashes and stalls.
 
 **Gates and the record.** It's proved that the next gate counts exactly when the skater comes within 2.2 m of its middle, and that the clock stops at the last. The record is proved to be the quickest run that reached every gate, or the earliest of those that tie.
