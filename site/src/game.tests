@@ -215,3 +215,36 @@ test "whatever a tab is doing, another's save leaves it just as a reload would" 
   tab.reload()
   expect followed == tab.screen() and saved_in(tab) == Saved { seed: 2 }
 }
+
+const unreadable_notice = "Your saved plaza couldn't be read, so this is a new one."
+
+fn is_told_of_fresh_start(tab: BrowserTab) -> Bool {
+  tab.is_visible(unreadable_notice) and tab.is_visible("Skate 1970")
+}
+
+test "the title tells of a save that was cut short, until a run takes its place" {
+  set_time_limit(120s)
+  cut_short: Text = save_of(coached_history(6)).first_bytes(900)
+  tab = open_plaza(save: cut_short)
+  expect is_told_of_fresh_start(tab) and tab.stored(:local, "plaza") == cut_short
+  tab.reload()
+  expect is_told_of_fresh_start(tab)
+
+  tab.click("Skate 1970")
+  end_run_early(tab)
+  tab.reload()
+  expect not tab.is_visible(unreadable_notice) and tab.is_visible("Skate 1975")
+  expect tab.stored(:local, "plaza.unread") == cut_short
+}
+
+test "the title tells of a save that goes bad, but not of a first visit or a whole save" {
+  set_time_limit(120s)
+  first_visit = open_plaza()
+  expect not first_visit.is_visible(unreadable_notice) and first_visit.is_visible("Skate 1970")
+  first_visit.close()
+
+  tab = open_plaza(save: save_of(coached_history(6)))
+  expect not tab.is_visible(unreadable_notice) and tab.is_visible("Skate 2000")
+  tab.store(:local, "plaza", `{"seed":`)
+  expect is_told_of_fresh_start(tab)
+}
