@@ -248,3 +248,61 @@ test "the title tells of a save that goes bad, but not of a first visit or a who
   tab.store(:local, "plaza", `{"seed":`)
   expect is_told_of_fresh_start(tab)
 }
+
+test "however and whenever a save goes bad, the player is told before anything replaces it" {
+  set_time_limit(6m)
+  (before, clicks, bad): (Text?, List<Text>, Text) = each(
+    (none, ["Skate 1970"], ""),
+    (`{"tapes":["SS"]}`, ["Skate 1975"], `{"tapes":["push!"]}`),
+    (`{"seed":2,"tapes":["SS"]}`, ["See the map", "Plant a new plaza"], "[]"),
+  )
+  news = each("heard", "on waking", "on saving")
+  tab = open_plaza(save: before)
+  for target in clicks { tab.click(target) }
+  tab.store(:local, "plaza", bad, is_heard: news == "heard")
+  if news == "on waking" {
+    tab.hide()
+    tab.show()
+  } else if news == "on saving" {
+    if clicks.size == 1 { end_run_early(tab) } else { tab.click("Start again") }
+  }
+
+  expect is_told_of_fresh_start(tab) and not tab.is_visible("Start again")
+  expect tab.stored(:local, "plaza") == bad and tab.stored_keys(:local) == ["plaza"]
+
+  // The new plaza is the one that a reload would give, and it can be saved.
+  tab.click("Skate 1970")
+  end_run_early(tab)
+  expect tab.count(css(".aging")) == 1 and tab.stored(:local, "plaza.unread") == bad
+  expect (saved_in(tab).seed, saved_in(tab).tapes.size) == (1, 1)
+}
+
+test "a save that's put right again is opened, and never saved over" {
+  set_time_limit(240s)
+  is_heard = each(true, false)
+  whole = Saved { tapes: ["SS", "ss"] }
+  tab = open_plaza(save: json.encode(whole))
+  tab.store(:local, "plaza", "?")
+  tab.click("Skate 1970")
+  tab.store(:local, "plaza", json.encode(whole), is_heard: is_heard)
+  if not is_heard { end_run_early(tab) }
+  expect not tab.is_visible(unreadable_notice) and tab.is_visible("Skate 1980")
+  expect saved_in(tab) == whole
+}
+
+test "the news of an unreadable save outlasts a save that fails, and shows on a small screen" {
+  set_time_limit(120s)
+  tab = open_plaza(save: "?")
+  tab.set_storage_full(true)
+  tab.click("Skate 1970")
+  end_run_early(tab)
+  wait(5s)
+  expect tab.is_visible("Skate 1975")
+  for (width, height) in [(568, 320), (320, 568)] {
+    tab.resize(width, height)
+    tab.reload()
+    expect is_told_of_fresh_start(tab)
+    (title, news) = (tab.bounding_box(css(".title")), tab.bounding_box(css(".title .alert")))
+    expect title.y <= news.y and news.y + news.height <= title.y + title.height
+  }
+}
