@@ -28,6 +28,7 @@ A touch screen gets three pads. The dots ahead of the board and the side view ar
 - On the map you can slide through the years, see where each skater was at any moment, hide a line and its ghost, and watch a run again.
 - After twelve runs the trees have won, and you can plant a new plaza, whose roots grow another way.
 - Runs are kept in your browser. If another tab adds one or plants a new plaza, this tab drops what it was doing and goes back to the title. A tab that was asleep does that when it wakes, and doesn't save over what it missed.
+- If the stored save can't be read, or goes bad while the page is open, the page goes to the title of a new plaza and says so, until a readable save takes its place. Opening the page changes nothing that's stored. The next save moves the old text to the browser's key `plaza.unread`, and nothing in the page brings it back.
 
 ## Limits
 
@@ -57,7 +58,7 @@ The proofs are about calls that return, and don't rule out a panic.
 
 - Proved: a plaza's runs are five years apart, and the ground of a ghost, or of any past year, is today's less just what the roots have lifted since. Each of a ghost's poses follows from the one before, by its recorded control and on that ground. Adding a run changes no earlier one.
 - Proved: a save has the seed and every run's controls, and loading it replays them in order on that seed's plaza.
-- Only tested: writing that save to the browser and reading it back, that a tab doesn't save over runs that it hasn't seen, and that the run being played is on today's ground.
+- Only tested: writing that save to the browser and reading it back, that a tab doesn't save over runs that it hasn't seen, that the player is told of a save that can't be read before anything replaces it, and that the run being played is on today's ground.
 - Only tested: a saved ghost keeps its line when the code changes. Two saves from the first version have to replay to the same millimeter. One has twelve whole runs, and the other has crashes and stalls.
 
 **Gates and the record.** It's proved that the next gate counts exactly when the skater comes within 2.2 m of its middle, and that the clock stops at the last. The record is proved to be the quickest run that reached every gate, or the earliest of those that tie.

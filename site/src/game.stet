@@ -18,9 +18,16 @@ const seconds_before_aging = 1.0
 const seconds_per_year = 0.5
 const aging_seconds = 4.6
 
-live save = storage.slot("plaza", Saved {}, on.outside_change: follow_other_tab())
+live save = storage.slot("plaza", Saved {})
+pub live is_save_unreadable = @save.is_unreadable
 
-pub var history = @save.value.replay()
+// The slot keeps its last good value when the stored text goes bad, but then this is none.
+live stored: Saved? = if @is_save_unreadable { none } else { @save.value }
+
+// This is what was stored when this tab last opened a plaza or saved one.
+var seen = @stored
+
+pub var history = (@seen else Saved {}).replay()
 pub var phase = Phase.title
 pub var attempt = Run(@history.ground)
 pub var hidden_years = Set<Int>()
@@ -91,11 +98,12 @@ pub fn plant_new_plaza() {
   save_or_follow()
 }
 
-// A tab that was frozen may have missed another's save. Then that save stands, and the slot calls
-// `follow_other_tab` as it finds out.
+// A tab that was frozen may have missed another's save, or this one going bad. Then that stands.
 fn save_or_follow() {
-  (seen, newer) = (@save.value, Saved.of_history(@history))
-  @save.change(it => if it == seen { it = copy newer })
+  @save.read_again()
+  if @stored != @seen { return follow_storage() }
+  @save.set(Saved.of_history(@history))
+  @seen = @stored
 }
 
 fn open(take other: History) {
@@ -104,8 +112,17 @@ fn open(take other: History) {
   @hidden_years = Set()
 }
 
-// Another tab has moved the years on, so a run that's under way here is on ground that has gone.
-fn follow_other_tab() { open(@save.value.replay()) }
+// The plaza has changed under this tab, so a run that's under way here is on ground that has gone.
+fn follow_storage() {
+  @seen = @stored
+  open((@seen else Saved {}).replay())
+}
+
+task follow_other_tabs {
+  restart on @stored
+
+  if @stored != @seen { follow_storage() }
+}
 
 pub fn pass_time(seconds: F64) {
   if @phase == :paused { return }

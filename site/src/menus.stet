@@ -11,6 +11,11 @@ pub view Title() {
       "Under this mosaic, tree roots are slowly building a skate park. Ride it once every five years, through eight gates. No pushing allowed."
     </p>
     <Instructions/>
+    if game.is_save_unreadable {
+      <p class="alert warning" role="alert">
+        "Your saved plaza couldn't be read, so this is a new one."
+      </p>
+    }
     <div class="row">
       <StartButton/>
       if not game.history.runs.is_empty() {
