@@ -2,9 +2,11 @@ import test_tabs { BrowserTab, css, wait }
 import ./draw/mosaic { Mosaic }
 import ./draw/relief { Relief, headroom, picture_height }
 import ./helpers { coached_history, hex_at, open_plaza, readouts, save_of }
+import ./rules/coach
 import ./rules/control { Control }
 import ./rules/history { History }
 import ./rules/pavement { Pavement }
+import ./rules/rider { Rider }
 import ./rules/run { Run }
 
 with test_tabs
@@ -211,4 +213,89 @@ test "a ghost rides at its own year's height, where today's ground is far higher
   tag = camera.on_ground(place, ghost.ground) + Vector(0.53, -2.9)
   pixel = Camera.following(living.rider(), window_size).to_screen(tag, window_size)
   expect hex_at(tab, ".stage", pixel.x, pixel.y) == "#191b26"
+}
+
+// Returns the middle of each dot, and some points of the arrow unless the gate is too near for one.
+fn guide_points(rider: Rider, gate: Vector, ground: Pavement) -> List<Vector> {
+  dots = List.filled_by(15, i => camera.on_ground(rider.ahead(0.45 * F64(i + 2)), ground))
+  if rider.place.distance_to(gate) < 6.0 { return dots }
+  out = Vector.at_angle((gate - rider.place).angle())
+  height = ground.meters_at(rider.place + out * 3.6)
+  dots + [(2.9, 0.0), (3.4, 0.0), (3.85, 0.25), (3.85, -0.25), (4.2, 0.0)].map(((along, aside)) => {
+    camera.project(rider.place + out * along + out.turned_right() * aside, height)
+  })
+}
+
+fn colors_at(tab: BrowserTab, points: [Vector], lens: Camera, screen: Vector) -> List<Text> {
+  points
+    .map(point => lens.to_screen(point, screen))
+    .filter(pixel => 0.0 <= pixel.x < screen.x and 0.0 <= pixel.y < screen.y)
+    .map(pixel => hex_at(tab, ".stage", pixel.x, pixel.y))
+}
+
+fn is_cue_color(color: Str) -> Bool { color is "#ffb020" | "#19d3bd" | "#ff3d81" }
+
+fn open_map(history: History, has_ghosts: Bool) -> BrowserTab {
+  tab = open_plaza(save: save_of(history))
+  tab.click("See the map")
+  if not has_ghosts {
+    for run in history.runs { tab.click("Show {run.year()}") }
+  }
+
+  tab
+}
+
+// The page adds up its clock from tenths of a second, and the rounding decides which pose it draws.
+fn clock_after(frames: Int, start: F64) -> F64 {
+  var clock = start
+  for _ in 0..frames { clock += 0.1 }
+  clock
+}
+
+const desktop = Vector(1280.0, 800.0)
+
+// Follows the cues for nine seconds of 2025, and pauses there. Returns the skater as they're drawn.
+fn skate_past_gate_2(tab: BrowserTab, ground: Frozen<Pavement>) -> Rider {
+  if not tab.is_checked("Steer for me") { tab.click("Steer for me") }
+  tab.click("Skate 2025")
+  tab.resize(160, 120)
+  var run = Run(ground), is_crouching = false
+  for _ in 0..120 {
+    if tab.texts(css(".cue")) == [if is_crouching { "Stand" } else { "Crouch" }] {
+      if is_crouching { tab.key_up("space") } else { tab.key_down("space") }
+      is_crouching = not is_crouching
+    }
+
+    wait(100ms)
+    for _ in run.ticks()..tick_shown(tab) {
+      run.advance(Control { steering: coach.steering(run), is_crouching })
+    }
+  }
+
+  if is_crouching { tab.key_up("space") }
+  tab.resize(1280, 800)
+  tab.click("Pause")
+  wait(2500ms)
+  expect readouts(tab)[1..3] == ["2/8", "9.00 s"]
+  run.pose_after(clock_after(120, -3.0))
+}
+
+test "just behind a pack of eleven ghosts, the dots and the arrow keep their colors" {
+  set_time_limit(6m)
+  history = coached_history(11)
+  chests = history.runs.map(ghost => chest_of(ghost, 540))
+  [alone, in_pack] = [false, true].map(has_ghosts => {
+    tab = open_map(history, has_ghosts)
+    rider = skate_past_gate_2(tab, history.ground)
+    lens = Camera.following(rider, desktop)
+    guide = colors_at(tab, guide_points(rider, plaza.gates[2], history.ground), lens, desktop)
+    ghosts = colors_at(tab, chests, lens, desktop)
+    tab.close()
+    (guide, ghosts)
+  }) else panic("there are two")
+
+  // The nearest three dots lie in the skater's own shadow.
+  expect alone.0.size == 20 and alone.0[3..].all(color => is_cue_color(color))
+  expect in_pack.0 == alone.0
+  for i in 0..11 { expect in_pack.1[i] != alone.1[i] }
 }
