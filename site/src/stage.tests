@@ -1,3 +1,4 @@
+import math { pi }
 import test_tabs { BrowserTab, css, wait }
 import ./draw/mosaic { Mosaic }
 import ./draw/relief { Relief, headroom, picture_height }
@@ -7,7 +8,7 @@ import ./rules/control { Control }
 import ./rules/history { History }
 import ./rules/pavement { Pavement }
 import ./rules/rider { Rider }
-import ./rules/run { Run }
+import ./rules/run { Run, tick_at }
 
 with test_tabs
 
@@ -235,38 +236,34 @@ fn colors_at(tab: BrowserTab, points: [Vector], lens: Camera, screen: Vector) ->
 
 fn is_cue_color(color: Str) -> Bool { color is "#ffb020" | "#19d3bd" | "#ff3d81" }
 
-fn open_map(history: History, has_ghosts: Bool) -> BrowserTab {
-  tab = open_plaza(save: save_of(history))
-  tab.click("See the map")
-  if not has_ghosts {
-    for run in history.runs { tab.click("Show {run.year()}") }
-  }
-
-  tab
+// Ghosts that never left the start melt away within a second, as if they'd been switched off.
+fn before_2025(has_ghosts: Bool) -> History {
+  idle_until(2025, coached_history(if has_ghosts { 11 } else { 0 }))
 }
 
-// The page adds up its clock from tenths of a second, and the rounding decides which pose it draws.
-fn clock_after(frames: Int, start: F64) -> F64 {
-  var clock = start
-  for _ in 0..frames { clock += 0.1 }
-  clock
+// An eighth of a second is exact in binary, so a test can tell just which pose the page has drawn.
+fn open_at_eight_frames_a_second(history: History) -> BrowserTab {
+  tab = open_plaza(save: save_of(history))
+  tab.set_frame_rate(8)
+  wait(1s)
+  tab
 }
 
 const desktop = Vector(1280.0, 800.0)
 
-// Follows the cues for nine seconds of 2025, and pauses there. Returns the skater as they're drawn.
+// Follows the cues for nine seconds of 2025, and pauses there. Returns the skater.
 fn skate_past_gate_2(tab: BrowserTab, ground: Frozen<Pavement>) -> Rider {
   if not tab.is_checked("Steer for me") { tab.click("Steer for me") }
   tab.click("Skate 2025")
   tab.resize(160, 120)
   var run = Run(ground), is_crouching = false
-  for _ in 0..120 {
+  for _ in 0..96 {
     if tab.texts(css(".cue")) == [if is_crouching { "Stand" } else { "Crouch" }] {
       if is_crouching { tab.key_up("space") } else { tab.key_down("space") }
       is_crouching = not is_crouching
     }
 
-    wait(100ms)
+    wait(125ms)
     for _ in run.ticks()..tick_shown(tab) {
       run.advance(Control { steering: coach.steering(run), is_crouching })
     }
@@ -277,7 +274,7 @@ fn skate_past_gate_2(tab: BrowserTab, ground: Frozen<Pavement>) -> Rider {
   tab.click("Pause")
   wait(2500ms)
   expect readouts(tab)[1..3] == ["2/8", "9.00 s"]
-  run.pose_after(clock_after(120, -3.0))
+  run.rider()
 }
 
 test "just behind a pack of eleven ghosts, the dots and the arrow keep their colors" {
@@ -285,7 +282,7 @@ test "just behind a pack of eleven ghosts, the dots and the arrow keep their col
   history = coached_history(11)
   chests = history.runs.map(ghost => chest_of(ghost, 540))
   [alone, in_pack] = [false, true].map(has_ghosts => {
-    tab = open_map(history, has_ghosts)
+    tab = open_at_eight_frames_a_second(before_2025(has_ghosts))
     rider = skate_past_gate_2(tab, history.ground)
     lens = Camera.following(rider, desktop)
     guide = colors_at(tab, guide_points(rider, plaza.gates[2], history.ground), lens, desktop)
@@ -298,4 +295,43 @@ test "just behind a pack of eleven ghosts, the dots and the arrow keep their col
   expect alone.0.size == 20 and alone.0[3..].all(color => is_cue_color(color))
   expect in_pack.0 == alone.0
   for i in 0..11 { expect in_pack.1[i] != alone.1[i] }
+}
+
+// Returns the colors of the dots, the arrow and the next gate's ring, twice a second to gate 3.
+fn watch_the_cues(tab: BrowserTab, run: Run) -> List<List<Text>> {
+  tab.click("See the map")
+  tab.click("Watch {run.year()}")
+  var lens = camera_at_start(), colors = List<List<Text>>()
+  for frame in -11..=96 {
+    wait(125ms)
+    time = F64(frame) / 8.0
+    rider = run.pose_after(time)
+    lens = lens.eased_toward(Camera.following(rider, window_size), 0.125)
+    if frame < 16 or frame % 4 != 0 { continue }
+
+    gate = plaza.gates[run.gates_reached_by(tick_at(time))]
+    ring = List.filled_by(8, i => {
+      camera.on_ground(gate + Vector.at_angle(F64(i) * pi / 4.0) * 2.2, run.ground)
+    })
+
+    colors.push(colors_at(tab, guide_points(rider, gate, run.ground) + ring, lens, window_size))
+  }
+
+  colors
+}
+
+test "at no moment of a watched run does a ghost change a dot, the arrow or the next gate's ring" {
+  set_time_limit(6m)
+  [alone, in_pack] = [false, true].map(has_ghosts => {
+    var history = before_2025(has_ghosts)
+    history.add_run(coach.skate(history.ground).controls)
+    tab = open_at_eight_frames_a_second(history)
+    colors = watch_the_cues(tab, history.runs[11])
+    tab.close()
+    colors
+  }) else panic("there are two")
+
+  // The rest are behind the skater, their shadow, a tree or a gate.
+  expect alone.sum(colors => colors.count(color => is_cue_color(color))) > 350
+  for moment, colors in in_pack { expect (moment, colors) == (moment, alone[moment]) }
 }
