@@ -227,6 +227,13 @@ fn guide_points(rider: Rider, gate: Vector, ground: Pavement) -> List<Vector> {
   })
 }
 
+fn points_round(center: Vector, radius: F64, ground: Pavement) -> List<Vector> {
+  List.filled_by(
+    8,
+    i => camera.on_ground(center + Vector.at_angle(F64(i) * pi / 4.0) * radius, ground),
+  )
+}
+
 fn colors_at(tab: BrowserTab, points: [Vector], lens: Camera, screen: Vector) -> List<Text> {
   points
     .map(point => lens.to_screen(point, screen))
@@ -280,13 +287,15 @@ fn skate_past_gate_2(tab: BrowserTab, ground: Frozen<Pavement>) -> Rider {
 test "just behind a pack of eleven ghosts, the dots and the arrow keep their colors" {
   set_time_limit(6m)
   history = coached_history(11)
-  chests = history.runs.map(ghost => chest_of(ghost, 540))
   [alone, in_pack] = [false, true].map(has_ghosts => {
     tab = open_at_eight_frames_a_second(before_2025(has_ghosts))
     rider = skate_past_gate_2(tab, history.ground)
     lens = Camera.following(rider, desktop)
     guide = colors_at(tab, guide_points(rider, plaza.gates[2], history.ground), lens, desktop)
-    ghosts = colors_at(tab, chests, lens, desktop)
+    ghosts = history.runs.map(ghost => {
+      colors_at(tab, points_round(ghost.poses[540].place, 0.8, ghost.ground), lens, desktop)
+    })
+
     tab.close()
     (guide, ghosts)
   }) else panic("there are two")
@@ -294,7 +303,11 @@ test "just behind a pack of eleven ghosts, the dots and the arrow keep their col
   // The nearest three dots lie in the skater's own shadow.
   expect alone.0.size == 20 and alone.0[3..].all(color => is_cue_color(color))
   expect in_pack.0 == alone.0
-  for i in 0..11 { expect in_pack.1[i] != alone.1[i] }
+
+  // Each ghost's patch still shows, except where a cue or the skater lies over it.
+  for ghost in 0..11 {
+    expect [0, 1, 2, 3, 4, 5, 6, 7].count(i => in_pack.1[ghost][i] != alone.1[ghost][i]) >= 4
+  }
 }
 
 // Returns the colors of the dots, the arrow and the next gate's ring, twice a second to gate 3.
@@ -310,10 +323,7 @@ fn watch_the_cues(tab: BrowserTab, run: Run) -> List<List<Text>> {
     if frame < 16 or frame % 4 != 0 { continue }
 
     gate = plaza.gates[run.gates_reached_by(tick_at(time))]
-    ring = List.filled_by(8, i => {
-      camera.on_ground(gate + Vector.at_angle(F64(i) * pi / 4.0) * 2.2, run.ground)
-    })
-
+    ring = points_round(gate, 2.2, run.ground)
     colors.push(colors_at(tab, guide_points(rider, gate, run.ground) + ring, lens, window_size))
   }
 

@@ -9,37 +9,66 @@ import ../rules/vector { Vector }
 import ../words
 import ./camera { on_ground }
 import ./colors
-import ./shapes { Pen, disc, ink, line, polygon, tag }
+import ./shapes { Pen, disc, ink, line, polygon, tag, trace_around }
 
 pub fn stance_color(rider: Rider, meters_ahead: F64, ground: Pavement) -> Str {
   if coach.is_place_to_crouch(rider, meters_ahead, ground) { colors.crouch } else { colors.stand }
 }
 
+type Dot { center: Vector, radius: F64, color: Text }
+
+const dot_rim = 0.04
+const arrow_rim = 0.025
+
 // A row of dots runs ahead of the board, in the color of the stance to take at each.
+fn guide_dots(rider: Rider, ground: Pavement) -> List<Dot> {
+  List.filled_by(15, i => {
+    meters = 0.45 * F64(i + 2)
+    Dot {
+      center: on_ground(rider.ahead(meters), ground),
+      radius: 0.15 - 0.011 * meters,
+      color: stance_color(rider, meters, ground),
+    }
+  })
+}
+
 pub fn draw_guide(pen: Pen, rider: Rider, ground: Pavement) {
-  for i in 2..17 {
-    meters = 0.45 * F64(i)
-    (center, radius) = (on_ground(rider.ahead(meters), ground), 0.15 - 0.011 * meters)
-    disc(pen, center, radius + 0.04, ink)
-    disc(pen, center, radius, stance_color(rider, meters, ground))
+  for dot in guide_dots(rider, ground) {
+    disc(pen, dot.center, dot.radius + dot_rim, ink)
+    disc(pen, dot.center, dot.radius, dot.color)
   }
 }
 
+// This goes clockwise, as `trace_around` does.
 const arrow_outline: List<(F64, F64)> = [
   (4.6, 0.0), (3.7, 0.55), (3.7, 0.2), (2.7, 0.2), (2.7, -0.2), (3.7, -0.2), (3.7, -0.55),
   (4.6, 0.0),
 ]
 
-pub fn draw_compass(pen: Pen, rider: Rider, gate: Vector, ground: Pavement) {
-  if rider.place.distance_to(gate) < 6.0 { return }
+// There's no arrow once the gate is near.
+fn arrow_to(gate: Vector, rider: Rider, ground: Pavement) -> List<Vector> {
+  if rider.place.distance_to(gate) < 6.0 { return [] }
   out = Vector.at_angle((gate - rider.place).angle())
   height = ground.meters_at(rider.place + out * 3.6)
-  arrow = arrow_outline.map(((along, aside)) => {
+  arrow_outline.map(((along, aside)) => {
     camera.project(rider.place + out * along + out.turned_right() * aside, height)
   })
+}
 
+pub fn draw_compass(pen: Pen, rider: Rider, gate: Vector, ground: Pavement) {
+  arrow = arrow_to(gate, rider, ground)
   polygon(pen, arrow, colors.gate)
-  line(pen, arrow, ink, 0.05)
+  line(pen, arrow, ink, 2.0 * arrow_rim)
+}
+
+// Begins a path that covers just the arrow and the dots.
+pub fn trace_compass_and_guide(pen: Pen, rider: Rider, gate: Vector, ground: Pavement) {
+  arrow = arrow_to(gate, rider, ground)
+  shapes.trace_path(pen, arrow)
+  for i in 1..arrow.size { trace_around(pen, arrow[i - 1], arrow[i], arrow_rim) }
+  for dot in guide_dots(rider, ground) {
+    trace_around(pen, dot.center, dot.center, dot.radius + dot_rim)
+  }
 }
 
 // The wheels leave a short trail, which thins toward its end.

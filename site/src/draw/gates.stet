@@ -10,10 +10,12 @@ import ./shapes { Pen, disc, ink, label, line, paper, polygon }
 
 const flag_colors: List<Text> = ["#ff3d81", "#ffd23f", "#19c3b1"]
 
+const ring_width = 0.16
+
 pub fn draw_ring(pen: Pen, gate: Int, ground: Pavement, seconds: F64) {
   edge = ring(gates[gate], gate_radius, ground)
   polygon(pen, edge, "rgb(255 61 129 / 0.38)")
-  line(pen, edge, colors.gate, 0.16)
+  line(pen, edge, colors.gate, ring_width)
   ripple = seconds.floor_mod(1.2) / 1.2
   line(
     pen,
@@ -21,6 +23,12 @@ pub fn draw_ring(pen: Pen, gate: Int, ground: Pavement, seconds: F64) {
     "rgb(255 255 255 / {1.0 - ripple})",
     0.08,
   )
+}
+
+// Adds the ring's edge to the pen's path.
+pub fn trace_ring(pen: Pen, gate: Int, ground: Pavement) {
+  edge = ring(gates[gate], gate_radius, ground)
+  for i in 1..edge.size { shapes.trace_around(pen, edge[i - 1], edge[i], ring_width / 2.0) }
 }
 
 // The posts stand on a diagonal, so that the bunting shows whichever way the course runs.

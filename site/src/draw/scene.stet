@@ -49,6 +49,7 @@ pub fn Scene.draw(self, pen: Pen, screen: Vector, lens: Camera, studio: Studio, 
   beach.draw_curb(pen, @ground)
   @draw_markings(pen, seconds)
   for (_, figure) in @figures() { @draw_figure(pen, figure, studio.picture) }
+  if not @ghosts.is_empty() { @uncover_cues(pen, studio.picture, seconds) }
   if @star is some(star) { cues.draw_gains(pen, star, @time) }
   pen.restore()
 }
@@ -66,6 +67,23 @@ fn Scene.draw_markings(self, pen: Pen, seconds: F64) {
   }
 
   skater.draw_shadow(pen, rider, @ground)
+}
+
+// A ghost may stand in front of a tree, and a tree in front of a dot, but no ghost may hide the way.
+// No order of painting gives all three, so the cues' own shapes are painted again with no ghosts.
+fn Scene.uncover_cues(self, pen: Pen, picture: Picture, seconds: F64) {
+  star = @star else return
+  gate = plaza.gates.get(@gates_reached()) else return
+  pen.save()
+  cues.trace_compass_and_guide(pen, star.pose_after(@time), gate, @ground)
+  gates.trace_ring(pen, @gates_reached(), @ground)
+  pen.clip()
+  @draw_markings(pen, seconds)
+  for (_, figure) in @figures() {
+    if figure is not :ghost(_) { @draw_figure(pen, figure, picture) }
+  }
+
+  pen.restore()
 }
 
 // Each figure comes with how far south it stands.

@@ -1,6 +1,6 @@
 // The few shapes that everything is drawn from.
 import browser
-import math { tau }
+import math { pi, tau }
 import ../rules/vector { Vector }
 
 pub type Pen = CanvasRenderingContext2D
@@ -12,6 +12,16 @@ pub const shadow = "rgb(30 34 70 / 0.24)"
 pub fn trace_path(pen: Pen, points: [Vector]) {
   pen.begin_path()
   for point in points { pen.line_to(point.x, point.y) }
+}
+
+// Adds all that's within `reach` of a stretch to the pen's path. It goes clockwise, so that such
+// shapes add up where they overlap.
+pub fn trace_around(pen: Pen, from: Vector, to: Vector, reach: F64) {
+  right = (to - from).angle() + pi / 2.0
+  start = from + Vector.at_angle(right) * reach
+  pen.move_to(start.x, start.y)
+  pen.arc(from.x, from.y, reach, right, right + pi)
+  pen.arc(to.x, to.y, reach, right + pi, right + tau)
 }
 
 pub fn line(pen: Pen, points: [Vector], color: Str, width: F64) {
