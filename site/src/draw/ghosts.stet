@@ -16,7 +16,7 @@ const thread_gap = 0.5
 pub fn draw_ghost(pen: Pen, ghost: Run, time: F64, living_place: Vector) {
   rider = ghost.pose_after(time)
   clearance = ease(rider.place.distance_to(living_place), 0.5, 3.0)
-  presence = ease(time - seconds(ghost.ticks()), 1.0, 0.0)
+  presence = presence_of(ghost, time)
   if presence == 0.0 { return }
 
   color = color_of(ghost.year())
@@ -26,8 +26,14 @@ pub fn draw_ghost(pen: Pen, ghost: Run, time: F64, living_place: Vector) {
   for thread in old_ground(ghost, rider.place) { line(pen, thread, color, 0.05) }
   draw_skater(pen, rider, ghost.ground, Outfit.ghostly(color))
   pen.global_alpha = presence * clearance
-  tag(pen, "{ghost.year()}", on_ground(rider.place, ghost.ground) - Vector(0.0, 2.9), ink, paper)
+  tag(pen, "{ghost.year()}", tag_center(ghost, time), ink, paper)
   pen.global_alpha = 1
+}
+
+fn presence_of(ghost: Run, time: F64) -> F64 { ease(time - seconds(ghost.ticks()), 1.0, 0.0) }
+
+fn tag_center(ghost: Run, time: F64) -> Vector {
+  on_ground(ghost.pose_after(time).place, ghost.ground) - Vector(0.0, 2.9)
 }
 
 // Returns a round net of lines that lie on the ghost's own pavement.
