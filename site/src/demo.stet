@@ -1,16 +1,17 @@
 // Behind the title, the coach skates a grown plaza among two ghosts, to show what's to come.
+import ./draw/tags { Ghost, tagged }
 import ./rules/coach
 import ./rules/pavement { Pavement }
 import ./rules/run { Run, seconds }
 
 pub const demo_year = 2005
 
-pub data Demo { star: Run, ghosts: List<Frozen<Run>> }
+pub data Demo { star: Run, ghosts: List<Ghost> }
 
 pub fn Demo.new(first_ground: Pavement) -> Demo {
   Demo {
     star: coach.skate(Frozen.of(first_ground.after(demo_year - first_ground.year))),
-    ghosts: [10, 20].map(years => Frozen.of(coach.skate(Frozen.of(first_ground.after(years))))),
+    ghosts: tagged([10, 20].map(years => Frozen.of(coach.skate(Frozen.of(first_ground.after(years)))))),
   }
 }
 

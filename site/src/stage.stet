@@ -5,6 +5,7 @@ import ./draw/camera { Camera }
 import ./draw/scene { Scene }
 import ./draw/shapes { Pen }
 import ./draw/studio { Studio }
+import ./draw/tags { tagged }
 import ./game
 import ./rules/plaza { first_year }
 import ./rules/vector { Vector }
@@ -14,6 +15,7 @@ const longest_frame = 125.0
 
 live first_ground = game.history.ground_in(first_year)
 live preview = Demo(@first_ground)
+live tagged_ghosts = tagged(game.ghosts)
 
 pub view Stage() {
   <canvas
@@ -43,9 +45,9 @@ fn animate(canvas: HTMLCanvasElement) {
         @preview.ghosts,
         @preview.time_at(if is_calm { 0.0 } else { game.clock }),
       )
-      :skating | :paused => Scene.of_run(game.attempt, game.ghosts, game.clock)
+      :skating | :paused => Scene.of_run(game.attempt, @tagged_ghosts, game.clock)
       :aging => Scene.deserted(game.aging_ground)
-      :watching(index) => Scene.of_run(game.history.runs[index], game.ghosts, game.clock)
+      :watching(index) => Scene.of_run(game.history.runs[index], @tagged_ghosts, game.clock)
       :review => continue
     }
 

@@ -284,6 +284,10 @@ fn skate_past_gate_2(tab: BrowserTab, ground: Frozen<Pavement>) -> Rider {
   run.rider()
 }
 
+fn end_of_tag(ghost: Run) -> Vector {
+  camera.on_ground(ghost.poses[540].place, ghost.ground) + Vector(0.53, -2.9)
+}
+
 test "just behind a pack of eleven ghosts, the dots and the arrow keep their colors" {
   set_time_limit(6m)
   history = coached_history(11)
@@ -296,13 +300,17 @@ test "just behind a pack of eleven ghosts, the dots and the arrow keep their col
       colors_at(tab, points_round(ghost.poses[540].place, 0.8, ghost.ground), lens, desktop)
     })
 
+    tags = colors_at(tab, history.runs.map(ghost => end_of_tag(ghost)), lens, desktop)
     tab.close()
-    (guide, ghosts)
+    (guide, ghosts, tags)
   }) else panic("there are two")
 
   // The nearest three dots lie in the skater's own shadow.
   expect alone.0.size == 20 and alone.0[3..].all(color => is_cue_color(color))
   expect in_pack.0 == alone.0
+
+  // The ghosts of 1985 to 2020 are so close that only the last of them wears its tag.
+  expect in_pack.2[3..10] == alone.2[3..10] and in_pack.2[10] != alone.2[10]
 
   // Each ghost's patch still shows, except where a cue or the skater lies over it.
   for ghost in 0..11 {

@@ -8,32 +8,28 @@ import ./camera { on_ground }
 import ./colors { color_of }
 import ./shapes { Pen, ink, line, paper, polygon, tag }
 import ./skater { Outfit, draw_skater }
+import ./tags { Ghost, tag_center }
 
 const patch_radius = 1.3
 const thread_gap = 0.5
 
 // A ghost is fainter where it would hide the living skater, and melts away when its run is over.
-pub fn draw_ghost(pen: Pen, ghost: Run, time: F64, living_place: Vector) {
-  rider = ghost.pose_after(time)
+pub fn draw_ghost(pen: Pen, ghost: Ghost, time: F64, living_place: Vector) {
+  run = ghost.run
+  rider = run.pose_after(time)
   clearance = ease(rider.place.distance_to(living_place), 0.5, 3.0)
-  presence = presence_of(ghost, time)
+  presence = ease(time - seconds(run.ticks()), 1.0, 0.0)
   if presence == 0.0 { return }
 
-  color = color_of(ghost.year())
+  color = color_of(run.year())
   pen.global_alpha = presence * mix(0.05, 0.3, clearance)
-  polygon(pen, camera.ring(rider.place, patch_radius, ghost.ground), color)
+  polygon(pen, camera.ring(rider.place, patch_radius, run.ground), color)
   pen.global_alpha = presence * mix(0.12, 0.62, clearance)
-  for thread in old_ground(ghost, rider.place) { line(pen, thread, color, 0.05) }
-  draw_skater(pen, rider, ghost.ground, Outfit.ghostly(color))
-  pen.global_alpha = presence * clearance
-  tag(pen, "{ghost.year()}", tag_center(ghost, time), ink, paper)
+  for thread in old_ground(run, rider.place) { line(pen, thread, color, 0.05) }
+  draw_skater(pen, rider, run.ground, Outfit.ghostly(color))
+  pen.global_alpha = presence * clearance * ghost.tag_opacity(time)
+  if pen.global_alpha > 0.0 { tag(pen, "{run.year()}", tag_center(run, time), ink, paper) }
   pen.global_alpha = 1
-}
-
-fn presence_of(ghost: Run, time: F64) -> F64 { ease(time - seconds(ghost.ticks()), 1.0, 0.0) }
-
-fn tag_center(ghost: Run, time: F64) -> Vector {
-  on_ground(ghost.pose_after(time).place, ghost.ground) - Vector(0.0, 2.9)
 }
 
 // Returns a round net of lines that lie on the ghost's own pavement.

@@ -15,13 +15,14 @@ import ./picture { Picture }
 import ./shapes { Pen }
 import ./skater { Outfit }
 import ./studio { Studio }
+import ./tags { Ghost }
 import ./trees
 
 // The star is the run that the camera follows, and `time` is the seconds since it began.
 pub type Scene {
   pub readonly ground: Frozen<Pavement>,
   pub readonly star: read Run? = none,
-  ghosts: [Frozen<Run>] = [],
+  ghosts: [Ghost] = [],
   pub readonly time: F64 = 0.0,
 }
   // A run is only ever shown on its own pavement.
@@ -30,7 +31,7 @@ pub type Scene {
 // Something that stands up from the ground, and so hides what's north of it.
 type Figure = tree(Int) | gate(Int) | ghost(Int) | star
 
-pub fn Scene.of_run(star: Run, ghosts: [Frozen<Run>], time: F64) -> Scene {
+pub fn Scene.of_run(star: Run, ghosts: [Ghost], time: F64) -> Scene {
   Scene { ground: star.ground, star, ghosts, time }
 }
 
@@ -91,7 +92,7 @@ fn Scene.figures(self) -> List<(F64, Figure)> {
   var figures = List<(F64, Figure)>()
   for tree, place in plaza.trees { figures.push((place.y, :tree(tree))) }
   for gate, place in plaza.gates { figures.push((place.y, :gate(gate))) }
-  for i, ghost in @ghosts { figures.push((ghost.pose_after(@time).place.y, :ghost(i))) }
+  for i, ghost in @ghosts { figures.push((ghost.run.pose_after(@time).place.y, :ghost(i))) }
   if @star is some(star) { figures.push((star.pose_after(@time).place.y, :star)) }
   figures.sort_with((a, b) => a.0 < b.0)
   figures

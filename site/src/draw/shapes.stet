@@ -56,9 +56,12 @@ pub fn label(pen: Pen, text: Str, center: Vector, size: F64, color: Str) {
   pen.restore()
 }
 
+pub const tag_size = Vector(1.24, 0.52)
+
 // Draws a few characters on a small pill, sized in meters.
 pub fn tag(pen: Pen, text: Str, center: Vector, background: Str, color: Str) {
-  line(pen, [center - Vector(0.36, 0.0), center + Vector(0.36, 0.0)], background, 0.52)
+  half = Vector((tag_size.x - tag_size.y) / 2.0, 0.0)
+  line(pen, [center - half, center + half], background, tag_size.y)
   label(pen, text, center, 0.34, color)
 }
 
