@@ -87,3 +87,17 @@ test "on screens of any shape, the notice of a stall hides neither the skater no
     expect not tab.overflows_horizontally(css(".notice"))
   }
 }
+
+test "at 568 by 320 the notice of a stall hides nothing, and both of its buttons can be pressed" {
+  set_time_limit(6m)
+  (button, outcome) = each(("Restart (R)", ".countdown"), ("End the run here", ".aging"))
+  tab = open_on_phone(568, 320)
+  run = coast_to_a_stall(tab)
+  tab.resize(568, 320)
+  notice = tab.bounding_box(css(".notice"))
+  needed = tab.bounding_boxes(css(".readouts, .pause, .side-view, .pad"))
+    + [skater_on_screen(run, 568, 320)]
+  expect needed.size == 7 and not needed.any(box => box.overlaps(notice))
+  tab.tap(button)
+  expect tab.is_visible(css(outcome))
+}
