@@ -1,6 +1,6 @@
-import test_tabs { BoundingBox, BrowserTab, becomes_true, css, open_blank_tab }
+import test_tabs { BoundingBox, BrowserTab, becomes_true, css, open_blank_tab, wait }
 import ./draw/camera { Camera }
-import ./helpers { coached_history, save_of }
+import ./helpers { coached_history, hex_at, save_of }
 import ./rules/coach
 import ./rules/control { Control }
 import ./rules/run { Run }
@@ -100,4 +100,39 @@ test "at 568 by 320 the notice of a stall hides nothing, and both of its buttons
   expect needed.size == 7 and not needed.any(box => box.overlaps(notice))
   tab.tap(button)
   expect tab.is_visible(css(outcome))
+}
+
+// The camera may have moved up or down, so this looks for the top of the skater's red shirt.
+fn find_skater(tab: BrowserTab, run: Run, width: Int, height: Int) -> BoundingBox {
+  box = skater_on_screen(run, width, height)
+  for y in height / 8..height by 3 {
+    if hex_at(tab, ".stage", box.x + box.width / 2.0, F64(y)) == "#f5452c" {
+      return BoundingBox { ..box, y: F64(y) - 0.25 * box.height }
+    }
+  }
+
+  panic("the skater isn't on the screen")
+}
+
+// After a hundred seconds the skater is at rest, and the readouts are at their widest.
+test "from 568 by 320 up, the notice of a stall hides no readout, control or skater" {
+  set_time_limit(10m)
+  tab = open_on_phone(568, 320)
+  var run = coast_to_a_stall(tab)
+  wait(Duration.from_ms(100_000 - run.ticks() * 1000 / 60))
+  while run.ticks() < 6000 { run.advance(Control { steering: coach.steering(run) }) }
+  for (width, height) in [
+    (568, 320), (600, 320), (660, 320), (844, 330), (1400, 320), (1280, 641), (700, 641),
+    (568, 567), (568, 569), (360, 640), (320, 568),
+  ] {
+    tab.resize(width, height)
+    wait(1500ms)
+    notice = tab.bounding_box(css(".notice"))
+    others = tab.bounding_boxes(css(".readouts, .split-time, .pause, .side-view, .pad"))
+    skater = find_skater(tab, run, width, height)
+    expect others.size == 7 and not tab.overflows_horizontally(css(".notice"))
+    expect (width, height, (others + [skater]).count(box => box.overlaps(notice)))
+      == (width, height, 0)
+    expect (width, height, others.count(box => box.overlaps(skater))) == (width, height, 0)
+  }
 }
