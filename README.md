@@ -25,6 +25,7 @@ A touch screen gets three pads. The dots ahead of the board and the side view ar
 - A steady beat that's blind to the ground may get you round, since a badly timed pump costs a stopped skater nothing. Good timing is quicker.
 - No ghost, patch or year tag covers or tints a dot, the arrow or the edge of the next gate's ring.
 - Year tags never overlap each other. Where two would, the later year keeps its tag. Tags fade in and out, and one that comes stays for two seconds, while one that goes stays away for one. Like its ghost, a tag is faint close to the skater.
+- On screens from 568 by 320 up, held either way, the notice of a stall hides no readout, control or skater. The camera moves if it must, to keep the skater below it.
 - A run ends at the eighth gate, after two minutes, or when you choose **End the run here**. Each of those ages the trees. A restart doesn't.
 - Only a run that reached every gate can hold the record.
 - On the map you can slide through the years, see where each skater was at any moment, hide a line and its ghost, and watch a run again.

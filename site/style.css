@@ -76,6 +76,10 @@ body { background: #ecd5a7; }
 .hud > * { position: absolute; }
 .hud button { pointer-events: auto; }
 
+/* The readouts, the split and the notice share a grid, so that each makes room for the others. */
+.dashboard { inset: 0 0 auto; display: grid; grid-template: auto 1fr / auto 1fr; place-items: start; gap: 0.6rem 0.5rem; }
+.dashboard > * { grid-column: 1 / -1; }
+
 .readouts { display: flex; gap: clamp(0.7rem, 3vw, 1.5rem); margin: 0; padding: 0.5rem 1rem; }
 .readouts > div { display: block; }
 .readouts dt { color: var(--muted-foreground); font-size: 0.75rem; }
@@ -83,7 +87,7 @@ body { background: #ecd5a7; }
 .readouts .time dd { min-width: 6.2ch; }
 .pause { right: 0; width: 3rem; height: 3rem; padding: 0; }
 
-.split-time { top: 5rem; margin: 0; padding: 0.2rem 0.8rem; font-size: 0.9rem; }
+.split-time { margin: 0; padding: 0.2rem 0.8rem; font-size: 0.9rem; }
 .back { inset: auto 0 0; width: fit-content; min-height: 3rem; margin: auto; padding-inline: 1.5rem; }
 
 .side-view {
@@ -98,14 +102,30 @@ body { background: #ecd5a7; }
 .side-view canvas { flex: 1; width: 0; height: 100%; }
 .cue { display: grid; place-content: center; width: 6.2rem; margin: 0; font-size: 1.3rem; font-weight: 700; }
 
-.notice { inset: 5rem 0 auto; width: min(24rem, 100%); margin: auto; padding: 1rem; }
+/* It unfolds, since the camera moves as it must to keep the skater below it. */
+.notice { justify-self: center; width: min(24rem, 100%); padding: 1rem; transform-origin: top; animation: unfold 0.3s; }
 .notice p { margin: 0 0 0.7rem; }
 
-/* On a low screen it would hide the skater, so it goes between the readouts and the pause button. */
-@media (orientation: landscape) and (max-height: 40rem) {
-  .notice { inset: 0 3.5rem auto auto; width: clamp(14.7rem, 100% - 23.5rem, 24rem); padding: 0.45rem 0.6rem; font-size: 0.8rem; line-height: 1.25; }
+@media (min-width: 60rem) {
+  .split-time, .notice { grid-row: 2; }
+}
+
+@media (max-height: 40rem) {
+  .notice { padding: 0.45rem 0.6rem; font-size: 0.8rem; line-height: 1.25; }
   .notice p { margin-bottom: 0.35rem; }
   .notice button { padding-inline: 0.5rem; font-size: inherit; }
+}
+
+/* On a low screen it goes between the readouts and the pause button. */
+@media (orientation: landscape) and (max-height: 40rem) {
+  .dashboard { right: 3.5rem; }
+  .dashboard > * { grid-column: 1; }
+  .notice { grid-area: 1 / 2 / 3; justify-self: end; }
+}
+
+@media (orientation: landscape) and (max-width: 41rem) and (max-height: 40rem) {
+  .readouts { gap: 0.7rem; padding-inline: 0.8rem; }
+  .readouts dd { font-size: 1.05rem; }
 }
 
 .aging { inset: 0 0 auto; width: fit-content; margin: auto; padding: 0.7rem 1.5rem; text-align: center; }
@@ -141,6 +161,7 @@ body { background: #ecd5a7; }
   .side-view { inset: auto 8.3rem 0 11.5rem; width: auto; max-width: 32rem; }
 }
 
+@keyframes unfold { from { scale: 1 0; } }
 @keyframes pop { from { opacity: 0; scale: 1.4; } }
 
 /* Between runs */

@@ -14,22 +14,24 @@ pub view Hud() {
   live count = (-game.clock).ceil().to_int_clamped(0, 3)
 
   <div class="hud">
-    <Readouts
-      year={game.attempt.year()}
-      gates={game.attempt.splits.size}
-      ticks={game.attempt.ticks()}
-      speed={game.attempt.rider().speed()}
-    />
-    if words.latest_split(game.attempt, game.history) is some(split) {
-      <p class="split-time panel">{split}</p>
-    }
+    <div class="dashboard">
+      <Readouts
+        year={game.attempt.year()}
+        gates={game.attempt.splits.size}
+        ticks={game.attempt.ticks()}
+        speed={game.attempt.rider().speed()}
+      />
+      if words.latest_split(game.attempt, game.history) is some(split) {
+        <p class="split-time panel">{split}</p>
+      }
+      if game.phase == :skating and game.attempt.has_stalled() { <StallNotice/> }
+    </div>
     <SideView/>
     <TouchPads/>
     if game.phase == :skating {
       <button class="pause panel" aria-label="Pause" on.click={game.pause()}>
         <Icon name={icons.pause}/>
       </button>
-      if game.attempt.has_stalled() { <StallNotice/> }
       if @count > 0 {
         <p class="countdown" role="timer" key={@count}>"{@count}"</p>
       }

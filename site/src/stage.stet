@@ -1,5 +1,6 @@
 // The canvas that fills the window, and the loop that moves the game on and draws it.
 import browser
+import page
 import ./demo { Demo }
 import ./draw/camera { Camera }
 import ./draw/scene { Scene }
@@ -59,6 +60,11 @@ fn Projector.show(edit self, shown: Scene, seconds: F64) {
   screen = shapes.fit_to_screen(@pen)
   @age += seconds
   @lens = @lens.eased_toward(best_camera(shown, screen), seconds)
+  if shown.star is some(star) and page.rect(".notice") is some(notice) {
+    feet = camera.on_ground(star.pose_after(shown.time).place, shown.ground)
+    @lens = @lens.keeping_below(notice.y + notice.height, feet, screen)
+  }
+
   @studio.prepare(shown.ground, seconds, needs_detail: shown.star is not none)
   shown.draw(@pen, screen, @lens, @studio, @age)
 }

@@ -59,6 +59,10 @@ fn coast_to_a_stall(tab: BrowserTab) -> Run {
   expect becomes_true(60s, () => tab.is_visible("Out of speed."))
   var run = Run(coached_history(2).ground)
   while not run.has_stalled() { run.advance(Control { steering: coach.steering(run) }) }
+
+  // The notice takes a moment to unfold.
+  wait(500ms)
+  for _ in 0..30 { run.advance(Control { steering: coach.steering(run) }) }
   run
 }
 
@@ -97,17 +101,19 @@ test "at 568 by 320 the notice of a stall hides nothing, and both of its buttons
   notice = tab.bounding_box(css(".notice"))
   needed = tab.bounding_boxes(css(".readouts, .pause, .side-view, .pad"))
     + [skater_on_screen(run, 568, 320)]
-  expect needed.size == 7 and not needed.any(box => box.overlaps(notice))
+  expect notice.height > 80.0 and needed.size == 7
+  expect not needed.any(box => box.overlaps(notice))
   tab.tap(button)
   expect tab.is_visible(css(outcome))
 }
 
-// The camera may have moved up or down, so this looks for the top of the skater's red shirt.
+// The camera may have moved up or down, so this looks for the top of the skater's red shirt, which
+// is half a meter below the top of their head.
 fn find_skater(tab: BrowserTab, run: Run, width: Int, height: Int) -> BoundingBox {
   box = skater_on_screen(run, width, height)
   for y in height / 8..height by 3 {
     if hex_at(tab, ".stage", box.x + box.width / 2.0, F64(y)) == "#f5452c" {
-      return BoundingBox { ..box, y: F64(y) - 0.25 * box.height }
+      return BoundingBox { ..box, y: F64(y) - 0.2 * box.height }
     }
   }
 
@@ -122,8 +128,8 @@ test "from 568 by 320 up, the notice of a stall hides no readout, control or ska
   wait(Duration.from_ms(100_000 - run.ticks() * 1000 / 60))
   while run.ticks() < 6000 { run.advance(Control { steering: coach.steering(run) }) }
   for (width, height) in [
-    (568, 320), (600, 320), (660, 320), (844, 330), (1400, 320), (1280, 641), (700, 641),
-    (568, 567), (568, 569), (360, 640), (320, 568),
+    (568, 320), (600, 320), (660, 320), (844, 330), (1400, 320), (1280, 641), (960, 641),
+    (700, 641), (568, 567), (568, 569), (360, 640), (320, 568),
   ] {
     tab.resize(width, height)
     wait(1500ms)

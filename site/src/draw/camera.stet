@@ -50,6 +50,12 @@ pub fn Camera.beside_title(rider: Rider, screen: Vector) -> Camera {
   Camera { center: project(rider.ahead(rider.speed() * 0.35), 1.0) + shift / scale, scale }
 }
 
+// Slides up just far enough, if at all, that a skater's head is below a row of the screen.
+pub fn Camera.keeping_below(self, row: F64, feet: Vector, screen: Vector) -> Camera {
+  head = @to_screen(feet - Vector(0.0, 2.7), screen)
+  Camera { ..self, center: @center - Vector(0.0, max(row - head.y, 0.0) / @scale) }
+}
+
 pub fn Camera.eased_toward(self, goal: Camera, seconds: F64) -> Camera {
   share = 1.0 - (-3.5 * seconds).exp()
   Camera {
