@@ -142,3 +142,21 @@ test "from 568 by 320 up, the notice of a stall hides no readout, control or ska
     expect (width, height, others.count(box => box.overlaps(skater))) == (width, height, 0)
   }
 }
+
+// A test can't read the colors of anything but a canvas, so those are checked in pictures.
+fn is_unlike_the_pads(tab: BrowserTab) -> Bool {
+  cue = tab.bounding_box(css(".cue"))
+  pads = tab.bounding_boxes(css(".pad"))
+  pads.size == 3 and pads.all(pad => cue.height < pad.height / 2.0 and not cue.overlaps(pad))
+}
+
+test "the cue to crouch is a line of words, and not a block like the pad" {
+  set_time_limit(120s)
+  tab = open_on_phone(568, 320)
+  tab.tap("Skate 1980")
+  expect tab.texts(css(".cue")) == ["Crouch"]
+  for (width, height) in [(568, 320), (800, 390)] {
+    tab.resize(width, height)
+    expect is_unlike_the_pads(tab)
+  }
+}
