@@ -18,7 +18,7 @@ It's a web page that draws on a 2D canvas, written in Stet. Stet's pages are exp
 | Pause | Esc or P |
 | Restart the run | R |
 
-A touch screen gets three pads. The dots ahead of the board and the side view are amber where you should crouch, and teal where you should stand. What each pump gained or lost floats up in km/h. With **Steer for me**, you only have to pump. Broken tiles show red earth, and slow you down.
+A touch screen gets three pads, and there the cue is a colored word on the side view's dark strip, so that it isn't taken for a fourth. The dots ahead of the board and the side view are amber where you should crouch, and teal where you should stand. What each pump gained or lost floats up in km/h. With **Steer for me**, you only have to pump. Broken tiles show red earth, and slow you down.
 
 - Crouching on a crest gives speed, just as standing in a dip does.
 - A pump from a dead stop isn't a push, and it's the way out of a stall. Standing up once in a deep dip gives about 8 km/h, and crouching on a crest starts you too. On level ground a pump gives nothing.

@@ -154,7 +154,13 @@ body { background: #ecd5a7; }
   .pads { display: flex; }
   .stage { touch-action: none; }
   .instructions .keys { display: none; }
-  .side-view { bottom: 5.8rem; height: 5rem; }
+
+  /* Here a round block of color is something to press, so the cue is a readout on a square strip. */
+  .side-view { bottom: 5.8rem; height: 5rem; border-radius: 0; box-shadow: none; }
+  .cue { align-self: center; background: none; font: italic 700 1.55rem / 1 var(--font-heading); }
+  .cue::before { content: "Now"; color: var(--paper); font: 0.75rem / 1 var(--font-sans); }
+  .cue.crouch { color: var(--crouch); }
+  .cue.stand { color: var(--stand); }
 }
 
 @media (pointer: coarse) and (orientation: landscape) {
