@@ -153,3 +153,52 @@ test "a heavy contour crosses the mound where it's a meter high" {
   between_lines = tab.color_at(css("#chart"), 4.0 * scale, 5.0 * scale)
   expect on_line.r < between_lines.r - 50
 }
+
+// Returns the shades along a row of the map, with L for each light stretch and D for each dark one.
+fn shades_across(tab: BrowserTab, middle: Vector, reach: Int) -> Text {
+  var shades = ""
+  for x in -reach..=reach {
+    red = tab.color_at(css("#chart"), middle.x + F64(x), middle.y).r
+    shade = if red > 200 { "L" } else if red < 40 { "D" } else { continue }
+    if not shades.ends_with(shade) { shades.add(shade) }
+  }
+
+  shades
+}
+
+fn expect_labels_8_px_tall(tab: BrowserTab) {
+  scale = tab.bounding_box(css("#chart")).width / 72.0
+  reach = max(6.0, 0.55 * scale).to_int_clamped()
+
+  // A light digit crosses its dark disc both 4 px above the middle and 4 px below.
+  for gate, place in plaza.gates {
+    for down in [-4.0, 4.0] {
+      shades = shades_across(tab, place * scale + Vector(0.0, down), reach)
+      expect (gate, shades.contains("DLD")) == (gate, true)
+    }
+  }
+
+  // This looks for dark letters on every half pixel, upward from the skaters' dots at the start.
+  var rows = 0
+  for up in 0..60 {
+    middle = (plaza.start - Vector(0.0, 0.8)) * scale - Vector(0.0, F64(up) / 2.0)
+    if shades_across(tab, middle, reach).has('D') { rows += 1 } else if rows > 0 { break }
+  }
+
+  expect rows > 16
+}
+
+test "on a phone the map's labels are 8 px tall, and leave the lines between the gates clear" {
+  set_time_limit(6m)
+  (width, height) = each((360, 640), (390, 800))
+  history = coached_history(6)
+  tab = open_plaza(save: save_of(history))
+  tab.resize(width, height)
+  tab.click("See the map")
+  expect_labels_8_px_tall(tab)
+  for tick in 30..history.runs[5].ticks() by 15 {
+    place = history.runs[5].poses[tick].place
+    is_between = (plaza.gates[..] + [plaza.start]).all(gate => gate.distance_to(place) > 2.5)
+    if is_between { expect chart_color(tab, place) == "#6f55f2" }
+  }
+}
