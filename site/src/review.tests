@@ -202,3 +202,15 @@ test "on a phone the map's labels are 8 px tall, and leave the lines between the
     if is_between { expect chart_color(tab, place) == "#6f55f2" }
   }
 }
+
+test "the map's labels stay 8 px tall on any screen, as its window is turned or resized" {
+  set_time_limit(10m)
+  tab = open_plaza(save: save_of(coached_history(1)))
+  tab.resize(1920, 1080)
+  tab.click("See the map")
+  for (width, height) in [(1920, 1080), (1280, 800), (961, 513), (740, 360), (360, 740)] {
+    tab.resize(width, height)
+    wait(500ms)
+    expect_labels_8_px_tall(tab)
+  }
+}
