@@ -1,6 +1,6 @@
 // The contour map and its two sliders.
 import browser
-import extra/zoomable { Zoomable }
+import extra/zoomable { Zoom, Zoomable }
 import ./draw/chart { draw_chart }
 import ./game
 import ./rules/plaza { first_year }
@@ -10,19 +10,31 @@ import ./words
 pub view ContourMap() {
   var year = game.history.runs.last()?.year() else first_year
   var time = 0.0
+  var zoom = Zoom()
+  var window_size = Window.size()
   live ground = game.history.ground_in(@year)
   live longest = run.seconds(game.history.runs.map(run => run.ticks()).max() else 0).ceil()
 
+  // The labels shrink back as the map is zoomed, in steps, so that a pinch seldom repaints it.
+  live zoom_step = min(@zoom.scale.floor(), 3.0)
+
+  task follow_window {
+    loop {
+      await Window.wait_for(["resize"])
+      @window_size = Window.size()
+    }
+  }
+
   task paint {
-    restart on @year, @time, game.hidden_years
+    restart on @year, @time, game.hidden_years, @zoom_step, @window_size
 
     await next_draw()
     pen = document.element("canvas#chart").get_context("2d") else return
-    draw_chart(pen, @ground, game.ghosts, @time)
+    draw_chart(pen, @ground, game.ghosts, @time, @zoom_step)
   }
 
   <figure class="contour-map">
-    <Zoomable label="Contour map">
+    <Zoomable label="Contour map" zoom={edit @zoom}>
       <canvas
         id="chart"
         width="2160"

@@ -214,3 +214,17 @@ test "the map's labels stay 8 px tall on any screen, as its window is turned or 
     expect_labels_8_px_tall(tab)
   }
 }
+
+test "zooming in on a phone uncovers the lines inside a gate" {
+  set_time_limit(120s)
+  history = coached_history(1)
+  tab = open_plaza(save: save_of(history))
+  tab.resize(360, 640)
+  tab.click("See the map")
+  run = history.runs[0]
+  inside = run.poses[run.splits[0] + 6].place
+  expect chart_color(tab, inside) == "#191b26"
+  for _ in 0..2 { tab.click("Zoom in") }
+  wait(1s)
+  expect chart_color(tab, inside) == "#ffc21a"
+}

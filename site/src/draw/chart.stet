@@ -16,23 +16,27 @@ import ./shapes { Pen, blank_sheet, disc, ink, label, line, paper }
 const contour_color = "rgb(110 78 48 / 0.6)"
 const broken_color = "#7a3b22"
 
+// This is in CSS pixels. A digit or a capital is about seven tenths as tall as its font.
+const smallest_font = 13.0
+
 // Each line has a dot where its skater was at `time`. The ground's own year has the boldest line.
-pub fn draw_chart(pen: Pen, ground: Pavement, runs: [Frozen<Run>], time: F64) {
+pub fn draw_chart(pen: Pen, ground: Pavement, runs: [Frozen<Run>], time: F64, zoom: F64) {
   scale = F64(pen.canvas.width) / grid.width
+  font_size = max(smallest_font * grid.width / (F64(max(pen.canvas.client_width, 1)) * zoom), 1.0)
   pen.set_transform(scale, 0, 0, scale, 0, 0)
   pen.line_cap = :round
   pen.line_join = :round
   draw_tints(pen, ground)
   draw_contours(pen, ground)
   draw_broken_tiles(pen, ground)
-  draw_landmarks(pen)
+  draw_landmarks(pen, font_size)
 
   in_order = runs.sorted_by(run => run.year() == ground.year)
   for run in in_order {
     draw_line(pen, run, if run.year() == ground.year { 0.36 } else { 0.16 })
   }
 
-  for gate, place in plaza.gates { draw_number(pen, gate, place, 0.75, false) }
+  for gate, place in plaza.gates { draw_number(pen, gate, place, 0.75 * font_size, false) }
   for run in in_order {
     disc(pen, run.pose_after(time).place, 0.68, ink)
     disc(pen, run.pose_after(time).place, 0.54, color_of(run.year()))
@@ -83,14 +87,14 @@ fn draw_broken_tiles(pen: Pen, ground: Pavement) {
   }
 }
 
-fn draw_landmarks(pen: Pen) {
+fn draw_landmarks(pen: Pen, font_size: F64) {
   for place in plaza.gates { disc(pen, place, plaza.gate_radius, "rgb(25 27 38 / 0.12)") }
   for place in plaza.trees {
     disc(pen, place, plaza.trunk_radius + 0.2, paper)
     disc(pen, place, plaza.trunk_radius, "#3f7d48")
   }
 
-  label(pen, "START", plaza.start - Vector(0.0, 1.6), 1.0, ink)
+  label(pen, "START", plaza.start - Vector(0.0, 1.1 + font_size / 2.0), font_size, ink)
 }
 
 fn draw_line(pen: Pen, run: Run, width: F64) {
