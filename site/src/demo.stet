@@ -11,7 +11,9 @@ pub data Demo { star: Run, ghosts: List<Ghost> }
 pub fn Demo.new(first_ground: Pavement) -> Demo {
   Demo {
     star: coach.skate(Frozen.of(first_ground.after(demo_year - first_ground.year))),
-    ghosts: tagged([10, 20].map(years => Frozen.of(coach.skate(Frozen.of(first_ground.after(years)))))),
+    ghosts: tagged(
+      [10, 20].map(years => Frozen.of(coach.skate(Frozen.of(first_ground.after(years)))))
+    ),
   }
 }
 

@@ -28,7 +28,9 @@ pub fn draw_ring(pen: Pen, gate: Int, ground: Pavement, seconds: F64) {
 // Adds the ring's edge to the pen's path.
 pub fn trace_ring(pen: Pen, gate: Int, ground: Pavement) {
   edge = ring(gates[gate], gate_radius, ground)
-  for i in 1..edge.size { shapes.trace_around(pen, edge[i - 1], edge[i], ring_width / 2.0) }
+  for i in 1..edge.size {
+    shapes.trace_around(pen, edge[i - 1], edge[i], ring_width / 2.0)
+  }
 }
 
 // The posts stand on a diagonal, so that the bunting shows whichever way the course runs.

@@ -70,8 +70,9 @@ fn Scene.draw_markings(self, pen: Pen, seconds: F64) {
   skater.draw_shadow(pen, rider, @ground)
 }
 
-// A ghost may stand in front of a tree, and a tree in front of a dot, but no ghost may hide the way.
-// No order of painting gives all three, so the cues' own shapes are painted again with no ghosts.
+// A ghost may stand in front of a tree, and a tree in front of a dot, but no ghost may hide the
+// way. No order of painting gives all three, so the cues' own shapes are painted again with no
+// ghosts.
 fn Scene.uncover_cues(self, pen: Pen, picture: Picture, seconds: F64) {
   star = @star else return
   gate = plaza.gates.get(@gates_reached()) else return
@@ -92,7 +93,10 @@ fn Scene.figures(self) -> List<(F64, Figure)> {
   var figures = List<(F64, Figure)>()
   for tree, place in plaza.trees { figures.push((place.y, :tree(tree))) }
   for gate, place in plaza.gates { figures.push((place.y, :gate(gate))) }
-  for i, ghost in @ghosts { figures.push((ghost.run.pose_after(@time).place.y, :ghost(i))) }
+  for i, ghost in @ghosts {
+    figures.push((ghost.run.pose_after(@time).place.y, :ghost(i)))
+  }
+
   if @star is some(star) { figures.push((star.pose_after(@time).place.y, :star)) }
   figures.sort_with((a, b) => a.0 < b.0)
   figures
