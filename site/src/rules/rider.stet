@@ -82,6 +82,20 @@ pub fn Rider.after_tick(self, control: Control, ground: Pavement) -> Rider {
   rider
 }
 
+// A badly timed tick costs what the opposite change of stance would have gained there, or all that
+// the skater has if that's less.
+pub proof fn bad_timing_costs_what_good_gains(rider: Rider, control: Control, ground: Pavement) {
+  spec bend = ground.bend_at(rider.place, rider.heading)
+  spec opposite = Control { ..control, is_crouching: not control.is_crouching }
+  claim if rider.after_tick(control, ground) returns after {
+    if Rider { ..rider, stance: after.stance }.after_tick(opposite, ground) returns undone {
+      if is_well_timed(after.stance, rider.stance, bend) {
+        undone.stance == rider.stance and after.pumped == -min(undone.pumped, rider.energy)
+      }
+    }
+  }
+}
+
 fn Rider.change_stance(edit self, is_crouching: Bool, ground: Pavement) {
   stance = if is_crouching { max(@stance - 1, 0) } else { min(@stance + 1, upright) }
   @pumped = max(pump(@stance, stance, ground.bend_at(@place, @heading), @energy), -@energy)

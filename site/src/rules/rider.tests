@@ -118,3 +118,15 @@ test "a skater stays on the plaza, and covers no more ground than their speed al
     }
   }
 }
+
+fn energy_at(kmh: Int) -> Size { pavement.from_meters((F64(kmh) / 3.6).powi(2) / 19.62) }
+
+test "at 30 km/h in a dip of 5 cm, a tick of standing gains 16 mm, and one of crouching loses it" {
+  dip = shaped(place => 1.0 + 0.05 * (place.x - 30.25).abs())
+  rider = Rider { ..eastbound(30.25, energy_at(30)), stance: 5 }
+  (standing, crouching) = (ride(rider, dip, 1, _ => false), ride(rider, dip, 1, _ => true))
+  expect (standing.pumped, crouching.pumped) == (16_000, -16_000)
+
+  // The air takes a little more from the faster of the two.
+  expect 31_700 < standing.energy - crouching.energy <= 32_000
+}
