@@ -48,6 +48,11 @@ pub fn pump(before: Stance, after: Stance, bend: Int, energy: Int) -> Int {
 pub fn friction(energy: Int, meters: F64, lean: F64, is_on_rubble: Bool) -> Int {
   claim result >= 0
 
+  // A tick's roll takes at most 8 mm and a tenth of the energy, so it never stops a fast skater.
+  claim if 0 <= energy <= 1_000_000_000 and 0.0 <= meters <= 0.5 and lean.abs() <= 1.0 {
+    F64(result) <= 8000.0 + 0.1 * F64(energy)
+  }
+
   (rolling, drag) = if is_on_rubble { (0.015, 0.17) } else { (0.007, 0.028) }
   per_meter = rolling + (drag + 0.015 * lean.abs()) * to_meters(energy)
   pavement.from_meters(per_meter * meters)

@@ -48,9 +48,41 @@ pub spec fn earned_its_distance(before: Rider, after: Rider, ground: Pavement) -
     or identical(after.place, before.place + Vector.at_angle(after.heading) * meters)
 }
 
+// What a skater sets out to do in a tick, once they've pumped, leaned and drifted. `energy_left` is
+// what they'd have at the target, after the slope and friction.
+spec data Course { heading: F64, slope: F64, meters: F64, target: Vector, energy_left: Int }
+
+spec fn course_of(before: Rider, after: Rider, ground: Pavement) -> Course? {
+  energy = try Size.of(before.energy + after.pumped)
+  side_slope = ground.slope_at(before.place, before.heading + pi / 2.0)
+  drift = -4.0 * side_slope / max(speed_of(energy), 1.5)
+  heading = before.heading + (after.lean * 2.1 + drift) * (1.0 / 60.0)
+  slope = ground.slope_at(before.place, heading)
+  meters = meters_in_a_tick(speed_of(energy), slope)
+  target = before.place + Vector.at_angle(heading) * meters
+  drop = ground.height_at(before.place) - ground.height_at(target)
+  lost = friction(energy, meters, after.lean, ground.is_broken_at(before.place))
+  Course { heading, slope, meters, target, energy_left: energy + drop - lost }
+}
+
+spec fn Course.runs_out(self) -> Bool { @energy_left <= 0 or not (@meters > 0.0) }
+
+// A skater stays put only on hitting a curb or a trunk, or on running out of speed.
+spec fn stops_only_for_cause(before: Rider, after: Rider, ground: Pavement) -> Bool {
+  course = course_of(before, after, ground) else return false
+  if obstacle_at(course.target) is not none {
+    identical(after.place, before.place)
+  } else if course.runs_out() {
+    identical(after.place, before.place) and after.energy == 0
+  } else {
+    identical(after.place, course.target) and after.energy == course.energy_left
+  }
+}
+
 pub fn Rider.after_tick(self, control: Control, ground: Pavement) -> Rider {
   claim earned_its_speed(self, result, ground)
   claim earned_its_distance(self, result, ground)
+  claim stops_only_for_cause(self, result, ground)
 
   // The player is told what was pumped, so it has to be what they really gained or lost. Beyond it
   // and the drop, the books only ever lose energy.
@@ -142,6 +174,11 @@ fn meters_in_a_tick(speed: F64, slope: F64) -> F64 {
 
 // If a curb or a trunk is at this place, returns the angle that its side faces.
 fn obstacle_at(place: Vector) -> F64? {
+  // A board can come within 30 cm of a curb, or of a trunk that's 90 cm in radius.
+  spec is_at_curb = place.x < 0.3 or place.x > 71.7 or place.y < 0.3 or place.y > 41.7
+  claim (result is not none)
+    == (is_at_curb or any tree in plaza.trees { tree.distance_to(place) < 1.2 })
+
   clearance = 0.3
   if place.x < clearance { return 0.0 }
   if place.x > grid.width - clearance { return pi }

@@ -1,3 +1,4 @@
+import ./control { Steering }
 import ./pavement { meter }
 
 fn shaped(height: fn(Vector) -> F64) -> Pavement { Pavement.laid(2000, height, _ => 0.0) }
@@ -129,4 +130,26 @@ test "at 30 km/h in a dip of 5 cm, a tick of standing gains 16 mm, and one of cr
 
   // The air takes a little more from the faster of the two.
   expect 31_700 < standing.energy - crouching.energy <= 32_000
+}
+
+test "at 35.7 km/h on open ground, each tick of a crouch carries a skater 16 to 17 cm" {
+  var rider = eastbound(30.0, 5 * meter)
+  for _ in 0..10 {
+    next = rider.after_tick(Control { is_crouching: true }, level)
+    expect 0.16 < next.place.x - rider.place.x < 0.17
+    rider = next
+  }
+}
+
+test "on open ground a skater keeps moving, at every speed up to 100 km/h and in every stance" {
+  (ground, steering) = (each(level, rollers, downhill), each(Steering.left, :straight, :right))
+  for kmh in 4..=100 {
+    for stance in 0..=upright {
+      for is_crouching in [false, true] {
+        rider = Rider { ..eastbound(31.0, energy_at(kmh)), stance }
+        next = rider.after_tick(Control { steering, is_crouching }, ground)
+        expect next.energy > 0 and next.place.x - rider.place.x > 0.9 * rider.speed() / 60.0
+      }
+    }
+  }
 }
