@@ -49,6 +49,7 @@ The proofs are about calls that return, and don't rule out a panic.
 - Proved, at every speed: sinking in a dip or rising on a crest costs a moving skater speed. A tick of it costs just what the opposite change of stance would have gained there, or all that they have if that's less. How much a good one gains, within the bounds above, is only tested.
 - Proved: in each tick a skater stays put, or goes along their heading just as far as their speed and the slope carry them, on whole tiles or broken ones. The formulas for speed and distance are proved for speeds up to 140 m/s.
 - Proved, at every speed: a moving skater stays put for a tick only if its step would end within 30 cm of a curb or a trunk, or if the slope and friction would leave them no speed. Friction takes at most 8 mm's worth and a tenth of their energy over a step of up to half a meter, which is a tick at 108 km/h.
+- Proved, at every speed: a skater turns only by leaning, by drifting down a side slope, by glancing off a curb or a trunk, or by rolling back from a stall on a climb. They lean only as they're steered. Which way a curb or a trunk faces is only tested.
 - Proved: a skater at a dead stop stays there if the ground has no slope and no dip or crest, whatever they press.
 - Only tested: finding the four tiles round a place, reading a slope, and turning a heading into a direction. Blending four heights is proved to stay between them. Tests also measure every step of whole runs in every year, and show that a pump gets a skater going from a dead stop in a dip or on a crest.
 - Only tested: good timing gets you round, and coasting or hammering the key, three times a second or more, doesn't. A slower blind beat often does, and no test covers that.

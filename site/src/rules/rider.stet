@@ -48,41 +48,64 @@ pub spec fn earned_its_distance(before: Rider, after: Rider, ground: Pavement) -
     or identical(after.place, before.place + Vector.at_angle(after.heading) * meters)
 }
 
-// What a skater sets out to do in a tick, once they've pumped, leaned and drifted. `energy_left` is
-// what they'd have at the target, after the slope and friction.
-spec data Course { heading: F64, slope: F64, meters: F64, target: Vector, energy_left: Int }
-
-spec fn course_of(before: Rider, after: Rider, ground: Pavement) -> Course? {
+// Returns the skater as they begin to roll, turned only by their lean and by any side slope.
+spec fn setting_off(before: Rider, after: Rider, ground: Pavement) -> Rider? {
   energy = try Size.of(before.energy + after.pumped)
   side_slope = ground.slope_at(before.place, before.heading + pi / 2.0)
   drift = -4.0 * side_slope / max(speed_of(energy), 1.5)
   heading = before.heading + (after.lean * 2.1 + drift) * (1.0 / 60.0)
-  slope = ground.slope_at(before.place, heading)
-  meters = meters_in_a_tick(speed_of(energy), slope)
-  target = before.place + Vector.at_angle(heading) * meters
-  drop = ground.height_at(before.place) - ground.height_at(target)
-  lost = friction(energy, meters, after.lean, ground.is_broken_at(before.place))
-  Course { heading, slope, meters, target, energy_left: energy + drop - lost }
+  Rider { ..after, place: before.place, heading, energy }
+}
+
+// `energy_left` is what the skater would have at the target, after the slope and friction.
+spec data Course { slope: F64, meters: F64, target: Vector, energy_left: Int }
+
+spec fn course_of(start: Rider, ground: Pavement) -> Course {
+  slope = ground.slope_at(start.place, start.heading)
+  meters = meters_in_a_tick(start.speed(), slope)
+  target = start.ahead(meters)
+  drop = ground.height_at(start.place) - ground.height_at(target)
+  lost = friction(start.energy, meters, start.lean, ground.is_broken_at(start.place))
+  Course { slope, meters, target, energy_left: start.energy + drop - lost }
 }
 
 spec fn Course.runs_out(self) -> Bool { @energy_left <= 0 or not (@meters > 0.0) }
 
 // A skater stays put only on hitting a curb or a trunk, or on running out of speed.
-spec fn stops_only_for_cause(before: Rider, after: Rider, ground: Pavement) -> Bool {
-  course = course_of(before, after, ground) else return false
+spec fn stops_only_for_cause(start: Rider, after: Rider, ground: Pavement) -> Bool {
+  course = course_of(start, ground)
   if obstacle_at(course.target) is not none {
-    identical(after.place, before.place)
+    identical(after.place, start.place)
   } else if course.runs_out() {
-    identical(after.place, before.place) and after.energy == 0
+    identical(after.place, start.place) and after.energy == 0
   } else {
     identical(after.place, course.target) and after.energy == course.energy_left
+  }
+}
+
+// Once they've set off, a skater turns only by glancing off something, as light does off a mirror,
+// or by rolling back from a stall on a climb.
+spec fn turns_only_for_cause(start: Rider, after: Rider, ground: Pavement) -> Bool {
+  course = course_of(start, ground)
+  if obstacle_at(course.target) is some(facing) {
+    identical(after.heading, 2.0 * facing + pi - start.heading)
+  } else if course.runs_out() and course.slope > 0.03 {
+    identical(after.heading, start.heading + pi)
+  } else {
+    identical(after.heading, start.heading)
   }
 }
 
 pub fn Rider.after_tick(self, control: Control, ground: Pavement) -> Rider {
   claim earned_its_speed(self, result, ground)
   claim earned_its_distance(self, result, ground)
-  claim stops_only_for_cause(self, result, ground)
+  claim setting_off(self, result, ground) is some(start)
+    and stops_only_for_cause(start, result, ground)
+  claim setting_off(self, result, ground) is some(start)
+    and turns_only_for_cause(start, result, ground)
+
+  // The lean comes only from the player's steering.
+  claim identical(result.lean, mix(@lean, control.steering.sign, 0.16))
 
   // The player is told what was pumped, so it has to be what they really gained or lost. Beyond it
   // and the drop, the books only ever lose energy.
@@ -110,7 +133,9 @@ pub fn Rider.after_tick(self, control: Control, ground: Pavement) -> Rider {
   var rider = self
   rider.change_stance(control.is_crouching, ground)
   rider.carve(control.steering.sign, ground)
+  spec carved = rider
   rider.roll(ground)
+  prove identical(setting_off(self, rider, ground), some(carved))
   rider
 }
 
@@ -143,6 +168,9 @@ fn Rider.carve(edit self, steering: F64, ground: Pavement) {
 }
 
 fn Rider.roll(edit self, ground: Pavement) {
+  claim stops_only_for_cause(old self, self, ground)
+  claim turns_only_for_cause(old self, self, ground)
+
   slope = ground.slope_at(@place, @heading)
   meters = meters_in_a_tick(@speed(), slope)
   target = @ahead(meters)

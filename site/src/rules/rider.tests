@@ -153,3 +153,29 @@ test "on open ground a skater keeps moving, at every speed up to 100 km/h and in
     }
   }
 }
+
+test "at 35.7 km/h, with no lean and no steering, thirty ticks don't turn a skater at all" {
+  expect ride(eastbound(30.0, 5 * meter), level, 30, _ => false).heading == 0.0
+}
+
+test "at every speed up to 100 km/h, a skater turns the way they lean or the ground falls, or not" {
+  is_crouching = each(false, true)
+  falls_to_the_right = shaped(place => 5.0 - 0.1 * place.y)
+  for kmh in 4..=100 {
+    for stance in 0..=upright {
+      rider = Rider { ..eastbound(31.0, energy_at(kmh)), stance }
+      for ground in [level, rollers, downhill] {
+        expect rider.after_tick(Control { is_crouching }, ground).heading == 0.0
+      }
+
+      // At full lean a board turns 2.1 radians a second.
+      carving = Rider { ..rider, lean: -1.0 }
+      turn = carving.after_tick(Control { steering: :left, is_crouching }, level).heading
+      expect (turn + 2.1 / 60.0).abs() < 1e-9
+
+      // It drifts less than gravity would turn a ball.
+      drift = rider.after_tick(Control { is_crouching }, falls_to_the_right).heading
+      expect 0.0 < drift < 0.981 / rider.speed() / 60.0
+    }
+  }
+}
