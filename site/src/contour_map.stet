@@ -11,22 +11,23 @@ pub view ContourMap() {
   var year = game.history.runs.last()?.year() else first_year
   var time = 0.0
   var zoom = Zoom()
-  var window_size = Window.size()
+  var resizes = 0
   live ground = game.history.ground_in(@year)
   live longest = run.seconds(game.history.runs.map(run => run.ticks()).max() else 0).ceil()
 
   // The labels shrink back as the map is zoomed, in steps, so that a pinch seldom repaints it.
   live zoom_step = min(@zoom.scale.floor(), 3.0)
 
-  task follow_window {
+  // The labels are sized in pixels, so the map is painted again when it changes size.
+  task count_resizes {
     loop {
       await Window.wait_for(["resize"])
-      @window_size = Window.size()
+      @resizes += 1
     }
   }
 
   task paint {
-    restart on @year, @time, game.hidden_years, @zoom_step, @window_size
+    restart on @year, @time, game.hidden_years, @zoom_step, @resizes
 
     await next_draw()
     pen = document.element("canvas#chart").get_context("2d") else return
