@@ -24,7 +24,7 @@ A touch screen gets three pads, and there the cue is a colored word on the side 
 - A pump from a dead stop isn't a push, and it's the way out of a stall. Standing up once in a deep dip gives about 8 km/h, and crouching on a crest starts you too. On level ground a pump gives nothing.
 - A steady beat that's blind to the ground may get you round, since a badly timed pump costs a stopped skater nothing. Good timing is quicker.
 - No ghost, patch or year tag covers or tints a dot, the arrow or the edge of the next gate's ring.
-- Year tags never overlap each other. Where two would, the later year keeps its tag. Tags fade in and out, and one that comes stays for two seconds, while one that goes stays away for one. Like its ghost, a tag is faint close to the skater.
+- Year tags never overlap each other. Where two would, the later year keeps its tag. Tags fade in and out, and one that comes stays for two seconds, while one that goes stays away for one. Like its ghost, a tag is faint close to the skater. The figures that float up from a pump aren't tags, and pass in front of everything.
 - On screens from 568 by 320 up, held either way, the notice of a stall hides no readout, control or skater. The camera moves if it must, to keep the skater below it.
 - A run ends at the eighth gate, after two minutes, or when you choose **End the run here**. Each of those ages the trees. A restart doesn't.
 - Only a run that reached every gate can hold the record.
@@ -73,6 +73,7 @@ The proofs are about calls that return, and don't rule out a panic.
 - Proved: the run that the camera follows is drawn with its own pavement, and the picture under it was made for that pavement. That leaves out the last picture, which fades away over it for half a second. The page plants a new plaza only after the player has said yes. That the question goes away if another tab changes the plaza is only tested.
 - Only tested: which run or year each screen picks, and every pixel. Page tests tell from the pixels which year's pavement is behind the title, a run, a watched run and the end of the time-lapse, and that a ghost rides at its own year's height. They play by keys and touch, and read back the readouts, the table, and pixels of the skater, the cues, the side view and the map.
 - Only tested: no ghost hides the way. Pixels of the dots, the arrow and the ring are compared with and without eleven ghosts, at one moment of a run and through twelve seconds of a watched one. That tags neither overlap nor flicker is tested every 7 ms of whole runs and of stray ones.
+- Only tested: the layout on small screens. Tests measure the notice of a stall on some twenty sizes of screen, and the map's labels on seven. They check that the cue hasn't a pad's shape, but its colors were only looked at in pictures.
 - Ordinary tests cover the contours, the shading, the splits and each pump's worth, and check that eight plazas can be finished in every year. The sound's code runs in the page tests, but no test hears it.
 
 ## The code
