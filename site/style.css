@@ -102,8 +102,8 @@ body { background: #ecd5a7; }
 .side-view canvas { flex: 1; width: 0; height: 100%; }
 .cue { display: grid; place-content: center; width: 6.2rem; margin: 0; font-size: 1.3rem; font-weight: 700; }
 
-/* It unfolds, since the camera moves as it must to keep the skater below it. */
-.notice { justify-self: center; width: min(24rem, 100%); padding: 1rem; transform-origin: top; animation: unfold 0.3s; }
+/* stage.stet measures this, and keeps the skater below it. */
+.notice { justify-self: center; width: min(24rem, 100%); padding: 1rem; }
 .notice p { margin: 0 0 0.7rem; }
 
 @media (min-width: 60rem) {
@@ -167,7 +167,6 @@ body { background: #ecd5a7; }
   .side-view { inset: auto 8.3rem 0 11.5rem; width: auto; max-width: 32rem; }
 }
 
-@keyframes unfold { from { scale: 1 0; } }
 @keyframes pop { from { opacity: 0; scale: 1.4; } }
 
 /* Between runs */

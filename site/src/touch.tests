@@ -59,10 +59,6 @@ fn coast_to_a_stall(tab: BrowserTab) -> Run {
   expect becomes_true(60s, () => tab.is_visible("Out of speed."))
   var run = Run(coached_history(2).ground)
   while not run.has_stalled() { run.advance(Control { steering: coach.steering(run) }) }
-
-  // The notice takes a moment to unfold.
-  wait(500ms)
-  for _ in 0..30 { run.advance(Control { steering: coach.steering(run) }) }
   run
 }
 
