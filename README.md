@@ -1,6 +1,6 @@
 # Skating the Buckled Plaza
 
-Under a black and white mosaic, tree roots are slowly building a skate park. You skate it every five years from 1970 to 2025, through eight gates and with no pushing. Your earlier runs ride along as ghosts, and between runs a contour map compares their lines.
+Under a black and white mosaic, tree roots are slowly building a skate park. You skate it every five years from 1970 to 2025, through eight gates and with no pushing. Your earlier runs ride along as ghosts, and between runs a contour map compares their lines. Any year can be skated again, against its ghost and for a medal.
 
 It's a web page that draws on a 2D canvas, written in Stet. Stet's pages are experimental, and this one has only been tried in Chromium.
 
@@ -26,12 +26,28 @@ A touch screen gets three pads, and there the cue is a colored word on the side 
 - No ghost, patch or year tag covers or tints a dot, the arrow or the edge of the next gate's ring.
 - Year tags never overlap each other. Where two would, the later year keeps its tag. Tags fade in and out, and one that comes stays for two seconds, while one that goes stays away for one. Like its ghost, a tag is faint close to the skater. The figures that float up from a pump aren't tags, and pass in front of everything.
 - On screens from 568 by 320 up, held either way, the notice of a stall hides no readout, control or skater. The camera moves if it must, to keep the skater below it.
-- A run ends at the eighth gate, after two minutes, or when you choose **End the run here**. Each of those ages the trees. A restart doesn't.
-- Only a run that reached every gate can hold the record.
+- A run ends at the eighth gate, after two minutes, or when you choose **End the run here**. Each of those ages the trees. A restart doesn't, and nor does a rematch.
+- Only a run that reached every gate can hold the record, and a tie goes to the earlier year.
 - On the map you can slide through the years, see where each skater was at any moment, hide a line and its ghost, and watch a run again. Its gate numbers and START are at least 8 px tall on screens 360 px wide or more, and take up less of the map as you zoom in.
 - After twelve runs the trees have won, and you can plant a new plaza, whose roots grow another way.
-- Runs are kept in your browser. If another tab adds one or plants a new plaza, this tab drops what it was doing and goes back to the title. A tab that was asleep does that when it wakes, and doesn't save over what it missed.
+- Runs are kept in your browser. If another tab adds one, keeps a rematch or plants a new plaza, this tab drops what it was doing and goes back to the title. A tab that was asleep does that when it wakes, and doesn't save over what it missed.
 - If the stored save can't be read, or goes bad while the page is open, the page goes to the title of a new plaza and says so, until a readable save takes its place. Opening the page changes nothing that's stored. The next save moves the old text to the browser's key `plaza.unread`, and nothing in the page brings it back.
+
+### Rematches
+
+- Each row of the map's table has a button to skate that year again, also after the trees have won. A rematch has that year's pavement and trees, and no years go by.
+- Its only ghost is that year's run, even if its box is cleared. Splits compare with that ghost, and a gate that it never reached shows none.
+- Restart starts the same rematch again. **Back to the map**, in the pause menu, drops it.
+- A rematch is kept only if it reached more gates than that year's run, or all eight in less time. It then replaces that run for good. One that isn't kept stores nothing.
+- It ends on a card that compares each of the eight legs with the ghost that you just raced. The card marks the leg where you lost most, or the earliest of those that tie. A leg that either of you didn't finish has no gap, and is never marked.
+- The card ignores a press that begins in its first second, even if it's let go later. After that, Esc goes back to the map.
+
+### Medals
+
+- A year's par is the coach's time on that year's pavement, or two minutes if the coach falls short.
+- A run that reached every gate earns gold if it took at most 5% longer than par, silver at most 15%, and bronze at most 40%. That's judged exactly, in ticks, and Steer for me makes no difference.
+- Every countdown shows the year's three targets. A target is the slowest time that earns the medal, so it's never more than the two minutes that a run can last.
+- After a run or a rematch you're told the year's medal and the target for the next one up. The map shows each year's medal and counts them. A new plaza has none.
 
 ## Limits
 
