@@ -8,6 +8,9 @@
   --crouch: #ffb020;
   --stand: #19d3bd;
   --gate: #ff3d81;
+  --gold: #f7c935;
+  --silver: #d3d8df;
+  --bronze: #e2a271;
   --radius: 0.7rem;
   --font-size: 1rem;
   --font-heading: "Iowan Old Style", "Palatino Linotype", Palatino, Georgia, "Liberation Serif", serif;
@@ -24,6 +27,11 @@ body { background: #ecd5a7; }
   color: var(--ink);
   box-shadow: 0 0 0 2px var(--ink), 0 0.6rem 2rem rgb(25 27 38 / 0.35);
 }
+
+.medal { display: block; width: 3.9em; border-radius: 1em; color: var(--ink); font-size: 0.75rem; font-weight: 700; line-height: 1.35; text-align: center; box-sizing: content-box; padding-inline: 0.15em; }
+.gold { background: var(--gold); }
+.silver { background: var(--silver); }
+.bronze { background: var(--bronze); }
 
 /* The title and the pause menu */
 
@@ -189,6 +197,11 @@ body { background: #ecd5a7; }
 .review aside { font-size: 0.9rem; --background: var(--paper); --card: var(--paper); }
 .review aside > p { margin: 0.6rem 0; }
 .review :is(td, th) { padding: 0.2rem 0.35rem; background: var(--paper); }
+
+.review td .medal { margin-left: auto; }
+.review td:has(.medal) { line-height: 1.25; }
+.review .medal-count { display: flex; align-items: center; gap: 0.45rem; margin: 0 0.35rem; font: 700 1.15rem var(--font-heading); font-variant-numeric: lining-nums; }
+.medal-count svg { color: #a86a00; }
 
 .contour-map { display: grid; align-content: start; gap: 0.7rem; margin: 0; }
 .contour-map > :first-child { border-radius: 0.6rem; box-shadow: 0 0 0 2px var(--ink); }

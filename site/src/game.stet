@@ -5,6 +5,7 @@ import ./options
 import ./rules/coach
 import ./rules/control { Control }
 import ./rules/history { History, years_between_runs }
+import ./rules/medals { medal_of, par_on }
 import ./rules/rider { ticks_per_second }
 import ./rules/run { Run }
 import ./rules/saved { Saved }
@@ -40,6 +41,9 @@ pub live ghosts = {
   count = if @phase is :watching(index) { index } else { @history.runs.size }
   @history.runs[..count].filter(run => not @hidden_years.has(run.year()))
 }
+
+// The coach has to skate every year for these, so only the map reads them.
+pub live medals_won = @history.runs.map(run => medal_of(run, par_on(run.ground)))
 
 // This has the seconds since the phase began. During a run's countdown it's negative.
 pub var clock = 0.0

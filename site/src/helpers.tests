@@ -1,7 +1,10 @@
 import json
 import test_tabs { BrowserTab, css, open_blank_tab, wait }
 import ./rules/coach
+import ./rules/control { Control }
 import ./rules/history { History }
+import ./rules/pavement { Pavement }
+import ./rules/run { Run }
 import ./rules/saved { Saved }
 
 // A small window and few frames keep a test quick, since it draws without a GPU.
@@ -17,6 +20,24 @@ pub fn open_plaza(save: Str? = none) -> BrowserTab {
 pub fn coached_history(runs: Int) -> History {
   var history = History(1)
   for _ in 0..runs { history.add_run(coach.skate(history.ground).controls) }
+  history
+}
+
+// Steers as the coach does, and acts on each cue some ticks after it's given.
+pub fn skate_late(ground: Frozen<Pavement>, delay: Int) -> Run {
+  var run = Run(ground)
+  while not run.is_over() {
+    is_crouching = coach.calls_for_crouch(run.pose_at(run.ticks() - delay), ground)
+    run.advance(Control { steering: coach.steering(run), is_crouching })
+  }
+
+  run
+}
+
+// Six bronze runs, from 1970 to 1995.
+pub fn late_history() -> History {
+  var history = History(1)
+  for _ in 0..6 { history.add_run(skate_late(history.ground, 24).controls) }
   history
 }
 

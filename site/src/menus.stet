@@ -44,7 +44,7 @@ pub action offer_new_plaza() {
 
   is_sure = await dialog.confirm(
     "Start again from 1970?",
-    detail: "The roots will grow another way, and this plaza's ghosts will be gone for good.",
+    detail: "The roots will grow another way, and this plaza's ghosts and medals will be gone for good.",
     accept: "Start again",
     is_destructive: true,
   )

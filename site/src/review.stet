@@ -2,24 +2,27 @@
 import fields
 import icons { Icon }
 import extra/data_table
+import ./badges { Badge }
 import ./contour_map { ContourMap }
 import ./draw/colors { color_of }
 import ./game
 import ./menus { StartButton }
 import ./options { Options }
+import ./rules/medals { Medal }
 import ./rules/plaza
 import ./rules/run { Run }
 import ./words
 
 // `ticks` is none for a run that fell short, which so sorts last.
-data Row { year: Int, ticks: Int?, gates: Int, top_speed: F64, distance: F64 }
+data Row { year: Int, ticks: Int?, gates: Int, medal: Medal?, top_speed: F64, distance: F64 }
 pub Row is fields.Fields
 
-fn Row.of_run(run: Run) -> Row {
+fn Row.of_run(run: Run, medal: Medal?) -> Row {
   Row {
     year: run.year(),
     ticks: if run.is_complete() { run.ticks() } else { none },
     gates: run.splits.size,
+    medal,
     top_speed: run.top_speed(),
     distance: run.distance(),
   }
@@ -37,6 +40,7 @@ pub view Review() {
     </header>
     <ContourMap/>
     <aside>
+      <p class="medal-count"><Icon name={icons.medal}/>{words.medal_count(game.medals_won)}</p>
       <RunTable/>
       <p class="muted">"Clear a year's box to hide its line and its ghost."</p>
       if not game.history.is_complete() {
@@ -54,7 +58,10 @@ view RunTable() {
     data_table.column("distance", "Line"),
     data_table.actions_column("Watch", width: 48),
   ]
-  live rows = game.history.runs.map(run => Row.of_run(run))
+  live rows = List.filled_by(
+    game.history.runs.size,
+    i => Row.of_run(game.history.runs[i], game.medals_won[i]),
+  )
   live table = data_table.table(@rows, row => "{row.year}", @columns, default_sort: "-year")
 
   <data_table.Table table={@table} label="Runs" cards={false}>
@@ -94,6 +101,7 @@ view Outcome(row: Row) {
   } else {
     "{row.gates}/{plaza.gates.size} gates"
   }
+  if row.medal is some(medal) { <Badge medal={medal}/> }
 }
 
 view WatchButton(year: Int) {

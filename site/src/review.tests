@@ -1,5 +1,7 @@
 import test_tabs { BrowserTab, css, in_row, wait }
-import ./helpers { coached_history, hex_at, open_plaza, readouts, save_of, saved_in }
+import ./helpers {
+  coached_history, hex_at, late_history, open_plaza, readouts, save_of, saved_in, skate_late,
+}
 import ./rules/control { Control }
 import ./rules/grid
 import ./rules/history { History }
@@ -47,8 +49,8 @@ test "the table has each run's figures, and a short run that missed gates isn't 
     == ["1985: the roots take hold", "You reached 1 of 8 gates in 1980."]
   expect tab.texts(css("tbody tr")) == [
     "1980 1/8 gates {figures_of(history.runs[2])}",
-    "1975 {time_of(history.runs[1])} {figures_of(history.runs[1])}",
-    "1970 {time_of(history.runs[0])} {figures_of(history.runs[0])}",
+    "1975 {time_of(history.runs[1])} Gold {figures_of(history.runs[1])}",
+    "1970 {time_of(history.runs[0])} Gold {figures_of(history.runs[0])}",
   ]
   expect tab.count(css(".record")) == 1 and tab.is_visible(in_row("1975", css(".record")))
   tab.click("Time")
@@ -62,19 +64,44 @@ test "a browser replays an earlier save to the same times, speeds and lines" {
   tab = open_plaza(save: earlier_save.utf8())
   tab.click("See the map")
   expect tab.texts(css("tbody tr")) == [
-    "2025 29.72 s 26.7 166 m",
-    "2020 27.60 s 28.0 168 m",
-    "2015 27.03 s 28.0 169 m",
-    "2010 26.38 s 29.6 169 m",
-    "2005 25.97 s 30.8 169 m",
-    "2000 25.90 s 30.3 170 m",
-    "1995 26.10 s 29.8 170 m",
-    "1990 26.47 s 29.0 169 m",
-    "1985 27.13 s 27.6 168 m",
-    "1980 28.12 s 26.3 167 m",
-    "1975 29.65 s 24.5 165 m",
-    "1970 31.98 s 21.8 164 m",
+    "2025 29.72 s Gold 26.7 166 m",
+    "2020 27.60 s Gold 28.0 168 m",
+    "2015 27.03 s Gold 28.0 169 m",
+    "2010 26.38 s Gold 29.6 169 m",
+    "2005 25.97 s Gold 30.8 169 m",
+    "2000 25.90 s Gold 30.3 170 m",
+    "1995 26.10 s Gold 29.8 170 m",
+    "1990 26.47 s Gold 29.0 169 m",
+    "1985 27.13 s Gold 27.6 168 m",
+    "1980 28.12 s Gold 26.3 167 m",
+    "1975 29.65 s Gold 24.5 165 m",
+    "1970 31.98 s Gold 21.8 164 m",
   ]
+}
+
+test "runs that were already saved have their medals, and looking at them stores nothing" {
+  set_time_limit(120s)
+  history = late_history()
+  expect history.runs.map(run => run.ticks()) == [2435, 2317, 2236, 2161, 2095, 2048]
+  tab = open_map(history)
+  expect tab.is_visible("0 gold, 0 silver, 6 bronze")
+  expect tab.is_visible(in_row("1995", css(".record")))
+    and tab.has_text(css("tbody tr:has(.record)"), "34.13 s")
+  expect tab.stored(:local, "plaza") == save_of(history)
+}
+
+test "each row has its own year's medal, and a new plaza takes them all" {
+  set_time_limit(120s)
+  var history = coached_history(2)
+  history.add_run([])
+  for delay in [18, 24, 24, 24] { history.add_run(skate_late(history.ground, delay).controls) }
+  tab = open_map(history)
+  expect tab.is_visible("2 gold, 1 silver, 3 bronze")
+  expect tab.texts(css("tbody .medal")) == ["Bronze", "Bronze", "Bronze", "Silver", "Gold", "Gold"]
+  expect tab.is_visible(in_row("1985", css(".medal", text: "Silver")))
+    and not tab.is_visible(in_row("1980", css(".medal")))
+  tab.click("Plant a new plaza")
+  expect tab.has_text(css("dialog"), "ghosts and medals will be gone for good")
 }
 
 test "the map draws each line where its run went, and a dot where it had got to" {

@@ -1,5 +1,6 @@
 // How figures are written for the player.
 import ./rules/history { History }
+import ./rules/medals { Medal }
 import ./rules/pavement { Pavement }
 import ./rules/plaza
 import ./rules/run { Run }
@@ -36,6 +37,10 @@ pub fn latest_result(history: History) -> Text {
   opening = "You got round in {time(latest.ticks())} in {latest.year()}"
   if record.year() == latest.year() { return "{opening}. That's the record!" }
   "{opening}, {time(latest.ticks() - record.ticks())} behind your ghost of {record.year()}."
+}
+
+pub fn medal_count(won: [Medal?]) -> Text {
+  Medal.all.map(medal => "{won.count(other => other == medal)} {medal.name}").join(", ")
 }
 
 // Compares a run with the record, at the last gate that it reached.
