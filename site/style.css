@@ -29,6 +29,7 @@ body { background: #ecd5a7; }
 }
 
 .medal { display: block; width: 3.9em; border-radius: 1em; color: var(--ink); font-size: 0.75rem; font-weight: 700; line-height: 1.35; text-align: center; box-sizing: content-box; padding-inline: 0.15em; }
+.medal-news { font-weight: 700; }
 .gold { background: var(--gold); }
 .silver { background: var(--silver); }
 .bronze { background: var(--bronze); }

@@ -17,6 +17,7 @@ test "a whole run is timed and saved, and then five years go by" {
   expect tapes.size == 5
   expect tab.texts(css(".aging > *")) == [
     "You got round in {seconds} s in 1990, {gap} s behind your ghost of 1985.",
+    "Your medal for 1990 is bronze. Silver needs 30.43 s.",
     "1990",
     "56 broken tiles",
   ]

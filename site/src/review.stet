@@ -2,7 +2,7 @@
 import fields
 import icons { Icon }
 import extra/data_table
-import ./badges { Badge }
+import ./badges { Badge, MedalNews }
 import ./contour_map { ContourMap }
 import ./draw/colors { color_of }
 import ./game
@@ -34,6 +34,7 @@ pub view Review() {
       <hgroup>
         <h1>{words.headline(game.history)}</h1>
         <p>{words.latest_result(game.history)}</p>
+        if game.history.runs.last() is some(latest) { <MedalNews run={latest}/> }
       </hgroup>
       <Options/>
       <StartButton/>

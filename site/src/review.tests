@@ -45,8 +45,11 @@ test "the table has each run's figures, and a short run that missed gates isn't 
   set_time_limit(120s)
   history = three_runs()
   tab = open_map(history)
-  expect tab.texts(css("hgroup > *"))
-    == ["1985: the roots take hold", "You reached 1 of 8 gates in 1980."]
+  expect tab.texts(css("hgroup > *")) == [
+    "1985: the roots take hold",
+    "You reached 1 of 8 gates in 1980.",
+    "No medal for 1980 yet. Bronze needs 39.35 s.",
+  ]
   expect tab.texts(css("tbody tr")) == [
     "1980 1/8 gates {figures_of(history.runs[2])}",
     "1975 {time_of(history.runs[1])} Gold {figures_of(history.runs[1])}",

@@ -1,6 +1,6 @@
 // How figures are written for the player.
 import ./rules/history { History }
-import ./rules/medals { Medal }
+import ./rules/medals { Medal, medal_of, next_up, par_on }
 import ./rules/pavement { Pavement }
 import ./rules/plaza
 import ./rules/run { Run }
@@ -37,6 +37,19 @@ pub fn latest_result(history: History) -> Text {
   opening = "You got round in {time(latest.ticks())} in {latest.year()}"
   if record.year() == latest.year() { return "{opening}. That's the record!" }
   "{opening}, {time(latest.ticks() - record.ticks())} behind your ghost of {record.year()}."
+}
+
+pub fn medal_news(run: Run) -> Text {
+  par = par_on(run.ground)
+  medal = medal_of(run, par)
+  opening = if medal is some(won) {
+    "Your medal for {run.year()} is {won.name}."
+  } else {
+    "No medal for {run.year()} yet."
+  }
+
+  next = next_up(medal) else return opening
+  "{opening} {next.title} needs {time(next.target(par))}."
 }
 
 pub fn medal_count(won: [Medal?]) -> Text {

@@ -1,3 +1,4 @@
+import ./helpers { skate_late }
 import ./rules/coach
 import ./rules/control { Control }
 
@@ -36,4 +37,28 @@ test "a split compares the same gate of this run and the record" {
     == "Gate 8: {time(record.ticks() - quick.ticks())} ahead of 1975"
   expect latest_split(halfway, history)
     == "Gate 4: {time(slow.splits[3] - record.splits[3])} behind 1975"
+}
+
+// The skater is late for a while, and then as good as the coach.
+fn recovering_run(ground: Frozen<Pavement>, delay: Int, late_ticks: Int) -> Run {
+  var run = Run.replayed(ground, skate_late(ground, delay).controls[..late_ticks])
+  while not run.is_over() {
+    is_crouching = coach.should_crouch(run.rider(), ground)
+    run.advance(Control { steering: coach.steering(run), is_crouching })
+  }
+
+  run
+}
+
+test "a finish on either side of each target is told its medal, and the next one's target" {
+  (delay, late_ticks, ticks, news): (Int, Int, Int, Text) = each(
+    (28, 340, 1743, "Your medal for 2025 is gold."),
+    (27, 372, 1744, "Your medal for 2025 is silver. Gold needs 29.05 s."),
+    (26, 780, 1909, "Your medal for 2025 is silver. Gold needs 29.05 s."),
+    (39, 403, 1910, "Your medal for 2025 is bronze. Silver needs 31.82 s."),
+    (29, 1320, 2324, "Your medal for 2025 is bronze. Silver needs 31.82 s."),
+    (39, 530, 2325, "No medal for 2025 yet. Bronze needs 38.73 s."),
+  )
+  run = recovering_run(Frozen.of(plaza.first_pavement(2).after(55)), delay, late_ticks)
+  expect (run.ticks(), medal_news(run)) == (ticks, news)
 }
