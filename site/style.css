@@ -111,12 +111,17 @@ body { background: #ecd5a7; }
 .side-view canvas { flex: 1; width: 0; height: 100%; }
 .cue { display: grid; place-content: center; width: 6.2rem; margin: 0; font-size: 1.3rem; font-weight: 700; }
 
-/* stage.stet measures this, and keeps the skater below it. */
+/* stage.stet measures the targets and the notice, and keeps the skater below them. */
+.targets { display: flex; justify-self: center; gap: clamp(0.5rem, 2vw, 1.2rem); margin: 0; padding: 0.5rem clamp(0.6rem, 2vw, 1rem); }
+.targets > div { display: grid; grid-template-columns: auto; justify-items: center; gap: 0.15rem; }
+.targets dd { margin: 0; font-size: clamp(0.85rem, 2.4vw, 1.2rem); font-weight: 700; font-variant-numeric: tabular-nums; line-height: 1.2; white-space: nowrap; }
+
 .notice { justify-self: center; width: min(24rem, 100%); padding: 1rem; }
 .notice p { margin: 0 0 0.7rem; }
 
 @media (min-width: 60rem) {
   .split-time, .notice { grid-row: 2; }
+  .readouts, .targets { grid-row: 1; }
 }
 
 @media (max-height: 40rem) {
@@ -125,11 +130,11 @@ body { background: #ecd5a7; }
   .notice button { padding-inline: 0.5rem; font-size: inherit; }
 }
 
-/* On a low screen it goes between the readouts and the pause button. */
+/* On a low screen they go between the readouts and the pause button. */
 @media (orientation: landscape) and (max-height: 40rem) {
   .dashboard { right: 3.5rem; }
   .dashboard > * { grid-column: 1; }
-  .notice { grid-area: 1 / 2 / 3; justify-self: end; }
+  .notice, .targets { grid-area: 1 / 2 / 3; justify-self: end; }
 }
 
 @media (orientation: landscape) and (max-width: 41rem) and (max-height: 40rem) {
@@ -138,11 +143,17 @@ body { background: #ecd5a7; }
 }
 
 .aging { inset: 0 0 auto; width: fit-content; margin: auto; padding: 0.7rem 1.5rem; text-align: center; }
-.aging p { margin: 0; }
+.aging p { margin: 0; text-wrap: balance; }
 .aging strong { font: 700 3.2rem / 1.1 var(--font-heading); font-variant-numeric: lining-nums; }
 
+/* The medal's line mustn't push this down over the trees. */
+@media (max-height: 30rem) {
+  .aging { padding-block: 0.4rem; font-size: 0.85rem; }
+  .aging strong { font-size: 2.2rem; }
+}
+
 .countdown {
-  inset: 14% 0 auto;
+  inset: max(14%, 8.6rem) 0 auto;
   width: 7rem;
   margin: auto;
   border-radius: 50%;
@@ -151,6 +162,15 @@ body { background: #ecd5a7; }
   font: 700 4.5rem / 7rem var(--font-sans);
   text-align: center;
   animation: pop 0.25s ease-out;
+}
+
+/* The count has to fit between the targets and the skater. */
+@media (max-height: 46rem) {
+  .countdown { width: 4.5rem; font-size: 2.9rem; line-height: 4.5rem; }
+}
+
+@media (min-width: 60rem), (orientation: landscape) and (max-height: 40rem) {
+  .countdown { top: max(14%, 4.4rem); }
 }
 
 .pads { inset: auto 0 0; display: none; gap: 0.7rem; }

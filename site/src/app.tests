@@ -1,5 +1,7 @@
 import test_tabs { becomes_true, css, wait }
-import ./helpers { coached_history, follow_cues, hex_at, open_plaza, readouts, save_of }
+import ./helpers {
+  coached_history, follow_cues, hex_at, late_history, open_plaza, readouts, save_of,
+}
 
 with test_tabs
 
@@ -15,6 +17,18 @@ test "a run counts down, and then rolls off the mound by itself" {
   // By now the skater has dropped 1.35 m, and lost 0.33 m of that to friction.
   expect tab.count(css(".countdown")) == 0
   expect readouts(tab)[3] == "16"
+}
+
+test "a countdown shows the year's three targets, until the run begins" {
+  set_time_limit(120s)
+  tab = open_plaza(save: save_of(late_history()))
+  tab.click("Skate 2000")
+  wait(2800ms)
+  expect tab.texts(css(".targets > div")) == ["Gold 27.18 s", "Silver 29.78 s", "Bronze 36.25 s"]
+  wait(400ms)
+  expect tab.count(css(".targets")) == 0
+  tab.press("r")
+  expect tab.count(css(".targets")) == 1
 }
 
 test "a pause stops the clock, and a restart goes back to the top of the same year" {

@@ -1,6 +1,7 @@
 // What lies over the plaza during a run.
 import browser
 import icons { Icon }
+import ./badges { Targets }
 import ./draw/profile { draw_profile }
 import ./draw/shapes
 import ./game
@@ -24,6 +25,7 @@ pub view Hud() {
       if words.latest_split(game.attempt, game.history) is some(split) {
         <p class="split-time panel">{split}</p>
       }
+      if game.phase == :skating and @count > 0 { <Targets ground={game.attempt.ground}/> }
       if game.phase == :skating and game.attempt.has_stalled() { <StallNotice/> }
     </div>
     <SideView/>

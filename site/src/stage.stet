@@ -60,9 +60,9 @@ fn Projector.show(edit self, shown: Scene, seconds: F64) {
   screen = shapes.fit_to_screen(@pen)
   @age += seconds
   @lens = @lens.eased_toward(best_camera(shown, screen), seconds)
-  if shown.star is some(star) and page.rect(".notice") is some(notice) {
+  if shown.star is some(star) and page.rect(".notice, .targets") is some(panel) {
     feet = camera.on_ground(star.pose_after(shown.time).place, shown.ground)
-    @lens = @lens.keeping_below(notice.y + notice.height, feet, screen)
+    @lens = @lens.keeping_below(panel.y + panel.height, feet, screen)
   }
 
   @studio.prepare(shown.ground, seconds, needs_detail: shown.star is not none)

@@ -46,7 +46,7 @@ test "the map and the controls fit a phone that's held either way" {
   expect not tab.overflows_horizontally(css(".review"))
   tab.tap("Skate 1980")
   boxes = tab.bounding_boxes(css(".hud .panel"))
-  expect boxes.size == 6
+  expect boxes.size == 7
   for i, box in boxes { expect not boxes[..i].any(other => other.overlaps(box)) }
 }
 
