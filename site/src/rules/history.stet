@@ -1,6 +1,7 @@
 // All that has happened on one plaza: the runs so far, and the pavement that awaits the next.
 import ./control { Control }
 import ./grid { tile_count }
+import ./medals { Par, medal_of, worth }
 import ./pavement { Pavement }
 import ./plaza { first_year }
 import ./run { Run }
@@ -53,6 +54,44 @@ pub fn History.add_run(edit self, controls: [Control]) {
 
   @runs.push(Frozen.of(Run.replayed(@ground, controls)))
   @ground = Frozen.of(@ground.after(years_between_runs))
+}
+
+// Skates a past year again on its own pavement. Returns true if that takes the place of its run.
+pub fn History.rematch(edit self, year: Int, controls: [Control]) -> Bool {
+  require @runs.any(run => run.year() == year)
+  spec place = (year - 1970) / 5
+  spec ghost = old @runs[place]
+  spec skated = Run.replayed(ghost.ground, controls)
+  claim ghost.year() == year and @runs.size == old @runs.size
+
+  // It's kept just if it reached more gates, or all eight in less time.
+  claim result
+    == (skated.splits.size > ghost.splits.size
+      or (skated.splits.size == 8 and skated.splits[7] < ghost.splits[7]))
+  claim if result { identical(@runs[place], Frozen.of(skated)) } else { identical(self, old self) }
+  claim @runs[place].ground == ghost.ground
+
+  // No years go by, and no other year's run changes.
+  claim @seed == old @seed and identical(@ground, old @ground)
+  claim every i, other in old @runs { other.year() == year or identical(@runs[i], other) }
+
+  // No year is left with fewer gates, a slower finish or a lesser medal, whatever its par.
+  claim every i, before in old @runs { @runs[i].splits.size >= before.splits.size }
+  claim every i, before in old @runs {
+    if before.splits.size == 8 { @runs[i].ticks() <= before.ticks() }
+  }
+
+  claim every i, before in old @runs {
+    every par: Par {
+      worth(medal_of(@runs[i], par)) >= worth(medal_of(before, par))
+    }
+  }
+
+  index = (year - first_year) / years_between_runs
+  run = Run.replayed(@runs[index].ground, controls)
+  is_kept = run.beats(@runs[index])
+  if is_kept { @runs[index] = Frozen.of(run) }
+  is_kept
 }
 
 pub fn History.is_complete(self) -> Bool { @runs.size == runs_per_plaza }

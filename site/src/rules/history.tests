@@ -28,6 +28,32 @@ test "the record is the quickest run that reached every gate" {
   expect history.record()?.year() == 1980
 }
 
+test "a rematch is kept for more gates or a quicker finish, and for nothing else" {
+  var history = History(1)
+  coached = coach.skate(history.ground).controls
+  history.add_run(coached[..600])
+  history.add_run(coach.skate(history.ground).controls)
+  before = history
+
+  // Standing for the first three seconds costs time, and still gets round.
+  var slow = Run.replayed(history.runs[0].ground, List.filled(180, Control {}))
+  while not slow.is_over() {
+    is_crouching = coach.should_crouch(slow.rider(), slow.ground)
+    slow.advance(Control { steering: coach.steering(slow), is_crouching })
+  }
+
+  expect slow.is_complete() and slow.ticks() > coached.size
+  expect not history.rematch(1970, []) and not history.rematch(1970, coached[..599])
+  expect history == before
+  expect history.rematch(1970, coached[..900]) and history.runs[0].splits.size == 3
+  expect not history.rematch(1970, coached[..850]) and history.runs[0].ticks() == 900
+  expect history.rematch(1970, slow.controls) and history.runs[0].ticks() == slow.ticks()
+  expect history.rematch(1970, coached) and history.runs[0].ticks() == 1919
+  expect not history.rematch(1970, coached) and not history.rematch(1970, slow.controls)
+  expect not history.rematch(1970, coached[..1918]) and history.runs[0].is_complete()
+  expect history.ground == before.ground and history.runs[1] == before.runs[1]
+}
+
 // This finds the neighbors by itself, and shares no code with the pavement.
 fn spread_round(column: Int, row: Int, heights: [Int]) -> Int {
   around = [(column - 1, row), (column + 1, row), (column, row - 1), (column, row + 1)]

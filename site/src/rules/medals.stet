@@ -62,3 +62,12 @@ pub table next_up(medal: Medal?) -> Medal? {
   some(:silver) => Medal.gold
   some(:gold)   => none
 }
+
+pub spec fn worth(medal: Medal?) -> Int {
+  match medal {
+    none => 0
+    some(:bronze) => 1
+    some(:silver) => 2
+    some(:gold) => 3
+  }
+}

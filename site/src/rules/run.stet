@@ -108,6 +108,10 @@ pub fn Run.next_gate(self) -> Vector? { gates.get(@splits.size) }
 pub fn Run.is_complete(self) -> Bool { @splits.size == gates.size }
 pub fn Run.is_over(self) -> Bool { @is_complete() or @ticks() == time_limit }
 
+pub fn Run.beats(self, other: Run) -> Bool {
+  @splits.size > other.splits.size or (@is_complete() and @ticks() < other.ticks())
+}
+
 // Before its start and after its end, a run stands still.
 pub fn Run.pose_at(self, tick: Int) -> Rider { @poses[tick.clamp(0, @ticks())] }
 pub fn Run.gates_reached_by(self, tick: Int) -> Int { @splits.count(split => split <= tick) }

@@ -13,6 +13,16 @@ test "a history comes back from JSON just as it was" {
   expect json.decode<Saved>(json.encode(Saved.of_history(history))).replay() == history
 }
 
+test "a history with rematches comes back too, even after the trees have won" {
+  var history = History(9)
+  for _ in 0..12 { history.add_run([]) }
+  for year in [2025, 1970, 1995] {
+    expect history.rematch(year, coach.skate(history.ground_in(year)).controls)
+  }
+
+  expect json.decode<Saved>(json.encode(Saved.of_history(history))).replay() == history
+}
+
 test "a save with a strange letter or too many runs is refused" {
   expect json.try_decode<Saved>(`{"seed":1,"tapes":["SSs"]}`) is not none
   expect json.try_decode<Saved>(`{"seed":1,"tapes":["SxS"]}`) is none
