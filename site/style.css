@@ -94,6 +94,7 @@ body { background: #ecd5a7; }
 .readouts dt { color: var(--muted-foreground); font-size: 0.75rem; }
 .readouts dd { margin: 0; font-size: clamp(1.05rem, 4vw, 1.5rem); font-weight: 700; font-variant-numeric: tabular-nums; line-height: 1.2; white-space: nowrap; }
 .readouts .time dd { min-width: 6.2ch; }
+.readouts .rematch dt { margin-inline: -0.3rem; padding-inline: 0.3rem; border-radius: 1rem; background: var(--ink); color: var(--paper); }
 .pause { right: 0; width: 3rem; height: 3rem; padding: 0; }
 
 .split-time { margin: 0; padding: 0.2rem 0.8rem; font-size: 0.9rem; }
@@ -198,6 +199,12 @@ body { background: #ecd5a7; }
 
 @keyframes pop { from { opacity: 0; scale: 1.4; } }
 
+/* The end of a rematch */
+
+.rematch-card { width: min(24rem, 100vw - 1.5rem); background: var(--paper); }
+.rematch-card h2 { font-size: 2.4rem; font-variant-numeric: lining-nums; }
+.rematch-card h2 small { display: block; font-size: 1.1rem; font-style: italic; font-weight: 400; }
+
 /* Between runs */
 
 .review {
@@ -239,6 +246,7 @@ body { background: #ecd5a7; }
 .year-box { display: flex; align-items: center; gap: 0.45rem; }
 .year-box input { margin: 0; }
 .year-box i { width: 1rem; height: 0.4rem; border-radius: 1rem; }
+.row-buttons { display: flex; justify-content: end; gap: 0.15rem; }
 .record { margin-right: 0.35rem; color: #a86a00; }
 
 @media (max-width: 60rem), (max-height: 32rem) {

@@ -1,5 +1,6 @@
 import widgets/dialog
 import ./aging { Aging }
+import ./card { Card }
 import ./game
 import ./hud { Hud, ReplayHud }
 import ./input
@@ -19,11 +20,12 @@ view Page() {
       :title => <Title/>
       :skating | :paused => <Hud/>
       :aging => <Aging/>
+      :card(is_kept) => if game.rival is some(ghost) { <Card ghost={ghost} is_kept={is_kept}/> }
       :review => <Review/>
       :watching(index) => <ReplayHud run={game.history.runs[index]}/>
     }
     if game.phase == :paused { <PauseMenu/> }
-    if options.has_sound and game.phase is :skating | :aging { <Sound/> }
+    if options.has_sound and game.phase is :skating | :aging | :card(_) { <Sound/> }
     <dialog.ConfirmDialog/>
   </main>
 }
@@ -37,7 +39,7 @@ fn press(event: KeyEvent) {
   } else if event.key is "Escape" | "p" | "P" {
     if not event.repeat { game.pause() }
   } else if event.key is "r" | "R" {
-    if not event.repeat { game.start_run() }
+    if not event.repeat { game.restart() }
   } else {
     return
   }

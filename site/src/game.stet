@@ -10,7 +10,14 @@ import ./rules/rider { ticks_per_second }
 import ./rules/run { Run }
 import ./rules/saved { Saved }
 
-pub type Phase = title | skating | paused | aging | review | watching(run_index: Int)
+pub type Phase =
+  | title
+  | skating
+  | paused
+  | aging
+  | card(is_kept: Bool)
+  | review
+  | watching(run_index: Int)
 
 const countdown_seconds = 3.0
 
@@ -33,11 +40,21 @@ pub var phase = Phase.title
 pub var attempt = Run(@history.ground)
 pub var hidden_years = Set<Int>()
 
+// From the start of a rematch until its card is left, this is the run that it's against.
+pub var rival: Frozen<Run>? = none
+
 // The history keeps only a run's controls, so a run on any other ground would leave a false ghost.
-tested claim if @phase is :skating | :paused { @attempt.ground == @history.ground }
+tested claim if @phase is :skating | :paused {
+  @attempt.ground == (if @rival is some(rival) { rival.ground } else { @history.ground })
+}
+
+tested claim if @phase is :skating | :paused and @rival is some(rival) { @history.runs.has(rival) }
+tested claim if @phase is not (:skating | :paused) { (@rival is not none) == (@phase is :card(_)) }
 
 // A run that's being watched has only the ghosts that came before it.
-pub live ghosts = {
+pub live ghosts: List<Frozen<Run>> = if @rival is some(rival) {
+  [rival]
+} else {
   count = if @phase is :watching(index) { index } else { @history.runs.size }
   @history.runs[..count].filter(run => not @hidden_years.has(run.year()))
 }
@@ -46,6 +63,7 @@ pub live ghosts = {
 pub live medals_won = @history.runs.map(run => medal_of(run, par_on(run.ground)))
 
 // This has the seconds since the phase began. During a run's countdown it's negative.
+// A pause and a card hold it where the run left off.
 pub var clock = 0.0
 
 live aging_year = {
@@ -58,11 +76,23 @@ live aging_year = {
 pub live aging_ground = @history.ground_in(@aging_year)
 
 pub fn start_run() {
-  if @history.is_complete() { return }
+  if not @history.is_complete() { count_down(none) }
+}
 
+pub fn start_rematch(year: Int) {
+  if @history.run_in(year) is some(run) { count_down(run) }
+}
+
+// After a rematch that was kept, the ghost to beat is the new one.
+pub fn restart() {
+  if @rival?.year() is some(year) { start_rematch(year) } else { start_run() }
+}
+
+fn count_down(take against: Frozen<Run>?) {
   // A finger that was on a pad when the last run ended has never been heard to lift.
   if @phase != :skating { input.release_all() }
-  @attempt = Run(@history.ground)
+  @attempt = Run(against?.ground else @history.ground)
+  @rival = against
   @phase = :skating
   @clock = -countdown_seconds
 }
@@ -76,16 +106,27 @@ pub fn resume() {
   if @phase == :paused { @phase = :skating }
 }
 
-// The run counts, however far it got, and the trees age.
+// Unless it's a rematch, the run counts, however far it got, and the trees age.
 pub fn end_run() {
   if @phase is not (:skating | :paused) { return }
+  if @rival?.year() is some(year) { return end_rematch(year) }
   @history.add_run(@attempt.controls)
   @phase = :aging
   @clock = 0.0
   save_or_follow()
 }
 
-pub fn review() { @phase = :review }
+fn end_rematch(year: Int) {
+  is_kept = @history.rematch(year, @attempt.controls)
+  @phase = :card(is_kept)
+  if is_kept { save_or_follow() }
+}
+
+// This drops any rematch that's under way.
+pub fn review() {
+  @phase = :review
+  @rival = none
+}
 
 pub fn watch(year: Int) {
   index = @history.runs.find_where(run => run.year() == year) else return
@@ -112,6 +153,7 @@ fn save_or_follow() {
 
 fn open(take other: History) {
   @phase = :title
+  @rival = none
   @history = other
   @hidden_years = Set()
 }
@@ -129,7 +171,7 @@ task follow_other_tabs {
 }
 
 pub fn pass_time(seconds: F64) {
-  if @phase == :paused { return }
+  if @phase is :paused | :card(_) { return }
   @clock += seconds
   match @phase {
     :skating => skate()

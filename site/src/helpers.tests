@@ -67,3 +67,31 @@ pub fn hex_at(tab: BrowserTab, canvas: Str, x: F64, y: F64) -> Text {
   color = tab.color_at(css(canvas), x, y)
   "#{color.r.hex(2)}{color.g.hex(2)}{color.b.hex(2)}"
 }
+
+pub fn tick_shown(tab: BrowserTab) -> Int {
+  seconds = readouts(tab)[2].cut(' ').0.to_float() else panic("the time is a number")
+  (seconds * 60.0).round().to_int_clamped()
+}
+
+// With Steer for me on, this crouches on the very ticks that a run did, up to the tick `until`. The
+// keys are read once a frame, so frames are long between changes of stance and short close to one.
+pub fn skate_like(tab: BrowserTab, run: Run, until: Int) {
+  var is_down = false
+  while tab.is_visible(css(".readouts")) {
+    tick = tick_shown(tab)
+    if tick >= until { break }
+    if run.controls[tick].is_crouching != is_down {
+      if is_down { tab.key_up("space") } else { tab.key_down("space") }
+      is_down = not is_down
+    }
+
+    steady =
+      run.controls[tick..until].find_where(it => it.is_crouching != is_down) else (until - tick)
+    rate = max(60 / steady + 3, 8)
+    tab.set_frame_rate(rate)
+    wait(1s / rate)
+  }
+
+  if is_down { tab.key_up("space") }
+  tab.set_frame_rate(10)
+}

@@ -13,6 +13,11 @@ import ./words
 
 pub view Hud() {
   live count = (-game.clock).ceil().to_int_clamped(0, 3)
+  live split = if game.rival is some(ghost) {
+    words.split_against(game.attempt, ghost, "your ghost")
+  } else {
+    words.latest_split(game.attempt, game.history)
+  }
 
   <div class="hud">
     <div class="dashboard">
@@ -21,8 +26,9 @@ pub view Hud() {
         gates={game.attempt.splits.size}
         ticks={game.attempt.ticks()}
         speed={game.attempt.rider().speed()}
+        is_rematch={game.rival is not none}
       />
-      if words.latest_split(game.attempt, game.history) is some(split) {
+      if @split is some(split) {
         <p class="split-time panel">{split}</p>
       }
       if game.phase == :skating and @count > 0 { <Targets ground={game.attempt.ground}/> }
@@ -55,9 +61,14 @@ pub view ReplayHud(run: Frozen<Run>) {
   </div>
 }
 
-view Readouts(year: Int, gates: Int, ticks: Int, speed: F64) {
+view Readouts(year: Int, gates: Int, ticks: Int, speed: F64, is_rematch: Bool = false) {
   <dl class="readouts panel">
-    <div><dt>"Year"</dt><dd>"{year}"</dd></div>
+    <div class.rematch={is_rematch}>
+      <dt>
+        if is_rematch { "Rematch" } else { "Year" }
+      </dt>
+      <dd>"{year}"</dd>
+    </div>
     <div><dt>"Gates"</dt><dd>"{gates}/{plaza.gates.size}"</dd></div>
     <div class="time"><dt>"Time"</dt><dd>{words.time(ticks)}</dd></div>
     <div><dt>"km/h"</dt><dd>{words.in_kmh(speed).to_fixed(0)}</dd></div>
@@ -101,7 +112,7 @@ view StallNotice() {
       " Rock back and forth in a dip, as on a swing, or start again."
     </p>
     <div class="row">
-      <button class="primary" on.click={game.start_run()}>"Restart (R)"</button>
+      <button class="primary" on.click={game.restart()}>"Restart (R)"</button>
       <button on.click={game.end_run()}>"End the run here"</button>
     </div>
   </div>

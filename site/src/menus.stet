@@ -69,12 +69,21 @@ pub view PauseMenu() {
     <Instructions/>
     <div class="row">
       <button class="primary" autofocus on.click={game.resume()}>"Resume"</button>
-      <button on.click={game.start_run()}>"Restart"</button>
+      <button on.click={game.restart()}>"Restart"</button>
       <button disabled={game.attempt.ticks() == 0} on.click={game.end_run()}>
         "End the run here"
       </button>
+      if game.rival is not none {
+        <button on.click={game.review()}>"Back to the map"</button>
+      }
     </div>
-    <small class="muted">"A run that you end still counts, and five years go by."</small>
+    <small class="muted">
+      if game.rival is none {
+        "A run that you end still counts, and five years go by."
+      } else {
+        "A rematch that you end is kept if it beat your ghost. Going back to the map drops it."
+      }
+    </small>
     <Options/>
   </dialog.Dialog>
 }

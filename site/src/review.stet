@@ -43,7 +43,11 @@ pub view Review() {
     <aside>
       <p class="medal-count"><Icon name={icons.medal}/>{words.medal_count(game.medals_won)}</p>
       <RunTable/>
-      <p class="muted">"Clear a year's box to hide its line and its ghost."</p>
+      <p class="muted">
+        "Press "
+        <Icon name={icons.rotate_ccw}/>
+        " to skate a year again, against its ghost. Clear a year's box to hide its line and its ghost."
+      </p>
       if not game.history.is_complete() {
         <button on.click={menus.offer_new_plaza()}>"Plant a new plaza"</button>
       }
@@ -57,7 +61,7 @@ view RunTable() {
     data_table.column("ticks", "Time"),
     data_table.column("top_speed", "Top km/h"),
     data_table.column("distance", "Line"),
-    data_table.actions_column("Watch", width: 48),
+    data_table.actions_column("Watch or skate again", width: 76),
   ]
   live rows = List.filled_by(
     game.history.runs.size,
@@ -72,7 +76,7 @@ view RunTable() {
         "ticks" => <Outcome row={row}/>
         "top_speed" => "{words.in_kmh(row.top_speed).to_fixed(1)}"
         "distance" => "{row.distance.to_fixed(0)} m"
-        else => <WatchButton year={row.year}/>
+        else => <RowButtons year={row.year}/>
       }
     }
   </data_table.Table>
@@ -105,8 +109,13 @@ view Outcome(row: Row) {
   if row.medal is some(medal) { <Badge medal={medal}/> }
 }
 
-view WatchButton(year: Int) {
-  <button class="ghost icon small" aria-label="Watch {year}" on.click={game.watch(year)}>
-    <Icon name={icons.play}/>
-  </button>
+view RowButtons(year: Int) {
+  <div class="row-buttons">
+    <button class="ghost icon small" aria-label="Watch {year}" on.click={game.watch(year)}>
+      <Icon name={icons.play}/>
+    </button>
+    <button class="icon small" aria-label="Skate {year} again" on.click={game.start_rematch(year)}>
+      <Icon name={icons.rotate_ccw}/>
+    </button>
+  </div>
 }

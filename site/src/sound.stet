@@ -19,9 +19,11 @@ pub view Sound() {
     loop {
       _ = await Window.next_frame()
       (rider, gates) = (game.attempt.rider(), game.attempt.splits.size)
-      output.rumble(rider.speed(), game.attempt.ground.is_broken_at(rider.place))
+      if game.phase == :skating {
+        output.rumble(rider.speed(), game.attempt.ground.is_broken_at(rider.place))
+      }
+
       if gates > gates_heard { output.chime(chime_pitches[gates - 1]) }
-      if game.phase != :skating { return }
       gates_heard = gates
     }
   }

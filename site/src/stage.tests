@@ -2,7 +2,7 @@ import math { pi }
 import test_tabs { BrowserTab, css, wait }
 import ./draw/mosaic { Mosaic }
 import ./draw/relief { Relief, headroom, picture_height }
-import ./helpers { coached_history, hex_at, open_plaza, readouts, save_of }
+import ./helpers { coached_history, hex_at, open_plaza, readouts, save_of, tick_shown }
 import ./rules/coach
 import ./rules/control { Control }
 import ./rules/history { History }
@@ -13,11 +13,6 @@ import ./rules/run { Run, tick_at }
 with test_tabs
 
 const window_size = Vector(640.0, 480.0)
-
-fn tick_shown(tab: BrowserTab) -> Int {
-  seconds = readouts(tab)[2].cut(' ').0.to_float() else panic("the time is a number")
-  (seconds * 60.0).round().to_int_clamped()
-}
 
 fn chest_of(run: Run, tick: Int) -> Vector {
   pose = run.poses[tick]

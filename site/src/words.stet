@@ -8,6 +8,10 @@ import ./rules/run { Run }
 pub fn time(ticks: Int) -> Text { "{run.seconds(ticks).to_fixed(2)} s" }
 pub fn in_kmh(meters_per_second: F64) -> F64 { meters_per_second * 3.6 }
 
+pub fn outcome(run: Run) -> Text {
+  if run.is_complete() { time(run.ticks()) } else { "{run.splits.size}/{plaza.gates.size} gates" }
+}
+
 pub fn damage(ground: Pavement) -> Text {
   count = ground.broken_count()
   if count == 0 { "No broken tiles" } else { count.with_noun("broken tile", "broken tiles") }
@@ -56,11 +60,15 @@ pub fn medal_count(won: [Medal?]) -> Text {
   Medal.all.map(medal => "{won.count(other => other == medal)} {medal.name}").join(", ")
 }
 
-// Compares a run with the record, at the last gate that it reached.
 pub fn latest_split(attempt: Run, history: History) -> Text? {
-  (split, record) = (try attempt.splits.last(), try history.record())
-  gate = attempt.splits.size
-  gap = split - record.splits[gate - 1]
+  record = try history.record()
+  split_against(attempt, record, "{record.year()}")
+}
+
+// Compares a run with a ghost at the last gate that the run reached, if the ghost got that far.
+pub fn split_against(attempt: Run, ghost: Run, name: Str) -> Text? {
+  (split, gate) = (try attempt.splits.last(), attempt.splits.size)
+  gap = split - try ghost.splits.get(gate - 1)
   standing = if gap == 0 {
     "level with"
   } else if gap < 0 {
@@ -69,5 +77,5 @@ pub fn latest_split(attempt: Run, history: History) -> Text? {
     "{time(gap)} behind"
   }
 
-  "Gate {gate}: {standing} {record.year()}"
+  "Gate {gate}: {standing} {name}"
 }

@@ -58,7 +58,7 @@ pub fn History.add_run(edit self, controls: [Control]) {
 
 // Skates a past year again on its own pavement. Returns true if that takes the place of its run.
 pub fn History.rematch(edit self, year: Int, controls: [Control]) -> Bool {
-  require @runs.any(run => run.year() == year)
+  require @run_in(year) is not none
   spec place = (year - 1970) / 5
   spec ghost = old @runs[place]
   spec skated = Run.replayed(ghost.ground, controls)
@@ -92,6 +92,10 @@ pub fn History.rematch(edit self, year: Int, controls: [Control]) -> Bool {
   is_kept = run.beats(@runs[index])
   if is_kept { @runs[index] = Frozen.of(run) }
   is_kept
+}
+
+pub fn History.run_in(self, year: Int) -> Frozen<Run>? {
+  @runs.first_where(run => run.year() == year)
 }
 
 pub fn History.is_complete(self) -> Bool { @runs.size == runs_per_plaza }
