@@ -201,9 +201,29 @@ body { background: #ecd5a7; }
 
 /* The end of a rematch */
 
-.rematch-card { width: min(24rem, 100vw - 1.5rem); background: var(--paper); }
-.rematch-card h2 { font-size: 2.4rem; font-variant-numeric: lining-nums; }
-.rematch-card h2 small { display: block; font-size: 1.1rem; font-style: italic; font-weight: 400; }
+.rematch-card { width: min(26rem, 100vw - 1.5rem); max-width: none; max-height: calc(100dvh - 1rem); padding: clamp(0.9rem, 4vw, 1.5rem); gap: 0.8rem; background: var(--paper); }
+.rematch-card[open] { display: grid; grid-template-columns: minmax(0, 1fr); }
+.rematch-card > *, .rematch-card header > * { margin-block: 0; }
+.rematch-card header { display: grid; align-content: start; justify-content: stretch; gap: 0.3rem; font-size: 0.95rem; line-height: 1.3; }
+.rematch-card h2 { font-size: 2.4rem; font-weight: 700; font-variant-numeric: lining-nums; line-height: 1.1; }
+.rematch-card h2 small { display: block; color: inherit; font-size: 1.1rem; font-style: italic; font-weight: 400; letter-spacing: 0; }
+.rematch-card button { flex: 1; white-space: nowrap; }
+
+.legs :is(td, th) { height: 1.8rem; padding: 0 0.25rem; background: var(--paper); font-size: clamp(0.8rem, 2.2vw, 0.95rem); }
+.legs tr { --row-background: var(--paper); }
+.legs :is(td, th):first-child { text-align: left; }
+.legs tr:has(.worst) td { background: #ffe0ea; }
+.worst { margin-left: 0.4rem; color: #a8124a; font-size: 0.75rem; }
+.won { color: #08705f; }
+.lost { color: #a8124a; }
+
+@media (orientation: landscape) and (max-height: 36rem) {
+  .rematch-card { width: min(42rem, 100vw - 1rem); padding: 0.8rem; gap: 0.4rem 0.8rem; }
+  .rematch-card[open] { grid-template: 1fr auto / minmax(0, 2fr) minmax(19.5rem, 3fr); }
+  .rematch-card header { font-size: 0.85rem; }
+  .rematch-card h2 { font-size: 2rem; }
+  .legs { grid-area: 1 / 2 / 3; }
+}
 
 /* Between runs */
 

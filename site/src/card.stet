@@ -1,8 +1,10 @@
 // The card that a rematch ends on.
+import extra/data_table
 import widgets/dialog
 import ./badges { MedalNews }
 import ./game
 import ./input
+import ./rules/legs { Leg, legs_of, worst_of }
 import ./rules/run { Run }
 import ./words
 
@@ -27,9 +29,41 @@ pub view Card(ghost: Frozen<Run>, is_kept: Bool) {
       </p>
       if game.history.run_in(ghost.year()) is some(best) { <MedalNews run={best}/> }
     </header>
+    <LegTable legs={legs_of(game.attempt, ghost)}/>
     <div class="row">
       <button class="primary" autofocus on.click={game.restart()}>"Again"</button>
       <button on.click={game.review()}>"Back to the map"</button>
     </div>
   </dialog.AlertDialog>
+}
+
+view LegTable(legs: List<Leg>) {
+  live worst = worst_of(legs).map(i => legs[i].number)
+  live columns = [
+    data_table.column("number", "To gate", sortable: false),
+    data_table.column("ticks", "You", sortable: false),
+    data_table.column("ghost_ticks", "Ghost", sortable: false),
+    data_table.column("gap", "Gap", numeric: true, has_data: false),
+  ]
+  live table = data_table.table(legs, leg => "{leg.number}", @columns)
+
+  <data_table.Table table={@table} label="Legs" cards={false} class="legs">
+    view cell(leg, field) {
+      match field {
+        "number" => {
+          "{leg.number}"
+          if leg.number == @worst { <b class="worst">"Lost most"</b> }
+        }
+        "ticks" => "{words.time_or_dash(leg.ticks)}"
+        "ghost_ticks" => "{words.time_or_dash(leg.ghost_ticks)}"
+        else => <Gap ticks_lost={leg.ticks_lost()}/>
+      }
+    }
+  </data_table.Table>
+}
+
+view Gap(ticks_lost: Int?) {
+  lost = ticks_lost else 0
+
+  <span class.won={lost < 0} class.lost={lost > 0}>{words.leg_gap(ticks_lost)}</span>
 }

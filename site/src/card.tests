@@ -24,6 +24,13 @@ fn skate_unseen(tab: BrowserTab, run: Run, until: Int) {
 
 fn summary(tab: BrowserTab) -> List<Text> { tab.texts(css(".rematch-card header > *")) }
 
+fn legs_shown(tab: BrowserTab) -> List<Text> { tab.texts(css(".legs tbody tr")) }
+
+fn end_here(tab: BrowserTab) {
+  tab.click("Pause")
+  tab.click("End the run here")
+}
+
 test "a quicker rematch replaces its year's run for good, and no years go by" {
   set_time_limit(10m)
   history = late_history()
@@ -39,6 +46,8 @@ test "a quicker rematch replaces its year's run for good, and no years go by" {
     "Kept. It replaces your ghost's 36.02 s.",
     "Your medal for 1985 is gold.",
   ]
+  expect legs_shown(tab).size == 8 and legs_shown(tab)[5] == "6 4.08 s 6.07 s 1.98 s ahead"
+  expect tab.count(css(".worst")) == 0
 
   wait(2s)
   tab.click("Back to the map")
@@ -56,4 +65,57 @@ test "a quicker rematch replaces its year's run for good, and no years go by" {
   stored = saved_in(tab).replay()
   expect stored.runs.size == 6 and stored.runs[3].controls == coached.controls
   for i in [0, 1, 2, 4, 5] { expect stored.runs[i] == history.runs[i] }
+}
+
+test "a slower rematch stores nothing, and its card marks the leg that lost most" {
+  set_time_limit(10m)
+  var history = late_history()
+  expect history.rematch(1985, coach.skate(history.ground_in(1985)).controls)
+  late = skate_late(history.ground_in(1985), 18)
+  expect legs_of(late, history.runs[3]).filter_map(leg => leg.ticks_lost())
+    == [3, 22, 32, 12, 16, 36, 38, 15]
+
+  tab = start_rematch(history, 1985)
+  skate_unseen(tab, late, late.ticks())
+  expect summary(tab) == [
+    "Rematch of 1985 30.03 s",
+    "Not kept. It didn't beat your ghost's 27.13 s.",
+    "Your medal for 1985 is gold.",
+  ]
+  expect tab.texts(css(".legs td:last-child"))
+    == ["0.05", "0.37", "0.53", "0.20", "0.27", "0.60", "0.63", "0.25"].map(gap => "{gap} s behind")
+  expect tab.count(css(".worst")) == 1 and tab.is_visible(css("tr:nth-child(7) .worst"))
+  expect tab.stored(:local, "plaza") == save_of(history)
+}
+
+test "a rematch that falls short is kept for more gates, and not for as many in less time" {
+  set_time_limit(10m)
+  var history = History(1)
+  coached = coach.skate(history.ground)
+  history.add_run(coached.controls[..600])
+  tab = start_rematch(history, 1970)
+  skate_unseen(tab, coached, 600)
+  expect tab.texts(css(".split-time")) == ["Gate 2: level with your ghost"]
+  skate_unseen(tab, coached, 900)
+  expect readouts(tab)[1] == "3/8" and tab.count(css(".split-time")) == 0
+  end_here(tab)
+  expect summary(tab) == [
+    "Rematch of 1970 3/8 gates",
+    "Kept. It replaces your ghost's 2/8 gates.",
+    "No medal for 1970 yet. Bronze needs 44.77 s.",
+  ]
+  expect legs_shown(tab)[0].ends_with("level")
+    and legs_shown(tab)[2..4] == ["3 4.83 s – –", "4 – – –"]
+
+  // The next ghost is the rematch that was just kept.
+  wait(2s)
+  tab.click("Again")
+  skate_unseen(tab, coached, 850)
+  expect tab.texts(css(".split-time")) == ["Gate 3: level with your ghost"]
+  end_here(tab)
+  expect summary(tab)[..2]
+    == ["Rematch of 1970 3/8 gates", "Not kept. It didn't beat your ghost's 3/8 gates."]
+  wait(2s)
+  tab.click("Back to the map")
+  expect tab.is_visible("Skate 1975") and saved_in(tab).tapes.map(tape => tape.size) == [900]
 }

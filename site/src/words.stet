@@ -5,6 +5,8 @@ import ./rules/pavement { Pavement }
 import ./rules/plaza
 import ./rules/run { Run }
 
+const dash = "–"
+
 pub fn time(ticks: Int) -> Text { "{run.seconds(ticks).to_fixed(2)} s" }
 pub fn in_kmh(meters_per_second: F64) -> F64 { meters_per_second * 3.6 }
 
@@ -41,6 +43,13 @@ pub fn latest_result(history: History) -> Text {
   opening = "You got round in {time(latest.ticks())} in {latest.year()}"
   if record.year() == latest.year() { return "{opening}. That's the record!" }
   "{opening}, {time(latest.ticks() - record.ticks())} behind your ghost of {record.year()}."
+}
+
+pub fn time_or_dash(ticks: Int?) -> Text { ticks.map(it => time(it)) else dash }
+
+pub fn leg_gap(ticks_lost: Int?) -> Text {
+  lost = ticks_lost else return dash
+  if lost == 0 { "level" } else if lost < 0 { "{time(-lost)} ahead" } else { "{time(lost)} behind" }
 }
 
 pub fn medal_news(run: Run) -> Text {
