@@ -207,7 +207,8 @@ body { background: #ecd5a7; }
 .rematch-card header { display: grid; align-content: start; justify-content: stretch; gap: 0.3rem; font-size: 0.95rem; line-height: 1.3; }
 .rematch-card h2 { font-size: 2.4rem; font-weight: 700; font-variant-numeric: lining-nums; line-height: 1.1; }
 .rematch-card h2 small { display: block; color: inherit; font-size: 1.1rem; font-style: italic; font-weight: 400; letter-spacing: 0; }
-.rematch-card button { flex: 1; white-space: nowrap; }
+.rematch-card button { flex: 1; white-space: nowrap; transition: opacity 0.2s; }
+.waiting button { opacity: 0.4; }
 
 .legs :is(td, th) { height: 1.8rem; padding: 0 0.25rem; background: var(--paper); font-size: clamp(0.8rem, 2.2vw, 0.95rem); }
 .legs tr { --row-background: var(--paper); }

@@ -10,11 +10,34 @@ import ./words
 
 // The ghost is the one that was just raced, even if this rematch has now taken its place.
 pub view Card(ghost: Frozen<Run>, is_kept: Bool) {
+  // For its first second the card ignores presses, so that a late pump can't dismiss it.
+  var is_ready = false
+  var is_press_early = false
+
+  task get_ready {
+    await sleep(1s)
+    @is_ready = true
+  }
+
+  // A button acts when it's let go, which may be after that second, so this notes when it went
+  // down.
+  fn begin_press() { @is_press_early = not @is_ready }
+
+  fn accept_press() -> Bool {
+    is_accepted = @is_ready and not @is_press_early
+    @is_press_early = false
+    is_accepted
+  }
+
   <dialog.AlertDialog
     class="rematch-card"
     aria-label="Rematch of {ghost.year()}"
-    on.close={game.review()}
-    on.keydown={input.ignore_held_key(event)}
+    on.close={if accept_press() { game.review() }}
+    on.pointerdown={begin_press()}
+    on.keydown={
+      input.ignore_held_key(event)
+      if not event.repeat { begin_press() }
+    }
   >
     <header>
       <h2><small>"Rematch of {ghost.year()}"</small>" {words.outcome(game.attempt)}"</h2>
@@ -30,9 +53,13 @@ pub view Card(ghost: Frozen<Run>, is_kept: Bool) {
       if game.history.run_in(ghost.year()) is some(best) { <MedalNews run={best}/> }
     </header>
     <LegTable legs={legs_of(game.attempt, ghost)}/>
-    <div class="row">
-      <button class="primary" autofocus on.click={game.restart()}>"Again"</button>
-      <button on.click={game.review()}>"Back to the map"</button>
+    <div class="row" class.waiting={not @is_ready}>
+      <button class="primary" autofocus on.click={if accept_press() { game.restart() }}>
+        "Again"
+      </button>
+      <button on.click={if accept_press() { game.review() }}>
+        "Back to the map"
+      </button>
     </div>
   </dialog.AlertDialog>
 }

@@ -119,3 +119,51 @@ test "a rematch that falls short is kept for more gates, and not for as many in 
   tab.click("Back to the map")
   expect tab.is_visible("Skate 1975") and saved_in(tab).tapes.map(tape => tape.size) == [900]
 }
+
+test "the card ignores every press for its first second, and then takes them" {
+  set_time_limit(6m)
+  (press, next) = each(
+    ("space", ".countdown"),
+    ("enter", ".countdown"),
+    ("escape", ".review"),
+    ("Again", ".countdown"),
+    ("Back to the map", ".review"),
+  )
+  tab = start_rematch(coached_history(2), 1970)
+  wait(3500ms)
+  end_here(tab)
+  for delay in [0ms, 500ms, 400ms, 200ms] {
+    expect tab.is_visible("Again")
+    wait(delay)
+    if press is "Again" | "Back to the map" { tab.click(press) } else { tab.press(press) }
+  }
+
+  expect tab.is_visible(css(next)) and not tab.is_visible("Again")
+}
+
+test "a press that begins too early does nothing, however late it's let go" {
+  set_time_limit(6m)
+  press = each("key held from the run", "key", "pointer")
+  tab = start_rematch(coached_history(2), 1970)
+  wait(3500ms)
+  if press == "key held from the run" { tab.key_down("space") }
+  end_here(tab)
+  wait(900ms)
+  if press == "key" { tab.key_down("space") }
+  if press == "pointer" {
+    tab.point_at("Again", 10.0, 10.0)
+    tab.pointer_down()
+  }
+
+  wait(300ms)
+  if press == "pointer" {
+    tab.pointer_up()
+  } else {
+    tab.key_repeat("space")
+    tab.key_up("space")
+  }
+
+  expect tab.is_visible("Again")
+  tab.press("space")
+  expect readouts(tab) == ["1970", "0/8", "0.00 s", "0"]
+}
