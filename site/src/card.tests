@@ -1,41 +1,22 @@
 import test_tabs { BrowserTab, css, in_row, wait }
 import ./helpers {
-  coached_history, late_history, open_plaza, readouts, save_of, saved_in, skate_late, skate_like,
+  coached_history, end_here, late_history, readouts, save_of, saved_in, skate_late, skate_unseen,
+  open_rematch,
 }
 import ./rules/coach
 import ./rules/history { History }
 
 with test_tabs
 
-fn start_rematch(history: History, year: Int) -> BrowserTab {
-  tab = open_plaza(save: save_of(history))
-  tab.click("Steer for me")
-  tab.click("See the map")
-  tab.click("Skate {year} again")
-  tab
-}
-
-// A tiny window is quicker to draw.
-fn skate_unseen(tab: BrowserTab, run: Run, until: Int) {
-  tab.resize(160, 120)
-  skate_like(tab, run, until)
-  tab.resize(640, 480)
-}
-
 fn summary(tab: BrowserTab) -> List<Text> { tab.texts(css(".rematch-card header > *")) }
 
 fn legs_shown(tab: BrowserTab) -> List<Text> { tab.texts(css(".legs tbody tr")) }
-
-fn end_here(tab: BrowserTab) {
-  tab.click("Pause")
-  tab.click("End the run here")
-}
 
 test "a quicker rematch replaces its year's run for good, and no years go by" {
   set_time_limit(10m)
   history = late_history()
   coached = coach.skate(history.ground_in(1985))
-  tab = start_rematch(history, 1985)
+  tab = open_rematch(history, 1985)
   expect tab.is_visible("Rematch") and readouts(tab) == ["1985", "0/8", "0.00 s", "0"]
   expect tab.texts(css(".targets dd")) == ["28.48 s", "31.20 s", "37.98 s"]
   skate_unseen(tab, coached, coached.splits[1])
@@ -75,7 +56,7 @@ test "a slower rematch stores nothing, and its card marks the leg that lost most
   expect legs_of(late, history.runs[3]).filter_map(leg => leg.ticks_lost())
     == [3, 22, 32, 12, 16, 36, 38, 15]
 
-  tab = start_rematch(history, 1985)
+  tab = open_rematch(history, 1985)
   skate_unseen(tab, late, late.ticks())
   expect summary(tab) == [
     "Rematch of 1985 30.03 s",
@@ -93,7 +74,7 @@ test "a rematch that falls short is kept for more gates, and not for as many in 
   var history = History(1)
   coached = coach.skate(history.ground)
   history.add_run(coached.controls[..600])
-  tab = start_rematch(history, 1970)
+  tab = open_rematch(history, 1970)
   skate_unseen(tab, coached, 600)
   expect tab.texts(css(".split-time")) == ["Gate 2: level with your ghost"]
   skate_unseen(tab, coached, 900)
@@ -129,7 +110,7 @@ test "the card ignores every press for its first second, and then takes them" {
     ("Again", ".countdown"),
     ("Back to the map", ".review"),
   )
-  tab = start_rematch(coached_history(2), 1970)
+  tab = open_rematch(coached_history(2), 1970)
   wait(3500ms)
   end_here(tab)
   for delay in [0ms, 500ms, 400ms, 200ms] {
@@ -144,7 +125,7 @@ test "the card ignores every press for its first second, and then takes them" {
 test "a press that begins too early does nothing, however late it's let go" {
   set_time_limit(6m)
   press = each("key held from the run", "key", "pointer")
-  tab = start_rematch(coached_history(2), 1970)
+  tab = open_rematch(coached_history(2), 1970)
   wait(3500ms)
   if press == "key held from the run" { tab.key_down("space") }
   end_here(tab)

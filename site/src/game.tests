@@ -1,6 +1,9 @@
 import json
-import test_tabs { BrowserTab, css, wait }
-import ./helpers { coached_history, follow_cues, open_plaza, readouts, save_of, saved_in }
+import test_tabs { BrowserTab, becomes_true, css, in_row, wait }
+import ./helpers {
+  coached_history, end_here, follow_cues, late_history, open_plaza, readouts, save_of, saved_in,
+  skate_unseen, open_rematch,
+}
 
 with test_tabs
 
@@ -203,6 +206,8 @@ test "whatever a tab is doing, another's save leaves it just as a reload would" 
     ["See the map"],
     ["See the map", "Watch 1970"],
     ["See the map", "Plant a new plaza"],
+    ["See the map", "Skate 1970 again"],
+    ["See the map", "Skate 1970 again", "Pause", "End the run here"],
   )
   tab = open_plaza(save: json.encode(Saved { seed: 1, tapes: ["SS"] }))
   for target in clicks {
@@ -306,4 +311,129 @@ test "the news of an unreadable save outlasts a save that fails, and shows on a 
     (title, news) = (tab.bounding_box(css(".title")), tab.bounding_box(css(".title .alert")))
     expect title.y <= news.y and news.y + news.height <= title.y + title.height
   }
+}
+
+test "a rematch restarts in its own year, and can be dropped even in the countdown" {
+  set_time_limit(6m)
+  past = idle_runs(2)
+  tab = open_rematch(past, 1970)
+  tab.click("Pause")
+  expect not tab.has_text(css("dialog"), "years")
+  tab.click("Back to the map")
+
+  // This one has reached a gate, so it would have been kept.
+  tab.click("Skate 1975 again")
+  wait(7500ms)
+  expect readouts(tab)[..2] == ["1975", "1/8"]
+  tab.press("p")
+  tab.click("Back to the map")
+
+  tab.click("Skate 1970 again")
+  for way in ["key", "menu"] {
+    wait(3500ms)
+    tab.press(if way == "key" { "r" } else { "p" })
+    if way == "menu" { tab.click("Restart") }
+    expect tab.is_visible("Rematch") and readouts(tab) == ["1970", "0/8", "0.00 s", "0"]
+  }
+
+  tab.click("Pause")
+  tab.click("Back to the map")
+  tab.click("Skate 1980")
+  tab.click("Pause")
+  expect readouts(tab)[0] == "1980" and not tab.is_visible("Rematch")
+  expect tab.has_text(css("dialog"), "years") and not tab.is_visible("Back to the map")
+  expect tab.stored(:local, "plaza") == save_of(past)
+}
+
+// Any rematch that coasts to the first gate beats one of these.
+fn idle_runs(count: Int) -> History {
+  var past = History(1)
+  for _ in 0..count { past.add_run([]) }
+  past
+}
+
+test "a rematch that stalls can be restarted, and one that runs out of time ages nothing" {
+  set_time_limit(10m)
+  past = coached_history(1)
+  tab = open_rematch(past, 1970)
+  tab.resize(160, 120)
+  tab.set_frame_rate(8)
+  expect becomes_true(40s, () => tab.is_visible("Out of speed."))
+  tab.focus("Restart (R)")
+  tab.press("enter")
+  expect readouts(tab) == ["1970", "0/8", "0.00 s", "0"]
+  wait(122s)
+  expect not tab.is_visible("Again")
+  wait(7s)
+  expect tab.is_visible("Not kept.") and tab.stored(:local, "plaza") == save_of(past)
+}
+
+test "after the trees have won, a rematch that ties changes nothing" {
+  set_time_limit(10m)
+  past = coached_history(12)
+  tab = open_plaza(save: save_of(past))
+  tab.click("Steer for me")
+  tab.click("See the map")
+  expect tab.is_visible("12 gold, 0 silver, 0 bronze")
+  tab.click("Show 1970")
+  tab.click("Skate 1970 again")
+  skate_unseen(tab, past.runs[0], 1919)
+  expect tab.texts(css("dialog h2")) == ["Rematch of 1970 31.98 s"] and tab.is_visible("Not kept.")
+  expect tab.stored(:local, "plaza") == save_of(past)
+
+  wait(2s)
+  tab.click("Back to the map")
+  expect tab.is_visible("2030: the trees have won") and not tab.is_checked("Show 1970")
+  tab.type("Year of the ground", "2030")
+  expect tab.is_visible("1,541 broken tiles")
+}
+
+test "a rematch that would be kept doesn't save over another tab's, which it hadn't heard of" {
+  set_time_limit(10m)
+  var past = late_history()
+  tab = open_rematch(past, 1985)
+  expect past.rematch(1970, coach.skate(past.ground_in(1970)).controls)
+  tab.store(:local, "plaza", save_of(past), is_heard: false)
+  coached = coach.skate(past.ground_in(1985))
+  skate_unseen(tab, coached, coached.ticks())
+  expect tab.stored(:local, "plaza") == save_of(past)
+  expect tab.texts(css(".title .start")) == ["Skate 2000"]
+  tab.click("See the map")
+  expect tab.is_visible(in_row("1970", css(".gold")))
+    and tab.is_visible("1 gold, 0 silver, 5 bronze")
+}
+
+test "of two tabs in rematches at once, the one that's kept first sends the other to the title" {
+  set_time_limit(6m)
+  (first, second) = (open_rematch(idle_runs(2), 1970), open_plaza())
+  second.click("See the map")
+  second.click("Skate 1975 again")
+  wait(7500ms)
+  end_here(second)
+  wait(200ms)
+  expect second.is_visible("Kept.") and first.texts(css(".title .start")) == ["Skate 1980"]
+  expect saved_in(first).replay().runs.map(run => run.splits.size) == [0, 1]
+  first.click("Skate 1980")
+  expect readouts(first)[0] == "1980" and not first.is_visible("Rematch")
+}
+
+test "a kept rematch that couldn't be saved waits for the next, and one that isn't kept never saves" {
+  set_time_limit(6m)
+  past = idle_runs(1)
+  tab = open_rematch(past, 1970)
+  tab.set_storage_full(true)
+  wait(7500ms)
+  end_here(tab)
+  wait(2s)
+  expect tab.is_visible("Kept.")
+    and tab.is_visible("Your changes couldn't be saved on this device.")
+  tab.set_storage_full(false)
+  tab.click("Again")
+  end_run_early(tab)
+  wait(2s)
+  expect tab.is_visible("Not kept.") and tab.stored(:local, "plaza") == save_of(past)
+  tab.click("Back to the map")
+  tab.click("Skate 1975")
+  end_run_early(tab)
+  expect saved_in(tab).replay().runs.map(run => run.splits.size) == [1, 0]
 }

@@ -75,7 +75,7 @@ pub fn tick_shown(tab: BrowserTab) -> Int {
 
 // With Steer for me on, this crouches on the very ticks that a run did, up to the tick `until`. The
 // keys are read once a frame, so frames are long between changes of stance and short close to one.
-pub fn skate_like(tab: BrowserTab, run: Run, until: Int) {
+fn skate_like(tab: BrowserTab, run: Run, until: Int) {
   var is_down = false
   while tab.is_visible(css(".readouts")) {
     tick = tick_shown(tab)
@@ -94,4 +94,24 @@ pub fn skate_like(tab: BrowserTab, run: Run, until: Int) {
 
   if is_down { tab.key_up("space") }
   tab.set_frame_rate(10)
+}
+
+pub fn open_rematch(history: History, year: Int) -> BrowserTab {
+  tab = open_plaza(save: save_of(history))
+  tab.click("Steer for me")
+  tab.click("See the map")
+  tab.click("Skate {year} again")
+  tab
+}
+
+// A tiny window is quicker to draw.
+pub fn skate_unseen(tab: BrowserTab, run: Run, until: Int) {
+  tab.resize(160, 120)
+  skate_like(tab, run, until)
+  tab.resize(640, 480)
+}
+
+pub fn end_here(tab: BrowserTab) {
+  tab.click("Pause")
+  tab.click("End the run here")
 }

@@ -180,6 +180,21 @@ test "a watched run is shown on its own year's pavement, and the next run on tod
   expect pavement_shown(tab, camera_at_start()) == (1, 2025)
 }
 
+test "a rematch is shown on its own year's picture, and the next run on today's" {
+  set_time_limit(6m)
+  tab = open_plaza(save: save_of(idle_until(2025, History(1))))
+  tab.click("See the map")
+  for (button, year) in [
+    ("Skate 1970 again", 1970), ("Skate 2010 again", 2010), ("Skate 2025", 2025),
+  ] {
+    tab.click(button)
+    wait(2800ms)
+    expect pavement_shown(tab, camera_at_start()) == (1, year)
+    tab.click("Pause")
+    if year < 2025 { tab.click("Back to the map") }
+  }
+}
+
 test "the time-lapse ends on the next run's pavement" {
   set_time_limit(240s)
   tab = open_plaza(save: save_of(idle_until(1990, History(1))))
@@ -347,4 +362,27 @@ test "at no moment of a watched run does a ghost change a dot, the arrow or the 
   // The rest are behind the skater, their shadow, a tree or a gate.
   expect alone.sum(colors => colors.count(color => is_cue_color(color))) > 350
   for moment, colors in in_pack { expect (moment, colors) == (moment, alone[moment]) }
+}
+
+test "a rematch has its own year's ghost and no other, even if that year's box is cleared" {
+  set_time_limit(10m)
+  history = coached_history(12)
+  coasting = Run.replayed(history.runs[0].ground, List.filled(300, Control {}))
+  lens = Camera.following(coasting.rider(), window_size)
+  [empty, alone, among_others] = [0, 1, 12].map(coached_runs => {
+    tab = open_at_eight_frames_a_second(idle_until(2030, coached_history(coached_runs)))
+    tab.click("See the map")
+    if coached_runs == 12 { tab.click("Show 1970") }
+    tab.click("Skate 1970 again")
+    wait(8s)
+    tab.click("Pause")
+    wait(2500ms)
+    expect tick_shown(tab) == 300
+    chests = colors_at(tab, history.runs.map(ghost => chest_of(ghost, 300)), lens, window_size)
+    tab.close()
+    chests
+  }) else panic("there are three")
+
+  expect history.runs[0].ground.broken_count() == 0
+  expect alone.size == 12 and alone[0] != empty[0] and among_others == alone
 }
