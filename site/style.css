@@ -68,6 +68,7 @@ body { background: #ecd5a7; }
 }
 
 .menu { width: min(27rem, 100vw - 1.5rem); background: var(--paper); }
+.menu.in-rematch { width: min(34rem, 100vw - 1.5rem); max-width: none; }
 .menu h2 { font-size: 1.8rem; }
 .options { --gap: 1.5rem; }
 
@@ -141,6 +142,7 @@ body { background: #ecd5a7; }
 @media (orientation: landscape) and (max-width: 41rem) and (max-height: 40rem) {
   .readouts { gap: 0.7rem; padding-inline: 0.8rem; }
   .readouts dd { font-size: 1.05rem; }
+  .readouts:has(.rematch) + .split-time { padding-inline: 0.6rem; font-size: 0.8rem; }
 }
 
 .aging { inset: 0 0 auto; width: fit-content; margin: auto; padding: 0.7rem 1.5rem; text-align: center; }
@@ -272,6 +274,16 @@ body { background: #ecd5a7; }
 
 @media (max-width: 60rem), (max-height: 32rem) {
   .review { grid-template-columns: minmax(0, 1fr); }
+}
+
+/* On a phone every column and both buttons have to fit without scrolling sideways. */
+@media (max-width: 28rem) {
+  .review :is(td, th) { padding-inline: 0.15rem; font-size: 0.85rem; }
+  .review th, .review th * { white-space: normal; text-align: right; line-height: 1.1; }
+  .year-box { gap: 0.25rem; }
+  .year-box i { width: 0.6rem; }
+  .record { margin-right: 0.15rem; }
+  .row-buttons { gap: 0; }
 }
 
 @keyframes appear { from { opacity: 0; } }

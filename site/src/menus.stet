@@ -61,6 +61,7 @@ task withdraw_offer {
 pub view PauseMenu() {
   <dialog.Dialog
     class="menu"
+    class.in-rematch={game.rival is not none}
     aria-label="Paused"
     on.close={game.resume()}
     on.keydown={input.ignore_held_key(event)}
@@ -81,7 +82,7 @@ pub view PauseMenu() {
       if game.rival is none {
         "A run that you end still counts, and five years go by."
       } else {
-        "A rematch that you end is kept if it beat your ghost. Going back to the map drops it."
+        "A rematch that you end is still kept if it beat your ghost."
       }
     </small>
     <Options/>

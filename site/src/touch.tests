@@ -1,6 +1,6 @@
-import test_tabs { BoundingBox, BrowserTab, becomes_true, css, open_blank_tab, wait }
+import test_tabs { BoundingBox, BrowserTab, becomes_true, css, in_row, open_blank_tab, wait }
 import ./draw/camera { Camera }
-import ./helpers { coached_history, hex_at, save_of }
+import ./helpers { coached_history, hex_at, readouts, save_of }
 import ./rules/coach
 import ./rules/control { Control }
 import ./rules/run { Run }
@@ -8,12 +8,12 @@ import ./rules/vector { Vector }
 
 with test_tabs
 
-fn open_on_phone(width: Int, height: Int) -> BrowserTab {
+fn open_on_phone(width: Int, height: Int, runs: Int = 2) -> BrowserTab {
   tab = open_blank_tab()
   tab.add_touch_screen()
   tab.resize(width, height)
   tab.set_frame_rate(10)
-  tab.store(:local, "plaza", save_of(coached_history(2)))
+  tab.store(:local, "plaza", save_of(coached_history(runs)))
   tab.visit("/")
   tab
 }
@@ -51,9 +51,10 @@ test "the map and the controls fit a phone that's held either way" {
 }
 
 // Coasts to a stall among the trees, where the camera is on the skater, and returns the same run.
-fn coast_to_a_stall(tab: BrowserTab) -> Run {
+fn coast_to_a_stall(tab: BrowserTab, is_rematch: Bool = false) -> Run {
   tab.tap("Steer for me")
-  tab.tap("Skate 1980")
+  if is_rematch { tab.tap("See the map") }
+  tab.tap(if is_rematch { "Skate 1980 again" } else { "Skate 1980" })
   tab.resize(160, 120)
   tab.set_frame_rate(8)
   expect becomes_true(60s, () => tab.is_visible("Out of speed."))
@@ -119,8 +120,9 @@ fn find_skater(tab: BrowserTab, run: Run, width: Int, height: Int) -> BoundingBo
 // After a hundred seconds the skater is at rest, and the readouts are at their widest.
 test "from 568 by 320 up, the notice of a stall hides no readout, control or skater" {
   set_time_limit(10m)
-  tab = open_on_phone(568, 320)
-  var run = coast_to_a_stall(tab)
+  is_rematch = each(false, true)
+  tab = open_on_phone(568, 320, runs: if is_rematch { 3 } else { 2 })
+  var run = coast_to_a_stall(tab, is_rematch)
   wait(Duration.from_ms(100_000 - run.ticks() * 1000 / 60))
   while run.ticks() < 6000 { run.advance(Control { steering: coach.steering(run) }) }
   for (width, height) in [
@@ -168,4 +170,92 @@ test "neither cue looks like a pad, whichever way a phone or a tablet is held" {
       expect is_unlike_the_pads(tab) and not tab.overflows_horizontally(css(".cue"))
     }
   }
+}
+
+fn is_inside(box: BoundingBox, outer: BoundingBox) -> Bool {
+  outer.x <= box.x
+    and box.x + box.width <= outer.x + outer.width
+    and outer.y <= box.y
+    and box.y + box.height <= outer.y + outer.height
+}
+
+fn window_of(width: Int, height: Int) -> BoundingBox {
+  BoundingBox { x: 0.0, y: 0.0, width: F64(width), height: F64(height) }
+}
+
+test "on a phone the map shows twelve medals, and both buttons of each row" {
+  set_time_limit(10m)
+  (width, height) = each((360, 640), (568, 320))
+  tab = open_on_phone(width, height, runs: 12)
+  tab.tap("See the map")
+  expect not tab.overflows_horizontally(css(".review"))
+  expect not tab.overflows_horizontally(css("div:has(> table)"))
+
+  // The map scrolls up and down, so a row only has to fit from side to side.
+  for year in 1970..=2025 by 5 {
+    boxes = tab.bounding_boxes(in_row("{year}", css(".year-box, .medal, button")))
+    expect boxes.size == 4 and tab.texts(in_row("{year}", css(".medal"))) == ["Gold"]
+    for i, box in boxes {
+      expect 0.0 <= box.x and box.x + box.width <= F64(width)
+      expect not boxes[..i].any(other => other.overlaps(box))
+    }
+
+    // This is the size of the look's small buttons on a touch screen.
+    expect boxes[2..].all(button => button.width >= 36.0 and button.height >= 36.0)
+  }
+
+  tab.tap("Watch 2025")
+  tab.tap("Back to the map")
+  tab.tap("Skate 1970 again")
+  tab.tap("Pause")
+  expect tab.bounding_boxes(css("dialog button"))
+      .count(button => is_inside(button, tab.bounding_box(css("dialog"))))
+    == 4
+}
+
+test "on screens of any shape, the targets hide no readout, control or skater" {
+  set_time_limit(10m)
+  tab = open_on_phone(568, 320, runs: 3)
+  tab.tap("See the map")
+  tab.tap("Skate 1980 again")
+  run = Run(coached_history(2).ground)
+  for (width, height) in [
+    (568, 320), (660, 320), (1400, 320), (568, 567), (568, 569), (700, 641), (960, 641),
+    (1280, 800), (390, 740), (360, 640),
+  ] {
+    tab.resize(width, height)
+    tab.press("r")
+    wait(2s)
+    boxes =
+      tab.bounding_boxes(css(".hud .panel, .countdown")) + [find_skater(tab, run, width, height)]
+    targets = tab.bounding_box(css(".targets"))
+    expect boxes.size == 9 and is_inside(targets, window_of(width, height))
+
+    // The only box that they overlap is their own.
+    expect (width, height, boxes.count(box => box.overlaps(targets))) == (width, height, 1)
+  }
+}
+
+test "on a phone the card shows all eight legs, and a tap that comes too soon does nothing" {
+  set_time_limit(10m)
+  (width, height) = each((360, 640), (568, 320))
+  tab = open_on_phone(width, height, runs: 12)
+  tab.tap("See the map")
+  tab.tap("Skate 1985 again")
+  expect becomes_true(10s, () => readouts(tab)[1] == "1/8")
+  tab.tap("Pause")
+  tab.tap("End the run here")
+  wait(500ms)
+  tab.tap("Again")
+
+  card = tab.bounding_box(css("dialog"))
+  parts = tab.bounding_boxes(css("dialog :is(header, tbody tr, button)"))
+  expect parts.size == 11
+    and is_inside(card, window_of(width, height))
+    and tab.is_visible("Lost most")
+  expect parts.all(part => is_inside(part, card)) and not tab.overflows_horizontally(css(".legs"))
+
+  wait(1500ms)
+  tab.tap("Again")
+  expect tab.is_visible("Rematch") and readouts(tab) == ["1985", "0/8", "0.00 s", "0"]
 }
