@@ -95,6 +95,9 @@ pub fn History.rematch(edit self, year: Int, controls: [Control]) -> Bool {
 }
 
 pub fn History.run_in(self, year: Int) -> Frozen<Run>? {
+  claim (result is none) == every run in @runs { run.year() != year }
+  claim if result is some(found) { identical(found, @runs[(year - 1970) / 5]) }
+
   @runs.first_where(run => run.year() == year)
 }
 

@@ -58,6 +58,19 @@ pub fn worst_of(legs: [Leg]) -> Int? {
 
   var worst: Int? = none, most = 0
   for i, leg in legs {
+    // So far no leg has lost more than `most`, and `worst` is the first that lost that much.
+    invariant if worst is some(at) {
+      0 <= at < i and most > 0 and legs[at].ticks_lost() == most
+    } else {
+      most == 0
+    }
+
+    invariant every j in 0..i {
+      if legs[j].ticks_lost() is some(lost) {
+        lost < most or (lost == most and (worst else 0) <= j)
+      }
+    }
+
     if leg.ticks_lost() is some(lost) and lost > most { (worst, most) = (i, lost) }
   }
 
