@@ -1,7 +1,7 @@
 import test_tabs { BrowserTab, css, in_row, wait }
 import ./helpers {
-  coached_history, end_here, late_history, readouts, save_of, saved_in, skate_late, skate_unseen,
-  open_rematch,
+  coached_history, end_here, late_history, open_plaza, readouts, save_of, saved_in, skate_late,
+  skate_unseen, open_rematch,
 }
 import ./rules/coach
 import ./rules/history { History }
@@ -147,4 +147,18 @@ test "a press that begins too early does nothing, however late it's let go" {
   expect tab.is_visible("Again")
   tab.press("space")
   expect readouts(tab) == ["1970", "0/8", "0.00 s", "0"]
+}
+
+test "keys alone start a rematch, end it and go back to the map" {
+  set_time_limit(6m)
+  tab = open_plaza(save: save_of(coached_history(1)))
+  tab.click("See the map")
+  tab.focus("Watch 1970")
+  for key in ["tab", "enter"] { tab.press(key) }
+  wait(3500ms)
+  for key in ["p", "tab", "tab", "enter"] { tab.press(key) }
+  wait(1100ms)
+  expect tab.is_focused("Again")
+  for key in ["tab", "enter"] { tab.press(key) }
+  expect tab.is_focused("Skate 1975")
 }

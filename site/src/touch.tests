@@ -259,3 +259,23 @@ test "on a phone the card shows all eight legs, and a tap that comes too soon do
   tab.tap("Again")
   expect tab.is_visible("Rematch") and readouts(tab) == ["1985", "0/8", "0.00 s", "0"]
 }
+
+test "a thumb that was on a pad when the rematch ended presses nothing as it lifts" {
+  set_time_limit(10m)
+  tab = open_on_phone(568, 320)
+  tab.tap("See the map")
+  tab.tap("Skate 1970 again")
+  tab.resize(160, 120)
+  tab.set_frame_rate(8)
+  wait(122800ms)
+  tab.resize(568, 320)
+  pad = tab.bounding_box(css(".pad-right"))
+  tab.finger_down("Carve right", 40.0, 40.0)
+  wait(1500ms)
+  thumb = BoundingBox { x: pad.x + 40.0, y: pad.y + 40.0, width: 1.0, height: 1.0 }
+  expect is_inside(thumb, tab.bounding_box("Back to the map"))
+  tab.finger_up()
+  expect tab.is_visible("Again")
+  tab.tap("Back to the map")
+  expect tab.is_visible("Skate 1980")
+}
