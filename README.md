@@ -46,12 +46,12 @@ A touch screen gets three pads, and there the cue is a colored word on the side 
 
 - A year's par is the coach's time on that year's pavement, or two minutes if the coach falls short.
 - A run that reached every gate earns gold if it took at most 5% longer than par, silver at most 15%, and bronze at most 40%. That's judged exactly, in ticks, and Steer for me makes no difference.
-- Every countdown shows the year's three targets. A target is the slowest time that earns the medal, so it's never more than the two minutes that a run can last.
+- Every countdown shows the year's three targets. A target is the slowest time that earns the medal, so it's never more than the two minutes that a run can last. The camera moves if it must, to keep the skater below the targets.
 - After a run or a rematch you're told the year's medal and the target for the next one up. The map shows each year's medal and counts them. A new plaza has none.
 
 ## Limits
 
-- The physics and the roots stay as they are. So a save holds only a seed and the controls, and needs no version.
+- The physics and the roots stay as they are. So a save holds only a seed and the controls, and needs no version. Medals aren't stored, but worked out from it.
 - A browser that's killed may lose its last minute of saves.
 - Two tabs that save within a few milliseconds may lose a run, since the browser has no lock.
 
@@ -79,22 +79,34 @@ The proofs are about calls that return, and don't rule out a panic.
 
 - Proved: a plaza's runs are five years apart, and the ground of a ghost, or of any past year, is today's less just what the roots have lifted since. Each of a ghost's poses follows from the one before, by its recorded control and on that ground. Adding a run changes no earlier one.
 - Proved: a save has the seed and every run's controls, and loading it replays them in order on that seed's plaza.
-- Only tested: writing that save to the browser and reading it back, that a tab doesn't save over runs that it hasn't seen, that the player is told of a save that can't be read before anything replaces it, and that the run being played is on today's ground.
+- Only tested: writing that save to the browser and reading it back, that a tab doesn't save over runs that it hasn't seen, that the player is told of a save that can't be read before anything replaces it, and that the run being played is on today's ground, or a rematch on its own year's.
 - Only tested: a saved ghost keeps its line when the code changes. Two saves from the first version have to replay to the same millimeter. One has twelve whole runs, and the other has crashes and stalls.
 
 **Gates and the record.** It's proved that the next gate counts exactly when the skater comes within 2.2 m of its middle, and that the clock stops at the last. The record is proved to be the quickest run that reached every gate, or the earliest of those that tie.
 
+**No rematch leaves a year worse off, or changes anything outside its year.**
+
+- Proved: a rematch is replayed on its own year's pavement, and takes the place of that year's run exactly if it reached more gates, or all eight in less time. Otherwise the plaza stays just as it was. Today's year, today's ground and every other year's run never change.
+- Proved: no year is left with fewer gates, a slower finish or a lesser medal.
+- Only tested: that the page offers the right year and controls, that it saves a kept rematch and no other, and that it doesn't save over another tab's. Page tests skate whole rematches by the keys, exact to the tick.
+
+**Medals and legs.**
+
+- Proved: the par of a pavement is the coach's time on it, or two minutes. Given a par, a run earns just the best medal whose margin it meets, and none if it missed a gate. A target is the slowest time within two minutes that meets its margin.
+- Proved: each leg's times are those between its gates, and are missing just where that skater didn't get there. The leg that's picked lost most, and is the earliest of those that tie. None is picked only if none was lost.
+- Only tested: that each screen uses its own year's par, which medal is the next one up, the count, and the card's words and its first second.
+
 **What the page shows.**
 
 - Proved: the run that the camera follows is drawn with its own pavement, and the picture under it was made for that pavement. That leaves out the last picture, which fades away over it for half a second. The page plants a new plaza only after the player has said yes. That the question goes away if another tab changes the plaza is only tested.
-- Only tested: which run or year each screen picks, and every pixel. Page tests tell from the pixels which year's pavement is behind the title, a run, a watched run and the end of the time-lapse, and that a ghost rides at its own year's height. They play by keys and touch, and read back the readouts, the table, and pixels of the skater, the cues, the side view and the map.
+- Only tested: which run or year each screen picks, and every pixel. Page tests tell from the pixels which year's pavement is behind the title, a run, a rematch, a watched run and the end of the time-lapse, and that a ghost rides at its own year's height. They play by keys and touch, and read back the readouts, the table, and pixels of the skater, the cues, the side view and the map.
 - Only tested: no ghost hides the way. Pixels of the dots, the arrow and the ring are compared with and without eleven ghosts, at one moment of a run and through twelve seconds of a watched one. That tags neither overlap nor flicker is tested every 7 ms of whole runs and of stray ones.
-- Only tested: the layout on small screens. Tests measure the notice of a stall on some twenty sizes of screen, and the map's labels on seven. They check that the cue hasn't a pad's shape, but its colors were only looked at in pictures.
+- Only tested: the layout on small screens. Tests measure the notice of a stall on some twenty sizes of screen, the targets on ten, and the map's labels on seven. They measure the table and the card at 360 by 640 and 568 by 320. They check that the cue hasn't a pad's shape, but its colors were only looked at in pictures.
 - Ordinary tests cover the contours, the shading, the splits and each pump's worth, and check that eight plazas can be finished in every year. The sound's code runs in the page tests, but no test hears it.
 
 ## The code
 
-- site/src/rules has the pavement, the physics and the history, with their claims, and knows nothing of the page. A save holds only a seed and the controls, so a change to the physics or the roots would send saved ghosts along other lines. The saves in its earlier_saves folder catch that, so don't record them again to get a test to pass.
+- site/src/rules has the pavement, the physics, the history, the medals and the legs, with their claims, and knows nothing of the page. A save holds only a seed and the controls, so a change to the physics or the roots would send saved ghosts along other lines, and a change to the coach would move every par. The saves in its earlier_saves folder catch that, so don't record them again to get a test to pass.
 - site/src/draw paints the canvases.
 - site/src/game.stet has the state of play, and the files beside it have the screens.
 
