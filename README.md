@@ -37,10 +37,19 @@ A touch screen gets three pads, and there the cue is a colored word on the side 
 
 - Each row of the map's table has a button to skate that year again, also after the trees have won. A rematch has that year's pavement and trees, and no years go by.
 - Its only ghost is that year's run, even if its box is cleared. Splits compare with that ghost, and a gate that it never reached shows none.
-- Restart starts the same rematch again. **Back to the map**, in the pause menu, drops it.
+- Restart starts the same rematch again, from where it began. **Back to the map**, in the pause menu, drops it.
 - A rematch is kept only if it reached more gates than that year's run, or all eight in less time. It then replaces that run for good. One that isn't kept stores nothing.
 - It ends on a card that compares each of the eight legs with the ghost that you just raced. The card marks the leg where you lost most, or the earliest of those that tie. A leg that either of you didn't finish has no gap, and is never marked.
 - The card ignores a press that begins in its first second, even if it's let go later. After that, Esc goes back to the map.
+
+### Going again from a gate
+
+- When the card marks a leg other than the first, it has a third button for the gate where that leg begins, such as **From gate 6** for the seventh leg. **Again** keeps the focus, and always goes from the start.
+- That button starts a rematch of the same year, against the year's run as it is now. So after a kept rematch the ghost is the new one.
+- You begin exactly level with the ghost as it reached that gate: its place, heading, lean, stance, speed, time and gates. Doing just what it did from there ties it. If it was crouching, hold the crouch through the countdown to stay down.
+- You both hold still through the usual countdown, and the camera keeps the skater below the targets and the count. The run can't be ended until it's under way, so there's no notice of a stall before then, however slow the ghost was.
+- The first split comes at the next gate. The ghost's way to the gate leaves you no trail and no figures from its pumps, and the wheels are silent until you go.
+- In all else it's a rematch. It ends when the clock shows two minutes, if not before, and it's kept by the same rule. One that's kept is a whole run: the ghost's up to that gate, and yours from there. On its card the legs before that gate are level.
 
 ### Medals
 
