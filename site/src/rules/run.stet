@@ -79,6 +79,24 @@ pub fn Run.replayed(ground: Frozen<Pavement>, controls: [Control]) -> Run {
   run
 }
 
+// Returns the run as it was when it reached a gate, ready to go on another way.
+pub fn Run.up_to_gate(self, gate: Size) -> Run {
+  require gate <= @splits.size
+
+  tick = @tick_at_gate(gate)
+  Run {
+    ground: @ground,
+    controls: @controls[..tick],
+    poses: @poses[..tick + 1],
+    splits: @splits[..gate],
+  }
+}
+
+// Gates have the numbers that the player sees, and gate 0 is the start.
+pub fn Run.tick_at_gate(self, gate: Size) -> Size {
+  if gate == 0 { 0 } else { @splits[gate - 1] }
+}
+
 // A run that's over stays as it is.
 pub fn Run.advance(edit self, control: Control) {
   claim @ground == old @ground

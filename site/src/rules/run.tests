@@ -68,3 +68,18 @@ test "on whole tiles and broken ones, in every year, each step is as long as its
 
   expect steps_on_rubble > 100
 }
+
+test "a run that's cut at a gate is as it was there, and the same controls finish it the same way" {
+  ghost = coach.skate(Frozen.of(plaza.first_pavement(1).after(15)))
+  for gate, tick in [0, 193, 477, 717, 852, 986, 1231, 1494, 1628] {
+    var run = ghost.up_to_gate(gate)
+    expect run == Run.replayed(ghost.ground, ghost.controls[..tick]) and run.splits.size == gate
+    for control in ghost.controls[tick..] { run.advance(control) }
+    expect run == ghost
+  }
+}
+
+test "a run that never moved can be cut at its start" {
+  idle = Run(Frozen.of(plaza.first_pavement(1)))
+  expect idle.up_to_gate(0) == idle
+}
