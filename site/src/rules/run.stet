@@ -160,4 +160,10 @@ pub fn Run.has_stalled(self) -> Bool {
 }
 
 pub fn seconds(ticks: Int) -> F64 { F64(ticks) / F64(ticks_per_second) }
-pub fn tick_at(time: F64) -> Int { (time * F64(ticks_per_second)).floor().to_int_clamped() }
+
+pub fn tick_at(time: F64) -> Int {
+  tick = (time * F64(ticks_per_second)).floor().to_int_clamped()
+
+  // A tick's own time can round to just short of it, which shows if the clock is held there.
+  if seconds(tick + 1) <= time { tick + 1 } else { tick }
+}

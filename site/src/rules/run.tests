@@ -83,3 +83,9 @@ test "a run that never moved can be cut at its start" {
   idle = Run(Frozen.of(plaza.first_pavement(1)))
   expect idle.up_to_gate(0) == idle
 }
+
+test "each tick lasts from its own time until just before the next one's" {
+  for tick in 0..=time_limit {
+    expect (tick_at(seconds(tick)), tick_at(seconds(tick + 1) - 1e-9)) == (tick, tick)
+  }
+}
