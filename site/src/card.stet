@@ -4,7 +4,7 @@ import widgets/dialog
 import ./badges { MedalNews }
 import ./game
 import ./input
-import ./rules/legs { Leg, legs_of, worst_of }
+import ./rules/legs { Leg, gate_before_worst, legs_of, worst_of }
 import ./rules/run { Run }
 import ./words
 
@@ -13,6 +13,7 @@ pub view Card(ghost: Frozen<Run>, is_kept: Bool) {
   // For its first second the card ignores presses, so that a late pump can't dismiss it.
   var is_ready = false
   var is_press_early = false
+  live legs = legs_of(game.attempt, ghost)
 
   task get_ready {
     await sleep(1s)
@@ -52,11 +53,20 @@ pub view Card(ghost: Frozen<Run>, is_kept: Bool) {
       </p>
       if game.history.run_in(ghost.year()) is some(best) { <MedalNews run={best}/> }
     </header>
-    <LegTable legs={legs_of(game.attempt, ghost)}/>
+    <LegTable legs={@legs}/>
     <div class="row" class.waiting={not @is_ready}>
-      <button class="primary" autofocus on.click={if accept_press() { game.restart() }}>
+      <button
+        class="primary"
+        autofocus
+        on.click={if accept_press() { game.start_rematch(ghost.year()) }}
+      >
         "Again"
       </button>
+      if gate_before_worst(@legs) is some(gate) {
+        <button on.click={if accept_press() { game.start_rematch(ghost.year(), gate: gate) }}>
+          "From gate {gate}"
+        </button>
+      }
       <button on.click={if accept_press() { game.review() }}>
         "Back to the map"
       </button>

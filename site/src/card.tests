@@ -1,9 +1,10 @@
 import test_tabs { BrowserTab, css, in_row, wait }
 import ./helpers {
-  coached_history, end_here, late_history, open_plaza, readouts, save_of, saved_in, skate_late,
-  skate_unseen, open_rematch,
+  coached_history, end_here, gold_history, late_history, open_plaza, readouts, save_of, saved_in,
+  skate_late, skate_unseen, open_rematch,
 }
 import ./rules/coach
+import ./rules/control { Control }
 import ./rules/history { History }
 
 with test_tabs
@@ -50,8 +51,7 @@ test "a quicker rematch replaces its year's run for good, and no years go by" {
 
 test "a slower rematch stores nothing, and its card marks the leg that lost most" {
   set_time_limit(10m)
-  var history = late_history()
-  expect history.rematch(1985, coach.skate(history.ground_in(1985)).controls)
+  history = gold_history()
   late = skate_late(history.ground_in(1985), 18)
   expect legs_of(late, history.runs[3]).filter_map(leg => leg.ticks_lost())
     == [3, 22, 32, 12, 16, 36, 38, 15]
@@ -161,4 +161,101 @@ test "keys alone start a rematch, end it and go back to the map" {
   expect tab.is_focused("Again")
   for key in ["tab", "enter"] { tab.press(key) }
   expect tab.is_focused("Skate 1975")
+}
+
+fn buttons(tab: BrowserTab) -> List<Text> { tab.texts(css(".rematch-card button")) }
+
+fn marked_leg(tab: BrowserTab) -> List<Text> {
+  tab.texts(css(".legs tr:has(.worst) td")).map(cell => cell.replace("Lost most", ""))
+}
+
+fn gaps(tab: BrowserTab) -> List<Text> { tab.texts(css(".legs td:last-child")) }
+
+fn press_when_ready(tab: BrowserTab, button: Str) {
+  wait(1100ms)
+  tab.click(button)
+}
+
+// Goes on from a gate as the ghost reached it, and never crouches.
+fn standing_from(gate: Size, ghost: Run) -> Run {
+  var run = Run.replayed(ghost.ground, ghost.controls[..ghost.splits[gate - 1]])
+  while not run.is_over() { run.advance(Control { steering: coach.steering(run) }) }
+  run
+}
+
+// Skates 1985 eighteen ticks late, which loses most on the seventh leg, and goes again from there.
+fn go_from_gate_6(history: History) -> BrowserTab {
+  late = skate_late(history.ground_in(1985), 18)
+  tab = open_rematch(history, 1985)
+  skate_unseen(tab, late, late.ticks())
+  expect marked_leg(tab)[0] == "7" and tab.is_focused("Again")
+  expect buttons(tab) == ["Again", "From gate 6", "Back to the map"]
+  press_when_ready(tab, "From gate 6")
+  tab
+}
+
+test "from a gate the countdown holds the ghost's readouts, and doing as it did ties it" {
+  set_time_limit(10m)
+  history = gold_history()
+  ghost = history.runs[3]
+  tab = go_from_gate_6(history)
+  for _ in 0..29 {
+    expect readouts(tab) == ["1985", "6/8", "20.52 s", "27"] and tab.texts(css(".cue")) == ["Stand"]
+    expect tab.texts(css(".targets dd")) == ["28.48 s", "31.20 s", "37.98 s"]
+    expect tab.count(css(".countdown")) == 1 and tab.count(css(".split-time")) == 0
+    wait(100ms)
+  }
+
+  skate_unseen(tab, ghost, 1493)
+  expect readouts(tab)[1] == "6/8" and tab.count(css(".split-time")) == 0
+  skate_unseen(tab, ghost, 1494)
+  expect tab.texts(css(".split-time")) == ["Gate 7: level with your ghost"]
+  skate_unseen(tab, ghost, ghost.ticks())
+  expect summary(tab)[..2]
+    == ["Rematch of 1985 27.13 s", "Not kept. It didn't beat your ghost's 27.13 s."]
+  expect gaps(tab) == List<Text>.filled(8, "level") and buttons(tab) == ["Again", "Back to the map"]
+  expect tab.stored(:local, "plaza") == save_of(history)
+  press_when_ready(tab, "Again")
+  expect readouts(tab) == ["1985", "0/8", "0.00 s", "0"]
+}
+
+test "the legs before the gate are level, and the next card offers its own worst leg" {
+  set_time_limit(10m)
+  history = gold_history()
+  standing = standing_from(6, history.runs[3])
+  tab = go_from_gate_6(history)
+  skate_unseen(tab, standing, standing.splits[6])
+  expect tab.texts(css(".split-time")) == ["Gate 7: 1.10 s behind your ghost"]
+  skate_unseen(tab, standing, standing.ticks())
+  expect summary(tab)[..2]
+    == ["Rematch of 1985 29.72 s", "Not kept. It didn't beat your ghost's 27.13 s."]
+  expect gaps(tab) == List<Text>.filled(6, "level") + ["1.10 s behind", "1.48 s behind"]
+  expect marked_leg(tab) == ["8", "3.72 s", "2.23 s", "1.48 s behind"]
+  press_when_ready(tab, "From gate 7")
+  expect readouts(tab) == ["1985", "7/8", "24.90 s", "27"]
+}
+
+test "after a rematch that's kept, going from a gate begins level with the new ghost" {
+  set_time_limit(10m)
+  history = late_history()
+  tiring = standing_from(6, coach.skate(history.ground_in(1985)))
+  tab = open_rematch(history, 1985)
+  skate_unseen(tab, tiring, tiring.ticks())
+  expect summary(tab)[..2] == ["Rematch of 1985 29.72 s", "Kept. It replaces your ghost's 36.02 s."]
+  expect marked_leg(tab) == ["8", "3.72 s", "2.97 s", "0.75 s behind"]
+  press_when_ready(tab, "From gate 7")
+  expect readouts(tab)[1..3] == ["7/8", "26.00 s"]
+
+  // Pumping through the last leg beats that, and what's saved is a whole run from the start.
+  var pumping = Run.replayed(tiring.ground, tiring.controls[..1560])
+  while not pumping.is_over() {
+    is_crouching = coach.should_crouch(pumping.rider(), pumping.ground)
+    pumping.advance(Control { steering: coach.steering(pumping), is_crouching })
+  }
+
+  skate_unseen(tab, pumping, pumping.ticks())
+  expect summary(tab)[1] == "Kept. It replaces your ghost's 29.72 s."
+  stored = saved_in(tab).replay()
+  expect stored.runs.size == 6 and stored.runs[3] == Frozen.of(pumping)
+  for i in [0, 1, 2, 4, 5] { expect stored.runs[i] == history.runs[i] }
 }

@@ -43,6 +43,11 @@ pub var hidden_years = Set<Int>()
 // From the start of a rematch until its card is left, this is the run that it's against.
 pub var rival: Frozen<Run>? = none
 
+// The attempt began at this gate, where 0 is the start. Up to there it's a copy of its rival.
+pub var start_gate: Size = 0
+pub live start_tick = @attempt.tick_at_gate(@start_gate)
+pub live is_under_way = @attempt.ticks() > @start_tick
+
 // The history keeps only a run's controls, so a run on any other ground would leave a false ghost.
 tested claim if @phase is :skating | :paused {
   @attempt.ground == (if @rival is some(rival) { rival.ground } else { @history.ground })
@@ -66,6 +71,9 @@ pub live medals_won = @history.runs.map(run => medal_of(run, par_on(run.ground))
 // A pause and a card hold it where the run left off.
 pub var clock = 0.0
 
+// This is the moment of the attempt that's on show. The countdown holds it where the attempt began.
+pub live run_time = run.seconds(@start_tick) + max(@clock, 0.0)
+
 live aging_year = {
   latest = @history.runs.last()?.year() else @history.ground.year
   passed =
@@ -76,22 +84,23 @@ live aging_year = {
 pub live aging_ground = @history.ground_in(@aging_year)
 
 pub fn start_run() {
-  if not @history.is_complete() { count_down(none) }
-}
-
-pub fn start_rematch(year: Int) {
-  if @history.run_in(year) is some(run) { count_down(run) }
+  if not @history.is_complete() { count_down(none, 0) }
 }
 
 // After a rematch that was kept, the ghost to beat is the new one.
-pub fn restart() {
-  if @rival?.year() is some(year) { start_rematch(year) } else { start_run() }
+pub fn start_rematch(year: Int, gate: Size = 0) {
+  if @history.run_in(year) is some(run) { count_down(run, gate) }
 }
 
-fn count_down(take against: Frozen<Run>?) {
+pub fn restart() {
+  if @rival?.year() is some(year) { start_rematch(year, gate: @start_gate) } else { start_run() }
+}
+
+fn count_down(take against: Frozen<Run>?, gate: Size) {
   // A finger that was on a pad when the last run ended has never been heard to lift.
   if @phase != :skating { input.release_all() }
-  @attempt = Run(against?.ground else @history.ground)
+  @attempt = against?.up_to_gate(gate) else Run(@history.ground)
+  @start_gate = gate
   @rival = against
   @phase = :skating
   @clock = -countdown_seconds
@@ -182,7 +191,8 @@ pub fn pass_time(seconds: F64) {
 }
 
 fn skate() {
-  while F64(@attempt.ticks()) < @clock * F64(ticks_per_second) and not @attempt.is_over() {
+  ticks_due = @clock * F64(ticks_per_second)
+  while F64(@attempt.ticks() - @start_tick) < ticks_due and not @attempt.is_over() {
     @attempt.advance(Control { steering: steering(), is_crouching: input.is_held(:crouch) })
   }
 

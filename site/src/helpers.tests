@@ -41,6 +41,13 @@ pub fn late_history() -> History {
   history
 }
 
+// The same, but with the coach's run for 1985.
+pub fn gold_history() -> History {
+  var history = late_history()
+  _ = history.rematch(1985, coach.skate(history.ground_in(1985)).controls)
+  history
+}
+
 pub fn save_of(history: History) -> Text { json.encode(Saved.of_history(history)) }
 
 pub fn saved_in(tab: BrowserTab) -> Saved {

@@ -14,7 +14,8 @@ import ./words
 pub view Hud() {
   live count = (-game.clock).ceil().to_int_clamped(0, 3)
   live split = if game.rival is some(ghost) {
-    words.split_against(game.attempt, ghost, "your ghost")
+    is_past_a_gate = game.attempt.splits.size > game.start_gate
+    if is_past_a_gate { words.split_against(game.attempt, ghost, "your ghost") } else { none }
   } else {
     words.latest_split(game.attempt, game.history)
   }
@@ -98,7 +99,7 @@ fn follow_ground(canvas: HTMLCanvasElement) {
     draw_profile(
       pen,
       shapes.fit_to_screen(pen),
-      game.attempt.pose_after(game.clock),
+      game.attempt.pose_after(game.run_time),
       game.attempt.ground,
     )
     _ = await Window.next_frame()

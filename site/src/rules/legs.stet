@@ -76,3 +76,9 @@ pub fn worst_of(legs: [Leg]) -> Int? {
 
   worst
 }
+
+// Returns the gate where the leg that lost most begins. The first leg begins at none.
+pub fn gate_before_worst(legs: [Leg]) -> Size? {
+  worst = try worst_of(legs)
+  if worst == 0 { none } else { worst }
+}

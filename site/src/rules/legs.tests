@@ -21,3 +21,5 @@ fn losing(gaps: [Int]) -> List<Leg> {
 
 expect worst_of(losing([3, -50, 9, 9, 1])) == 2
 expect worst_of(losing([-3, 0, -1])) is none
+expect gate_before_worst(losing([3, -50, 9, 9, 1])) == 2 and gate_before_worst(losing([0, 1])) == 1
+expect gate_before_worst(losing([9, 9])) is none and gate_before_worst(losing([-3, 0])) is none
