@@ -1,11 +1,11 @@
-import test_tabs { BrowserTab, css, in_row, wait }
+import test_tabs { BrowserTab, becomes_true, css, in_row, wait }
 import ./helpers {
-  coached_history, end_here, gold_history, late_history, open_plaza, readouts, save_of, saved_in,
-  skate_late, skate_unseen, open_rematch,
+  coached_history, end_here, go_on, gold_history, late_history, lose_third_leg, open_plaza,
+  readouts, save_of, saved_in, skate_late, skate_unseen, open_rematch, tick_shown,
 }
 import ./rules/coach
-import ./rules/control { Control }
 import ./rules/history { History }
+import ./rules/run
 
 with test_tabs
 
@@ -178,9 +178,7 @@ fn press_when_ready(tab: BrowserTab, button: Str) {
 
 // Goes on from a gate as the ghost reached it, and never crouches.
 fn standing_from(gate: Size, ghost: Run) -> Run {
-  var run = Run.replayed(ghost.ground, ghost.controls[..ghost.splits[gate - 1]])
-  while not run.is_over() { run.advance(Control { steering: coach.steering(run) }) }
-  run
+  go_on(ghost.ground, ghost.controls[..ghost.splits[gate - 1]], is_pumping: false)
 }
 
 // Skates 1985 eighteen ticks late, which loses most on the seventh leg, and goes again from there.
@@ -247,15 +245,91 @@ test "after a rematch that's kept, going from a gate begins level with the new g
   expect readouts(tab)[1..3] == ["7/8", "26.00 s"]
 
   // Pumping through the last leg beats that, and what's saved is a whole run from the start.
-  var pumping = Run.replayed(tiring.ground, tiring.controls[..1560])
-  while not pumping.is_over() {
-    is_crouching = coach.should_crouch(pumping.rider(), pumping.ground)
-    pumping.advance(Control { steering: coach.steering(pumping), is_crouching })
-  }
-
+  pumping = go_on(tiring.ground, tiring.controls[..1560], is_pumping: true)
   skate_unseen(tab, pumping, pumping.ticks())
   expect summary(tab)[1] == "Kept. It replaces your ghost's 29.72 s."
   stored = saved_in(tab).replay()
   expect stored.runs.size == 6 and stored.runs[3] == Frozen.of(pumping)
   for i in [0, 1, 2, 4, 5] { expect stored.runs[i] == history.runs[i] }
+}
+
+const at_gate_2: List<Text> = ["1985", "2/8", "7.95 s", "23"]
+
+test "the first leg has no gate to go from, and Restart goes back to the gate that was chosen" {
+  set_time_limit(10m)
+  history = gold_history()
+  tab = open_rematch(history, 1985)
+  skate_unseen(tab, skate_late(history.ground_in(1985), 18), 300)
+  end_here(tab)
+  expect marked_leg(tab)[0] == "1" and buttons(tab) == ["Again", "Back to the map"]
+  press_when_ready(tab, "Again")
+  lose_third_leg(tab, history)
+  wait(1100ms)
+  for key in ["tab", "enter"] { tab.press(key) }
+  expect readouts(tab) == at_gate_2
+
+  skate_unseen(tab, history.runs[3], 720)
+  expect tab.texts(css(".split-time")) == ["Gate 3: level with your ghost"]
+  for way in ["key", "menu"] {
+    tab.press(if way == "key" { "r" } else { "p" })
+    if way == "menu" { tab.click("Restart") }
+    wait(2800ms)
+    tab.press("p")
+    expect readouts(tab) == at_gate_2 and tab.count(css(".split-time")) == 0
+    expect tab.is_disabled("End the run here")
+    tab.click("Resume")
+    wait(500ms)
+  }
+
+  tab.press("p")
+  expect tab.is_enabled("End the run here")
+  tab.click("Back to the map")
+  tab.click("Skate 1985 again")
+  expect readouts(tab) == ["1985", "0/8", "0.00 s", "0"]
+}
+
+test "from a gate, time runs out when the clock shows two minutes, and Again is from the start" {
+  set_time_limit(10m)
+  history = gold_history()
+  tab = open_rematch(history, 1985)
+  lose_third_leg(tab, history)
+  press_when_ready(tab, "From gate 2")
+  tab.resize(160, 120)
+  tab.set_frame_rate(8)
+  wait(114s)
+  expect readouts(tab)[1] == "5/8" and tab.is_visible("Out of speed.")
+  expect 118.8 < run.seconds(tick_shown(tab)) < 119.0
+  wait(1250ms)
+  expect summary(tab)[..2]
+    == ["Rematch of 1985 5/8 gates", "Not kept. It didn't beat your ghost's 27.13 s."]
+  expect marked_leg(tab) == ["5", "7.62 s", "2.23 s", "5.38 s behind"]
+  expect buttons(tab) == ["Again", "From gate 4", "Back to the map"]
+  tab.resize(640, 480)
+  press_when_ready(tab, "Again")
+  expect readouts(tab) == ["1985", "0/8", "0.00 s", "0"]
+}
+
+test "if the ghost crawled to the gate, no notice of a stall offers to end the countdown" {
+  set_time_limit(10m)
+  var history = History(3)
+  while history.ground.year < 2010 { history.add_run([]) }
+  ground = history.ground
+  crawl = go_on(ground, coach.skate(ground).controls[..550], is_pumping: false)
+  expect crawl.up_to_gate(5).has_stalled()
+  [ghost, slower] = [0, 120].map(idle => {
+    go_on(ground, crawl.controls[..crawl.splits[4] + idle], is_pumping: true)
+  }) else panic("there are two")
+
+  history.add_run(ghost.controls)
+
+  tab = open_rematch(history, 2010)
+  skate_unseen(tab, slower, slower.splits[5])
+  end_here(tab)
+  press_when_ready(tab, "From gate 5")
+  for _ in 0..29 {
+    expect not tab.is_visible("End the run here")
+    wait(100ms)
+  }
+
+  expect becomes_true(500ms, () => tab.is_visible("End the run here"))
 }

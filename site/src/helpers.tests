@@ -34,6 +34,17 @@ pub fn skate_late(ground: Frozen<Pavement>, delay: Int) -> Run {
   run
 }
 
+// Takes some controls, and then goes on as the coach would, or without ever crouching.
+pub fn go_on(ground: Frozen<Pavement>, controls: [Control], is_pumping: Bool) -> Run {
+  var run = Run.replayed(ground, controls)
+  while not run.is_over() {
+    is_crouching = is_pumping and coach.should_crouch(run.rider(), ground)
+    run.advance(Control { steering: coach.steering(run), is_crouching })
+  }
+
+  run
+}
+
 // Six bronze runs, from 1970 to 1995.
 pub fn late_history() -> History {
   var history = History(1)
@@ -116,6 +127,12 @@ pub fn skate_unseen(tab: BrowserTab, run: Run, until: Int) {
   tab.resize(160, 120)
   skate_like(tab, run, until)
   tab.resize(640, 480)
+}
+
+// From the gold save, this ends a late rematch between gates 3 and 4. Its third leg lost most.
+pub fn lose_third_leg(tab: BrowserTab, history: History) {
+  skate_unseen(tab, skate_late(history.ground_in(1985), 18), 800)
+  end_here(tab)
 }
 
 pub fn end_here(tab: BrowserTab) {

@@ -20,7 +20,8 @@ pub view Sound() {
       _ = await Window.next_frame()
       (rider, gates) = (game.attempt.rider(), game.attempt.splits.size)
       if game.phase == :skating {
-        output.rumble(rider.speed(), game.attempt.ground.is_broken_at(rider.place))
+        speed = if game.is_under_way { rider.speed() } else { 0.0 }
+        output.rumble(speed, game.attempt.ground.is_broken_at(rider.place))
       }
 
       if gates > gates_heard { output.chime(chime_pitches[gates - 1]) }
