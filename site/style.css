@@ -155,17 +155,15 @@ body { background: #ecd5a7; }
   .aging strong { font-size: 2.2rem; }
 }
 
+/* stage.stet measures this too, so only what's inside it pops. */
 .countdown {
   inset: max(14%, 8.6rem) 0 auto;
   width: 7rem;
   margin: auto;
-  border-radius: 50%;
-  background: var(--ink);
-  color: var(--paper);
   font: 700 4.5rem / 7rem var(--font-sans);
   text-align: center;
-  animation: pop 0.25s ease-out;
 }
+.countdown span { display: block; border-radius: 50%; background: var(--ink); color: var(--paper); animation: pop 0.25s ease-out; }
 
 /* The count has to fit between the targets and the skater. */
 @media (max-height: 46rem) {
@@ -210,6 +208,7 @@ body { background: #ecd5a7; }
 .rematch-card h2 { font-size: 2.4rem; font-weight: 700; font-variant-numeric: lining-nums; line-height: 1.1; }
 .rematch-card h2 small { display: block; color: inherit; font-size: 1.1rem; font-style: italic; font-weight: 400; letter-spacing: 0; }
 .rematch-card button { flex: 1; white-space: nowrap; transition: opacity 0.2s; }
+.rematch-card .row:has(> :nth-child(3)) button { padding-inline: 0.5rem; }
 .waiting button { opacity: 0.4; }
 
 .legs :is(td, th) { height: 1.8rem; padding: 0 0.25rem; background: var(--paper); font-size: clamp(0.8rem, 2.2vw, 0.95rem); }

@@ -42,7 +42,7 @@ pub view Hud() {
         <Icon name={icons.pause}/>
       </button>
       if @count > 0 {
-        <p class="countdown" role="timer" key={@count}>"{@count}"</p>
+        <p class="countdown" role="timer" key={@count}><span>"{@count}"</span></p>
       }
     }
   </div>

@@ -9,6 +9,7 @@ import ./draw/studio { Studio }
 import ./draw/tags { tagged }
 import ./game
 import ./rules/plaza { first_year }
+import ./rules/rider { Rider }
 import ./rules/vector { Vector }
 
 // A longer gap between frames, as after a hidden tab, counts as only this many milliseconds.
@@ -60,7 +61,10 @@ fn Projector.show(edit self, shown: Scene, seconds: F64) {
   screen = shapes.fit_to_screen(@pen)
   @age += seconds
   @lens = @lens.eased_toward(best_camera(shown, screen), seconds)
-  if shown.star is some(star) and page.rect(".notice, .targets") is some(panel) {
+
+  // The start is off to one side, but a gate can be right under the count.
+  panels = if is_held_at_gate() { ".countdown" } else { ".notice, .targets" }
+  if shown.star is some(star) and page.rect(panels) is some(panel) {
     feet = camera.on_ground(star.pose_after(shown.time).place, shown.ground)
     @lens = @lens.keeping_below(panel.y + panel.height, feet, screen)
   }
@@ -69,10 +73,17 @@ fn Projector.show(edit self, shown: Scene, seconds: F64) {
   shown.draw(@pen, screen, @lens, @studio, @age)
 }
 
+fn is_held_at_gate() -> Bool {
+  game.phase is :skating | :paused and game.start_gate > 0 and game.clock < 0.0
+}
+
 fn best_camera(shown: Scene, screen: Vector) -> Camera {
   rider = shown.star?.pose_after(shown.time) else return Camera.overview(screen)
   if game.phase == :title {
     Camera.beside_title(rider, screen)
+  } else if is_held_at_gate() {
+    // Looking ahead of the skater's speed could leave them behind the pads.
+    Camera.following(Rider { ..rider, energy: 0 }, screen)
   } else {
     Camera.following(rider, screen)
   }

@@ -1,6 +1,6 @@
 import test_tabs { BoundingBox, BrowserTab, becomes_true, css, in_row, open_blank_tab, wait }
 import ./draw/camera { Camera }
-import ./helpers { coached_history, hex_at, readouts, save_of }
+import ./helpers { coached_history, gold_history, hex_at, lose_third_leg, readouts, save_of }
 import ./rules/coach
 import ./rules/control { Control }
 import ./rules/run { Run }
@@ -278,4 +278,54 @@ test "a thumb that was on a pad when the rematch ended presses nothing as it lif
   expect tab.is_visible("Again")
   tab.tap("Back to the map")
   expect tab.is_visible("Skate 1980")
+}
+
+// The camera glides to the gate, so this looks all round the middle of the screen for the blue
+// shorts of a skater who's crouched.
+fn find_crouched_skater(tab: BrowserTab, width: Int, height: Int) -> BoundingBox {
+  scale = F64(width * height).sqrt() / 22.0
+  for y in height / 2 - 30..height / 2 + 60 by 3 {
+    for x in width / 2 - 30..width / 2 + 30 by 3 {
+      if hex_at(tab, ".stage", F64(x), F64(y)) == "#2a62c9" {
+        (left, top) = (F64(x) - 1.0 * scale, F64(y) - 1.3 * scale)
+        return BoundingBox { x: left, y: top, width: 2.0 * scale, height: 2.3 * scale }
+      }
+    }
+  }
+
+  panic("the skater isn't on the screen")
+}
+
+test "on a phone the card fits its third button, and the countdown at that gate shows the skater" {
+  set_time_limit(10m)
+  (width, height) = each((360, 640), (568, 320))
+  history = gold_history()
+  tab = open_on_phone(width, height)
+  tab.store(:local, "plaza", save_of(history))
+  for target in ["Steer for me", "See the map", "Skate 1985 again"] { tab.tap(target) }
+  lose_third_leg(tab, history)
+  tab.resize(width, height)
+  wait(500ms)
+  tab.tap("From gate 2")
+
+  card = tab.bounding_box(css("dialog"))
+  parts = tab.bounding_boxes(css("dialog :is(header, tbody tr, button)"))
+  expect parts.size == 12 and is_inside(card, window_of(width, height))
+  expect parts.all(part => is_inside(part, card)) and not tab.overflows_horizontally(css(".legs"))
+
+  // That tap did nothing, and nor does one that begins within the second and ends after it.
+  tab.finger_down("From gate 2", 20.0, 20.0)
+  wait(600ms)
+  tab.finger_up()
+  expect tab.is_visible("From gate 2")
+
+  wait(900ms)
+  tab.tap("From gate 2")
+  for _ in 0..3 {
+    wait(900ms)
+    expect readouts(tab) == ["1985", "2/8", "7.95 s", "23"]
+    skater = find_crouched_skater(tab, width, height)
+    others = tab.bounding_boxes(css(".hud .panel, .countdown"))
+    expect others.size == 8 and not others.any(box => box.overlaps(skater))
+  }
 }
