@@ -48,7 +48,7 @@ A touch screen gets three pads, and there the cue is a colored word on the side 
 - That button starts a rematch of the same year, against the year's run as it is now. So after a kept rematch the ghost is the new one.
 - You begin exactly level with the ghost as it reached that gate: its place, heading, lean, stance, speed, time and gates. Doing just what it did from there ties it. If it was crouching, hold the crouch through the countdown to stay down.
 - You both hold still through the usual countdown, and the camera keeps the skater below the targets and the count. The run can't be ended until it's under way, so there's no notice of a stall before then, however slow the ghost was.
-- The first split comes at the next gate. The ghost's way to the gate leaves you no trail and no figures from its pumps, and the wheels are silent until you go.
+- The first split comes at the next gate. No figures float up from the pumps that the ghost made before the gate, and the wheels are silent until you go.
 - In all else it's a rematch. It ends when the clock shows two minutes, if not before, and it's kept by the same rule. One that's kept is a whole run: the ghost's up to that gate, and yours from there. On its card the legs before that gate are level.
 
 ### Medals

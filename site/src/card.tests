@@ -1,11 +1,14 @@
 import test_tabs { BrowserTab, becomes_true, css, in_row, wait }
+import ./draw/camera { Camera }
 import ./helpers {
   coached_history, end_here, go_on, gold_history, late_history, lose_third_leg, open_plaza,
   readouts, save_of, saved_in, skate_late, skate_unseen, open_rematch, tick_shown,
 }
 import ./rules/coach
 import ./rules/history { History }
+import ./rules/rider { Rider }
 import ./rules/run
+import ./rules/vector { Vector }
 
 with test_tabs
 
@@ -203,6 +206,14 @@ test "from a gate the countdown holds the ghost's readouts, and doing as it did 
     expect tab.count(css(".countdown")) == 1 and tab.count(css(".split-time")) == 0
     wait(100ms)
   }
+
+  // The ring is too far off to be seen, but the pink arrow points to it, through a faded crown.
+  (rider, screen) = (ghost.poses[1231], Vector(640.0, 480.0))
+  to_gate_7 = Vector.at_angle((Vector(21.0, 32.0) - rider.place).angle())
+  lens = Camera.following(Rider { ..rider, energy: 0 }, screen)
+  arrow = lens.to_screen(camera.on_ground(rider.place + to_gate_7 * 3.9, ghost.ground), screen)
+  color = tab.color_at(css(".stage"), arrow.x, arrow.y)
+  expect color.r > color.g + 100
 
   skate_unseen(tab, ghost, 1493)
   expect readouts(tab)[1] == "6/8" and tab.count(css(".split-time")) == 0

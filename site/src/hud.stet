@@ -33,7 +33,9 @@ pub view Hud() {
         <p class="split-time panel">{split}</p>
       }
       if game.phase == :skating and @count > 0 { <Targets ground={game.attempt.ground}/> }
-      if game.phase == :skating and game.is_under_way and game.attempt.has_stalled() { <StallNotice/> }
+      if game.phase == :skating and game.is_under_way and game.attempt.has_stalled() {
+        <StallNotice/>
+      }
     </div>
     <SideView/>
     <TouchPads/>

@@ -71,9 +71,7 @@ pub view PauseMenu() {
     <div class="row">
       <button class="primary" autofocus on.click={game.resume()}>"Resume"</button>
       <button on.click={game.restart()}>"Restart"</button>
-      <button disabled={not game.is_under_way} on.click={game.end_run()}>
-        "End the run here"
-      </button>
+      <button disabled={not game.is_under_way} on.click={game.end_run()}>"End the run here"</button>
       if game.rival is not none {
         <button on.click={game.review()}>"Back to the map"</button>
       }

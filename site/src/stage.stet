@@ -47,7 +47,8 @@ fn animate(canvas: HTMLCanvasElement) {
         @preview.ghosts,
         @preview.time_at(if is_calm { 0.0 } else { game.clock }),
       )
-      :skating | :paused | :card(_) => Scene.of_run(game.attempt, @tagged_ghosts, game.run_time)
+      :skating | :paused | :card(_) =>
+        Scene.of_run(game.attempt, @tagged_ghosts, game.run_time, start_tick: game.start_tick)
       :aging => Scene.deserted(game.aging_ground)
       :watching(index) => Scene.of_run(game.history.runs[index], @tagged_ghosts, game.clock)
       :review => continue

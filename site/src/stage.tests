@@ -2,11 +2,15 @@ import math { pi }
 import test_tabs { BrowserTab, css, wait }
 import ./draw/mosaic { Mosaic }
 import ./draw/relief { Relief, headroom, picture_height }
-import ./helpers { coached_history, hex_at, open_plaza, readouts, save_of, tick_shown }
+import ./helpers {
+  coached_history, go_on, gold_history, hex_at, lose_third_leg, open_plaza, open_rematch, readouts,
+  save_of, tick_shown,
+}
 import ./rules/coach
 import ./rules/control { Control }
 import ./rules/history { History }
 import ./rules/pavement { Pavement }
+import ./rules/pumps { pumps_between }
 import ./rules/rider { Rider }
 import ./rules/run { Run, tick_at }
 
@@ -385,4 +389,48 @@ test "a rematch has its own year's ghost and no other, even if that year's box i
 
   expect history.runs[0].ground.broken_count() == 0
   expect alone.size == 12 and alone[0] != empty[0] and among_others == alone
+}
+
+test "at a gate the skater holds still, crouched and with no figures, and then goes with the ghost" {
+  set_time_limit(10m)
+  history = gold_history()
+  ghost = history.runs[3]
+  (rider, ground) = (ghost.poses[477], ghost.ground)
+  tab = open_rematch(history, 1985)
+  lose_third_leg(tab, history)
+  wait(1100ms)
+  tab.click("From gate 2")
+  tab.resize(1280, 800)
+  wait(2s)
+
+  // The ghost's last pump would have a green figure, and this is its right end.
+  pump = pumps_between(ghost, 418, 477).last() else panic("the coach pumps into gate 2")
+  figure = camera.on_ground(ghost.poses[pump.tick].place, ground)
+    + Vector(0.53, -3.0 - F64(477 - pump.tick) / 60.0)
+  lens = Camera.following(Rider { ..rider, energy: 0 }, desktop)
+  for _ in 0..2 {
+    pixel = lens.to_screen(figure, desktop)
+    color = tab.color_at(css(".stage"), pixel.x, pixel.y)
+    expect color.g < color.r + 40
+
+    // A standing skater's pink helmet is over two meters up.
+    feet = camera.on_ground(rider.place, ground)
+    column = List.filled_by(26, tenths => feet - Vector(0.0, 0.1 * F64(tenths)))
+    helmet = colors_at(tab, column, lens, desktop).find_last_where(it => it == "#ff3d81")
+    expect helmet is some(11..=15)
+    wait(800ms)
+  }
+
+  // The ghost's tag is faint until it has pulled three meters ahead.
+  wait(3200ms)
+  tab.click("Pause")
+  wait(2500ms)
+  tick = tick_shown(tab)
+  standing = go_on(ground, ghost.controls[..477], is_pumping: false)
+
+  // This is the tag's left end, since the arrow is painted over its right.
+  tag = camera.on_ground(ghost.poses[tick].place, ground) + Vector(-0.53, -2.9)
+  moved = Camera.following(standing.poses[tick], desktop)
+  expect standing.poses[tick].place.distance_to(ghost.poses[tick].place) > 3.0
+  expect colors_at(tab, [chest_of(standing, tick), tag], moved, desktop) == ["#e0338f", "#191b26"]
 }

@@ -81,8 +81,8 @@ pub fn draw_trail(pen: Pen, run: Run, time: F64) {
 }
 
 // What each change of stance gained or lost floats up from where it happened, in km/h.
-pub fn draw_gains(pen: Pen, run: Run, time: F64) {
-  for pump in pumps_between(run, tick_at(time - 1.0) + 1, tick_at(time)) {
+pub fn draw_gains(pen: Pen, run: Run, time: F64, start_tick: Int) {
+  for pump in pumps_between(run, max(tick_at(time - 1.0), start_tick) + 1, tick_at(time)) {
     (gain, age) = (words.in_kmh(pump.gain), time - seconds(pump.tick))
     if gain.abs() < 0.2 { continue }
     center = on_ground(run.poses[pump.tick].place, run.ground) - Vector(0.0, 3.0 + age)

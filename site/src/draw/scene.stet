@@ -18,12 +18,14 @@ import ./studio { Studio }
 import ./tags { Ghost }
 import ./trees
 
-// The star is the run that the camera follows, and `time` is the seconds since it began.
+// The star is the run that the camera follows, and `time` is the seconds since it began. Up to
+// `start_tick` it was a ghost's run.
 pub type Scene {
   pub readonly ground: Frozen<Pavement>,
   pub readonly star: read Run? = none,
   ghosts: [Ghost] = [],
   pub readonly time: F64 = 0.0,
+  start_tick: Int = 0,
 }
   // A run is only ever shown on its own pavement.
   claim if @star is some(star) { @ground == star.ground }
@@ -31,8 +33,8 @@ pub type Scene {
 // Something that stands up from the ground, and so hides what's north of it.
 type Figure = tree(Int) | gate(Int) | ghost(Int) | star
 
-pub fn Scene.of_run(star: Run, ghosts: [Ghost], time: F64) -> Scene {
-  Scene { ground: star.ground, star, ghosts, time }
+pub fn Scene.of_run(star: Run, ghosts: [Ghost], time: F64, start_tick: Int = 0) -> Scene {
+  Scene { ground: star.ground, star, ghosts, time, start_tick }
 }
 
 pub fn Scene.deserted(ground: Frozen<Pavement>) -> Scene { Scene { ground } }
@@ -51,7 +53,7 @@ pub fn Scene.draw(self, pen: Pen, screen: Vector, lens: Camera, studio: Studio, 
   @draw_markings(pen, seconds)
   for (_, figure) in @figures() { @draw_figure(pen, figure, studio.picture) }
   if not @ghosts.is_empty() { @uncover_cues(pen, studio.picture, seconds) }
-  if @star is some(star) { cues.draw_gains(pen, star, @time) }
+  if @star is some(star) { cues.draw_gains(pen, star, @time, @start_tick) }
   pen.restore()
 }
 
