@@ -54,6 +54,12 @@ tested claim if @phase is :skating | :paused {
 }
 
 tested claim if @phase is :skating | :paused and @rival is some(rival) { @history.runs.has(rival) }
+
+tested claim if @phase is :skating | :paused and @rival is some(rival) {
+  @attempt.splits[..@start_gate] == rival.splits[..@start_gate]
+    and @attempt.poses[@start_tick] == rival.poses[@start_tick]
+}
+
 tested claim if @phase is not (:skating | :paused) { (@rival is not none) == (@phase is :card(_)) }
 
 // A run that's being watched has only the ghosts that came before it.

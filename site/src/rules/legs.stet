@@ -1,7 +1,7 @@
 // Where a run won and lost against a ghost. A leg goes from the start or a gate to the next gate.
 import fields
 import ./plaza
-import ./run { Run }
+import ./run { Run, same_splits }
 
 // A time is none if that skater never finished the leg.
 pub data Leg { number: Int, ticks: Int?, ghost_ticks: Int? }
@@ -79,6 +79,35 @@ pub fn worst_of(legs: [Leg]) -> Int? {
 
 // Returns the gate where the leg that lost most begins. The first leg begins at none.
 pub fn gate_before_worst(legs: [Leg]) -> Size? {
+  claim if result is some(gate) {
+    gate > 0 and worst_of(legs) == gate
+  } else {
+    (worst_of(legs) else 0) == 0
+  }
+
   worst = try worst_of(legs)
   if worst == 0 { none } else { worst }
+}
+
+// Whichever of the two runs the year is left with, it reached the gate on offer and wasn't over.
+pub proof fn can_go_from_gate_on_offer(run: Run, ghost: Run) {
+  claim if gate_before_worst(legs_of(run, ghost)) is some(gate) {
+    gate < run.splits.size
+      and gate < ghost.splits.size
+      and not run.up_to_gate(gate).is_over()
+      and not ghost.up_to_gate(gate).is_over()
+  }
+}
+
+// However a rematch goes on from a gate, the legs before that gate are level.
+pub proof fn earlier_legs_are_level(ghost: Run, gate: Size, attempt: Run) {
+  require gate <= ghost.splits.size and attempt.ground == ghost.ground
+
+  spec start = ghost.up_to_gate(gate)
+
+  require start.ticks() <= attempt.ticks() and attempt.controls[..start.ticks()] == start.controls
+
+  claim every i in 0..gate { legs_of(attempt, ghost)[i].ticks_lost() == 0 }
+
+  same_splits(ghost, attempt, start.ticks(), gate)
 }

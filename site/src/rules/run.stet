@@ -18,6 +18,7 @@ pub type Run {
   claim @poses.size == @controls.size + 1 and @controls.size <= time_limit
   // A run starts from rest, and each pose follows from the one before on this run's own pavement.
   claim @poses[0].energy == 0 and identical(@poses[0].place, plaza.start)
+  claim identical(@poses[0], Rider { place: plaza.start, heading: plaza.start_heading })
   claim every tick, control in @controls {
     identical(@poses[tick + 1], @poses[tick].after_tick(control, @ground))
   }
@@ -33,6 +34,16 @@ pub type Run {
     tick < @poses.size and is_in_gate(@poses[tick].place, gates[gate])
   }
   claim every gate in 1..@splits.size { @splits[gate - 1] < @splits[gate] }
+  claim every tick in @splits { tick > 0 }
+  // No skater was in their next gate without its counting.
+  claim every gate in 0..min(@splits.size + 1, gates.size) {
+    every tick in 1..@poses.size {
+      if (gate == 0 or @splits[gate - 1] < tick)
+          and (gate == @splits.size or tick < @splits[gate]) {
+        not is_in_gate(@poses[tick].place, gates[gate])
+      }
+    }
+  }
   // The clock stops at the last gate.
   claim if @splits.size == gates.size { @splits[gates.size - 1] == @controls.size }
 
@@ -82,6 +93,10 @@ pub fn Run.replayed(ground: Frozen<Pavement>, controls: [Control]) -> Run {
 // Returns the run as it was when it reached a gate, ready to go on another way.
 pub fn Run.up_to_gate(self, gate: Size) -> Run {
   require gate <= @splits.size
+  spec arrival = ([0] + @splits)[gate]
+  claim result.ground == @ground and result.splits == @splits[..gate]
+  claim result.ticks() == arrival and result.controls == @controls[..arrival]
+  claim identical(result.rider(), @poses[arrival])
 
   tick = @tick_at_gate(gate)
   Run {
@@ -117,6 +132,51 @@ pub fn Run.advance(edit self, control: Control) {
   if is_in_gate(rider.place, gates[@splits.size]) { @splits.push(@poses.size) }
   @controls.push(control)
   @poses.push(rider)
+}
+
+// For as long as two runs on one pavement take the same controls, they're in the same poses.
+proof fn same_poses(a: Run, b: Run, ticks: Size) {
+  require a.ground == b.ground and ticks <= a.ticks() and ticks <= b.ticks()
+  require a.controls[..ticks] == b.controls[..ticks]
+  claim every tick in 0..=ticks { identical(a.poses[tick], b.poses[tick]) }
+
+  if ticks > 0 { same_poses(a, b, ticks - 1) }
+}
+
+// They reach the same gates on the same ticks, too.
+pub proof fn same_splits(a: Run, b: Run, ticks: Size, count: Size) {
+  require a.ground == b.ground and ticks <= a.ticks() and ticks <= b.ticks()
+  require a.controls[..ticks] == b.controls[..ticks]
+  require count <= a.splits.size and a.tick_at_gate(count) <= ticks
+  claim count <= b.splits.size and every gate in 0..count { a.splits[gate] == b.splits[gate] }
+
+  same_poses(a, b, ticks)
+  if count > 0 { same_splits(a, b, ticks, count - 1) }
+}
+
+// Going on from a gate just as the ghost did ties it, so that neither run beats the other.
+pub proof fn doing_as_the_ghost_did_ties(ghost: Run, gate: Size, attempt: Run) {
+  require gate <= ghost.splits.size and attempt.ground == ghost.ground
+  require attempt.follows(
+    ghost.up_to_gate(gate).controls + ghost.controls[ghost.tick_at_gate(gate)..]
+  )
+  claim attempt.splits == ghost.splits and attempt.ticks() == ghost.ticks()
+  claim not attempt.beats(ghost) and not ghost.beats(attempt)
+
+  same_splits(attempt, ghost, attempt.ticks(), attempt.splits.size)
+  same_splits(ghost, attempt, ghost.ticks(), ghost.splits.size)
+}
+
+// A rematch is judged and saved by its controls alone, and those give back the run that was skated,
+// even one that began at a gate.
+pub proof fn replays_as_skated(run: Run, again: Run) {
+  // This is what `Run.replayed` promises.
+  require again.ground == run.ground and again.follows(run.controls)
+  claim again.splits == run.splits and identical(again.poses, run.poses)
+
+  same_splits(again, run, again.ticks(), again.splits.size)
+  same_splits(run, again, run.ticks(), run.splits.size)
+  same_poses(run, again, run.ticks())
 }
 
 pub fn Run.year(self) -> Int { @ground.year }
