@@ -175,7 +175,6 @@ pub proof fn replays_as_skated(run: Run, again: Run) {
   claim again.splits == run.splits and identical(again.poses, run.poses)
 
   same_splits(again, run, again.ticks(), again.splits.size)
-  same_splits(run, again, run.ticks(), run.splits.size)
   same_poses(run, again, run.ticks())
 }
 
