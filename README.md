@@ -1,6 +1,6 @@
 # Skating the Buckled Plaza
 
-Under a black and white mosaic, tree roots are slowly building a skate park. You skate it every five years from 1970 to 2025, through eight gates and with no pushing. Your earlier runs ride along as ghosts, and between runs a contour map compares their lines. Any year can be skated again, against its ghost and for a medal.
+Under a black and white mosaic, tree roots are slowly building a skate park. You skate it every five years from 1970 to 2025, through eight gates and with no pushing. Your earlier runs ride along as ghosts, and between runs a contour map compares their lines. Any year can be skated again, against its ghost and for a medal, from the start or from the gate before your worst leg.
 
 It's a web page that draws on a 2D canvas, written in Stet. Stet's pages are experimental, and this one has only been tried in Chromium.
 
@@ -99,6 +99,13 @@ The proofs are about calls that return, and don't rule out a panic.
 - Proved: no year is left with fewer gates, a slower finish or a lesser medal.
 - Only tested: that the page offers the right year and controls, that it saves a kept rematch and no other, and that it doesn't save over another tab's. Page tests skate whole rematches by the keys, exact to the tick.
 
+**From a gate you begin exactly level with your ghost, so doing just what it did ties it.**
+
+- Proved: a run that's cut at a gate has the ghost's pavement, pose, time and gates there. Going on with the ghost's controls reaches each gate on the same tick, and neither run beats the other. However you go on, the legs before that gate are level.
+- Proved: the gate on offer is where the marked leg begins, and there's none just if no leg or the first is marked. Both skaters reached it with time left, so there's a ghost to go from whichever run the year kept.
+- Proved: a run's controls replay to the same poses and gates. So a rematch from a gate is judged and saved as it was skated.
+- Only tested: that the button and Restart use that gate and the year's present run, that Again doesn't, the hold through the countdown, that the run can't be ended in it, and when the first split comes.
+
 **Medals and legs.**
 
 - Proved: the par of a pavement is the coach's time on it, or two minutes. Given a par, a run earns just the best medal whose margin it meets, and none if it missed a gate. A target is the slowest time within two minutes that meets its margin.
@@ -110,7 +117,7 @@ The proofs are about calls that return, and don't rule out a panic.
 - Proved: the run that the camera follows is drawn with its own pavement, and the picture under it was made for that pavement. That leaves out the last picture, which fades away over it for half a second. The page plants a new plaza only after the player has said yes. That the question goes away if another tab changes the plaza is only tested.
 - Only tested: which run or year each screen picks, and every pixel. Page tests tell from the pixels which year's pavement is behind the title, a run, a rematch, a watched run and the end of the time-lapse, and that a ghost rides at its own year's height. They play by keys and touch, and read back the readouts, the table, and pixels of the skater, the cues, the side view and the map.
 - Only tested: no ghost hides the way. Pixels of the dots, the arrow and the ring are compared with and without eleven ghosts, at one moment of a run and through twelve seconds of a watched one. That tags neither overlap nor flicker is tested every 7 ms of whole runs and of stray ones.
-- Only tested: the layout on small screens. Tests measure the notice of a stall on some twenty sizes of screen, the targets on ten, and the map's labels on seven. They measure the table and the card at 360 by 640 and 568 by 320. They check that the cue hasn't a pad's shape, but its colors were only looked at in pictures.
+- Only tested: the layout on small screens. Tests measure the notice of a stall on some twenty sizes of screen, the targets on ten, and the map's labels on seven. They measure the table, the card with two buttons and with three, and the countdown at gate 2, at 360 by 640 and 568 by 320. The countdowns at the other gates were only looked at in pictures. They check that the cue hasn't a pad's shape, but its colors were only looked at in pictures.
 - Ordinary tests cover the contours, the shading, the splits and each pump's worth, and check that eight plazas can be finished in every year. The sound's code runs in the page tests, but no test hears it.
 
 ## The code
