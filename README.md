@@ -66,18 +66,18 @@ A touch screen gets three pads, and there the cue is a colored word on the side 
 
 ## The rules, and how they're checked
 
-The proofs are about calls that return, and don't rule out a panic.
+The proofs are about calls that return, and don't rule out a panic. They start from a run's controls, which are its steering and its crouch in each tick, a sixtieth of a second. Turning keys and touches into those controls is only tested, and so is putting the results on the screen.
 
-**Speed comes only from slopes and well-timed changes of stance.**
+**Speed comes only from slopes and well-timed changes of stance.** Energy is given here as the height that it could climb.
 
-- Proved: a run starts from rest, and in no tick does a skater gain more energy than the height that they dropped, unless they were rising in a dip or sinking on a crest. Each tick of that adds at most a third of the dip's depth or the crest's height, taken a meter to either side, and never more than 4 cm's worth. A whole pump lasts ten ticks.
+- Proved: a run starts from rest, and in no tick does a skater gain more energy than the height that they dropped, unless they were rising in a dip or sinking on a crest. Each tick of that adds at most a third of the dip's depth or the crest's height, taken a meter to either side, and never more than 4 cm. A whole pump lasts ten ticks.
 - Proved, at every speed: sinking in a dip or rising on a crest costs a moving skater speed. A tick of it costs just what the opposite change of stance would have gained there, or all that they have if that's less. How much a good one gains, within the bounds above, is only tested.
 - Proved: in each tick a skater stays put, or goes along their heading just as far as their speed and the slope carry them, on whole tiles or broken ones. The formulas for speed and distance are proved for speeds up to 140 m/s.
-- Proved, at every speed: a moving skater stays put for a tick only if its step would end within 30 cm of a curb or a trunk, or if the slope and friction would leave them no speed. Friction takes at most 8 mm's worth and a tenth of their energy over a step of up to half a meter, which is a tick at 108 km/h.
-- Proved, at every speed: a skater turns only by leaning, by drifting down a side slope, by glancing off a curb or a trunk, or by rolling back from a stall on a climb. They lean only as they're steered. Which way a curb or a trunk faces is only tested.
+- Proved, at every speed: a moving skater stays put for a tick only if its step would end within 30 cm of a curb or a trunk, or if the slope and friction would leave them no speed. Friction takes at most 8 mm plus a tenth of their energy over a step of up to half a meter, which is a tick at 108 km/h.
+- Proved, at every speed: a skater turns only by leaning, by drifting down a side slope, by glancing off a curb or a trunk, or by rolling back from a stall on a climb. They lean only as they're steered. Which way a curb or a trunk faces, and how much speed a crash takes, are only tested.
 - Proved: a skater at a dead stop stays there if the ground has no slope and no dip or crest, whatever they press.
 - Only tested: finding the four tiles round a place, reading a slope, and turning a heading into a direction. Blending four heights is proved to stay between them. Tests also measure every step of whole runs in every year, and show that a pump gets a skater going from a dead stop in a dip or on a crest.
-- Only tested: good timing gets you round, and coasting or hammering the key, three times a second or more, doesn't. A slower blind beat often does, and no test covers that.
+- Only tested: broken tiles slow you more than whole ones. Good timing gets you round, and coasting or hammering the key, three times a second or more, doesn't. A slower blind beat often does, and no test covers that.
 
 **A tile breaks only when its neighbors' heights differ beyond the limit, and never mends.** Its neighbors are the tiles that share a side with it, and the limit is 40 cm between any two of them.
 
@@ -101,20 +101,22 @@ The proofs are about calls that return, and don't rule out a panic.
 
 **From a gate you begin exactly level with your ghost, so doing just what it did ties it.**
 
-- Proved: a run that's cut at a gate has the ghost's pavement, pose, time and gates there. Going on with the ghost's controls reaches each gate on the same tick, and neither run beats the other. However you go on, the legs before that gate are level.
-- Proved: the gate on offer is where the marked leg begins, and there's none just if no leg or the first is marked. Both skaters reached it with time left, so there's a ghost to go from whichever run the year kept.
-- Proved: a run's controls replay to the same poses and gates. So a rematch from a gate is judged and saved as it was skated.
-- Only tested: that the button and Restart use that gate and the year's present run, that Again doesn't, the hold through the countdown, that the run can't be ended in it, and when the first split comes.
+- Proved: a start from a gate has the ghost's pavement, pose, time and gates there. Going on with the ghost's controls reaches each gate on the same tick, and neither run beats the other. However you go on, the legs before that gate are level.
+- Proved: the gate on offer is where the marked leg begins, and there's always one unless no leg or the first is marked. Both skaters reached it with time left, so there's a ghost to go from whichever run the year kept.
+- Proved: a run's controls replay to the same poses and gates, even if it began at a gate. Those controls are what a rematch is judged and saved by.
+- Only tested: that the button and Restart use that gate and the year's present run, that Again goes from the start, that both skaters hold still through the countdown, that the run can't be ended in it, and when the first split comes.
 
 **Medals and legs.**
 
-- Proved: the par of a pavement is the coach's time on it, or two minutes. Given a par, a run earns just the best medal whose margin it meets, and none if it missed a gate. A target is the slowest time within two minutes that meets its margin.
+- Proved: the par of a pavement is the coach's time on it, or two minutes if the coach falls short. Given a par, a run earns just the best medal whose margin it meets, and none if it missed a gate. A target is the slowest time within two minutes that meets its margin.
 - Proved: each leg's times are those between its gates, and are missing just where that skater didn't get there. The leg that's picked lost most, and is the earliest of those that tie. None is picked only if none was lost.
-- Only tested: that each screen uses its own year's par, which medal is the next one up, the count, and the card's words and its first second.
+- Only tested: how well the coach skates, which sets how hard a medal is to earn.
+- Only tested: that each screen uses its own year's par, which medal is the next one up, the count of medals, which ghost the card compares you with, and the card's first second.
 
 **What the page shows.**
 
-- Proved: the run that the camera follows is drawn with its own pavement, and the picture under it was made for that pavement. That leaves out the last picture, which fades away over it for half a second. The page plants a new plaza only after the player has said yes. That the question goes away if another tab changes the plaza is only tested.
+- Proved: the run that the camera follows is drawn with its own pavement, and the picture under it was made for that pavement. That leaves out the last picture, which fades away over it for half a second.
+- Proved: **Plant a new plaza** erases nothing until the player has said yes. That covers only the button: a save that can't be read, or another tab's, replaces the plaza without asking. That the question goes away if another tab changes the plaza is only tested.
 - Only tested: which run or year each screen picks, and every pixel. Page tests tell from the pixels which year's pavement is behind the title, a run, a rematch, a watched run and the end of the time-lapse, and that a ghost rides at its own year's height. They play by keys and touch, and read back the readouts, the table, and pixels of the skater, the cues, the side view and the map.
 - Only tested: no ghost hides the way. Pixels of the dots, the arrow and the ring are compared with and without eleven ghosts, at one moment of a run and through twelve seconds of a watched one. That tags neither overlap nor flicker is tested every 7 ms of whole runs and of stray ones.
 - Only tested: the layout on small screens. Tests measure the notice of a stall on some twenty sizes of screen, the targets on ten, and the map's labels on seven. They measure the table, the card with two buttons and with three, and the countdown at gate 2, at 360 by 640 and 568 by 320. The countdowns at the other gates were only looked at in pictures. They check that the cue hasn't a pad's shape, but its colors were only looked at in pictures.
