@@ -44,3 +44,44 @@ Four bugs, all small or rare. None is in the physics, the tiles, the ghosts or t
 - A save of twelve two-minute runs loads in under a second, and so do its map, a watched run and a rematch.
 - Pictures and measures of the card with three buttons on four small screens, and pictures of the countdown at gates 4 and 7 of 2025 on two.
 - Not tried: a killed browser, two tabs that save within milliseconds, other browsers, and the sound.
+
+## 2027-01-08, second look, at b628f20
+
+Three more bugs, all in how the page meets the browser. None loses a saved run. The code hasn't changed since the review above, so its four still stand. The page was tried as `stet build` makes it, in headless Chromium and in real time.
+
+### Bugs, worst first
+
+**1. On a touch screen, Pause and Restart do nothing while a thumb is on a pad.** The game is played with both thumbs down, so this is the one that players are likeliest to meet.
+
+- Input: at 568 by 320, during a run, hold the Crouch pad or a carve pad, and tap Pause with another finger. Or stall, hold Crouch as you rock, and tap "Restart (R)" on the notice.
+- Right: the run pauses, or restarts. README.md says that the notice hides no control, and the pads themselves take two fingers at once.
+- Seen: nothing happens, then or when the thumb lifts, and the clock runs on. The button does get the finger's `pointerdown` and `pointerup`. With no thumb on a pad, the same tap on Pause pauses.
+
+**2. After the browser's graphics are reset, the pavement is gone, and the skater rides over bare sand.** It's rare, as it takes something like a graphics driver that restarts.
+
+- Input: start Chromium with its canvases on the GPU (`--enable-gpu --use-gl=angle --use-angle=swiftshader --enable-unsafe-swiftshader --ignore-gpu-blocklist --enable-gpu-rasterization`). With six runs saved, skate 2000 until the mosaic is sharp, and pause. Send the DevTools command `Browser.crashGpuProcess`, wait a few seconds, and resume.
+- Right: the pavement is back once the browser has restored the canvas, which it did, with `contextrestored`. SPEC.md's game is skated on that mosaic, and its shading is how a player sees the dips.
+- Seen: the skater, the ghosts, the gates, the dots and the trunks are drawn, but there's no mosaic, shading, broken tile or crown. It was still so 11 s into the run, and Restart doesn't mend it. The same reset on the map leaves its frame blank.
+
+**3. Going Back and then Forward in the browser leaves a key stuck down, and the run goes on with no pause.**
+
+- Input: during a run, hold Space and go Back, as with a mouse's side button. Let Space go on the other page, and go Forward. This was tried by `history.back()` and `history.forward()`.
+- Right: the skater stands, since no key is down. README.md's table says to let go to stand. Leaving the tab in any other way that's tested pauses the run and lets go of the keys.
+- Seen: the run goes on at once, and the skater stays crouched. Ended five seconds later, it was saved as 63 ticks standing and then 320 crouched. Without the Back and Forward, it's 13 crouched. A held ← sticks too.
+
+### For the owner to decide
+
+- **The cue can leave a stalled skater standing for good.** On plaza 1 with Steer for me, skate 1985 as the coach does for 214 ticks, and then never crouch. The skater stops after gate 2, and the cue says "Stand" until time runs out, though a pump would get them going. Obeying the cue reached no further gate after 21 of 489 stalls, in five years of that plaza. Pumping against it got out of all 21. Should the cue call for a pump at a dead stop?
+- **On a phone that's held sideways, a zoomed map can trap the page.** At 844 by 390, scroll until the map fills the screen, and double-tap it. Swipes then move only the map, and its zoom buttons are off the screen. To reach the table or "Skate", the player has to think of zooming out by hand, or swipe in a margin 17 px wide.
+- **An ordinary run has no way back to the map.** After a slip onto "Skate 2000", the pause menu can only resume, restart or spend the year. A reload gets out, but nothing says so.
+- **Both limits that README.md gives for saves are real, and neither is told to the player.** A browser that was killed 1 s or 3 s after a run lost it, and one killed after 10 s kept it. When two tabs ended runs in the same millisecond, one run was stored and the other tab went to the title, in four tries of four.
+
+### What was tried, and held
+
+- The sound, measured at its output: a rumble only while rolling, silence in a countdown, in a pause and with Sound off, and eight rising chimes in a whole rematch.
+- Storage that's blocked: the game plays on, and says that it couldn't save. With storage that's really full, the unsaved run outlasts a return of focus, another tab's change of a switch, and Back.
+- The map: sorting by every column, with unfinished runs last by Time both ways, both sliders at both ends, dark mode, and scrolling by touch on three phones. With twelve two-minute runs, a slider's step takes 0.3 s without a GPU. Thirty watched runs didn't make the heap grow.
+- A double click or tap on "See the map", and on each of the three "Back to the map" buttons, presses nothing on the map, on four screens.
+- In a stalled rematch with a split and a clock past 100 s, no panel overlaps another, on five screens from 320 by 568 up.
+- In 750 runs that pumped well and steered at random, no skater got into a curb or a trunk, or went faster than 31 km/h.
+- Not tried: other browsers, and a real phone.
