@@ -1,6 +1,8 @@
 import test_tabs { BoundingBox, BrowserTab, becomes_true, css, in_row, open_blank_tab, wait }
 import ./draw/camera { Camera }
-import ./helpers { coached_history, gold_history, hex_at, lose_third_leg, readouts, save_of }
+import ./helpers {
+  coached_history, gold_history, hex_at, lose_third_leg, readouts, save_of, saved_in,
+}
 import ./rules/coach
 import ./rules/control { Control }
 import ./rules/run { Run }
@@ -328,4 +330,56 @@ test "on a phone the card fits its third button, and the countdown at that gate 
     others = tab.bounding_boxes(css(".hud .panel, .countdown"))
     expect others.size == 8 and not others.any(box => box.overlaps(skater))
   }
+}
+
+// Any other finger is number 1.
+const pad_thumb = 2
+
+test "Pause works with a thumb on any pad or on none, and the menu stays when the thumb lifts" {
+  set_time_limit(120s)
+  pad: Text? = each("Hold to crouch", "Carve left", "Carve right", none)
+  tab = open_on_phone(568, 320)
+  tab.tap("Skate 1980")
+  wait(4s)
+  if pad is some(label) { tab.finger_down(label, 20.0, 20.0, finger: pad_thumb) }
+  tab.finger_down("Pause", 20.0, 20.0)
+  tab.finger_up()
+  paused = readouts(tab)
+  wait(500ms)
+  expect tab.is_visible("Paused") and readouts(tab) == paused
+  if pad is not none { tab.finger_up(finger: pad_thumb) }
+  wait(500ms)
+  expect tab.is_visible("Paused") and readouts(tab) == paused
+}
+
+test "both buttons on the notice of a stall act once with a thumb on a pad" {
+  set_time_limit(6m)
+  button = each("Restart (R)", "End the run here")
+  tab = open_on_phone(568, 320)
+  _ = coast_to_a_stall(tab)
+  tab.resize(568, 320)
+  tab.finger_down("Hold to crouch", 20.0, 20.0, finger: pad_thumb)
+  tab.finger_down(button, 20.0, 20.0)
+  tab.finger_up()
+  if button == "Restart (R)" {
+    expect tab.texts(css(".countdown")) == ["3"] and readouts(tab) == ["1980", "0/8", "0.00 s", "0"]
+    expect held_pads(tab) == ["crouch"] and saved_in(tab).tapes.size == 2
+    tab.finger_up(finger: pad_thumb)
+    expect held_pads(tab).is_empty()
+  } else {
+    tab.finger_up(finger: pad_thumb)
+    wait(5s)
+    expect tab.is_visible("Skate 1985") and saved_in(tab).tapes.size == 3
+  }
+}
+
+test "a thumb that slides from its pad and lifts on Pause presses nothing" {
+  set_time_limit(120s)
+  tab = open_on_phone(568, 320)
+  tab.tap("Skate 1980")
+  wait(4s)
+  tab.finger_down("Hold to crouch", 20.0, 20.0)
+  tab.finger_move("Pause", 20.0, 20.0)
+  tab.finger_up()
+  expect tab.is_visible("Pause") and not tab.is_visible("Paused") and held_pads(tab).is_empty()
 }
