@@ -383,3 +383,111 @@ test "a thumb that slides from its pad and lifts on Pause presses nothing" {
   tab.finger_up()
   expect tab.is_visible("Pause") and not tab.is_visible("Paused") and held_pads(tab).is_empty()
 }
+
+// From any screen, this gets a rematch of 1970 under way, and then presses some buttons.
+fn begin_rematch(tab: BrowserTab, buttons: [Text]) {
+  if tab.is_visible("Pause") { tab.click("Pause") }
+  ways = ["Restart", "Again", "Skate 1970 again"]
+  if tab.is_visible("Again") { wait(1100ms) }
+  tab.click(ways.first_where(way => tab.is_visible(way)) else panic("there's always a way"))
+  tab.resize(160, 120)
+  wait(3200ms)
+  for button in buttons { press_unseen(tab, button) }
+  if tab.is_visible("Again") { wait(1100ms) }
+  tab.resize(568, 320)
+}
+
+fn press_unseen(tab: BrowserTab, button: Str) {
+  if button == "Pause" { tab.press("p") } else { tab.press_in(button, "enter") }
+}
+
+// Under a dialog no pad can be touched, so there it rests on some words.
+fn rest_thumb(tab: BrowserTab) {
+  place = if tab.is_visible(css("dialog")) { ".carve, .verdict" } else { ".pad-crouch" }
+  tab.finger_down(css(place), 9.0, 9.0, finger: pad_thumb)
+}
+
+type Overlap = alone | thumb_throughout | thumb_lands | thumb_lifts
+
+// The finger shifts a little, as a real one does.
+fn tap_beside_thumb(tab: BrowserTab, button: Str, overlap: Overlap) {
+  if overlap is :thumb_throughout | :thumb_lifts { rest_thumb(tab) }
+
+  tab.finger_down(button, 20.0, 15.0)
+  if overlap == :thumb_lands { rest_thumb(tab) }
+  if overlap == :thumb_lifts { tab.finger_up(finger: pad_thumb) }
+  tab.finger_move(button, 24.0, 18.0)
+  tab.finger_up()
+  if overlap is :thumb_throughout | :thumb_lands { tab.finger_up(finger: pad_thumb) }
+}
+
+// The clock may be a tick out from one rematch to the next, so this leaves out the figures.
+fn words_shown(tab: BrowserTab) -> List<Text> { tab.texts(css("button, h1, h2 small, .countdown")) }
+
+test "whatever a thumb does meanwhile, a tap does just what a click does, and a slide nothing" {
+  set_time_limit(10m)
+  (before, button): (List<Text>, Text) = each(
+    ([], "Pause"),
+    (["Pause"], "Resume"),
+    (["Pause"], "Restart"),
+    (["Pause"], "End the run here"),
+    (["Pause"], "Back to the map"),
+    (["Pause", "End the run here"], "Again"),
+    (["Pause", "End the run here"], "Back to the map"),
+  )
+  tab = open_on_phone(568, 320, runs: 1)
+  tab.click("See the map")
+  begin_rematch(tab, before)
+  untouched = words_shown(tab)
+  for has_thumb in [false, true] {
+    if has_thumb { rest_thumb(tab) }
+    for ending in ["off", "back on", "interrupted"] {
+      tab.finger_down(button, 20.0, 15.0)
+      if ending != "interrupted" { tab.finger_move(button, -20.0, 15.0) }
+      if ending == "back on" { tab.finger_move(button, 20.0, 15.0) }
+      if ending == "interrupted" { tab.cancel_touch() } else { tab.finger_up() }
+      expect (has_thumb, ending, words_shown(tab)) == (has_thumb, ending, untouched)
+    }
+  }
+
+  tab.point_at(button, 20.0, 15.0)
+  tab.pointer_down()
+  tab.point_at(button, -3.0, 15.0)
+  tab.pointer_up()
+  expect words_shown(tab) == untouched
+
+  tab.click(button)
+  clicked = words_shown(tab)
+  expect clicked != untouched
+  for overlap in Overlap.all {
+    begin_rematch(tab, before)
+    tap_beside_thumb(tab, button, overlap)
+    expect (overlap, words_shown(tab)) == (overlap, clicked)
+  }
+}
+
+test "with a thumb down, a run that hasn't begun still can't be ended" {
+  set_time_limit(120s)
+  tab = open_on_phone(568, 320)
+  tab.tap("Skate 1980")
+  tab.finger_down("Hold to crouch", 20.0, 20.0, finger: pad_thumb)
+  tab.press("p")
+
+  // A test can't aim at a disabled button, so this aims at its place in the menu.
+  (menu, button) = (tab.bounding_box(css("dialog")), tab.bounding_box("End the run here"))
+  tab.finger_down(css("dialog"), button.x - menu.x + 20.0, button.y - menu.y + 15.0)
+  tab.finger_up()
+  expect tab.is_disabled("End the run here") and saved_in(tab).tapes.size == 2
+}
+
+test "of two fingers on two buttons, only the first to lift presses one" {
+  set_time_limit(120s)
+  tab = open_on_phone(568, 320)
+  tab.tap("Skate 1980")
+  wait(3200ms)
+  tab.tap("Pause")
+  tab.finger_down("Restart", 20.0, 15.0, finger: 1)
+  tab.finger_down("End the run here", 20.0, 15.0, finger: 2)
+  for finger in [1, 2] { tab.finger_up(finger: finger) }
+  expect tab.texts(css(".countdown")) == ["3"] and saved_in(tab).tapes.size == 2
+}
