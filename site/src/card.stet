@@ -6,6 +6,7 @@ import ./game
 import ./input
 import ./rules/legs { Leg, gate_before_worst, legs_of, worst_of }
 import ./rules/run { Run }
+import ./touch { TapButton }
 import ./words
 
 // The ghost is the one that was just raced, even if this rematch has now taken its place.
@@ -55,21 +56,21 @@ pub view Card(ghost: Frozen<Run>, is_kept: Bool) {
     </header>
     <LegTable legs={@legs}/>
     <div class="row" class.waiting={not @is_ready}>
-      <button
+      <TapButton
         class="primary"
         autofocus
-        on.click={if accept_press() { game.start_rematch(ghost.year()) }}
+        on.press={if accept_press() { game.start_rematch(ghost.year()) }}
       >
         "Again"
-      </button>
+      </TapButton>
       if gate_before_worst(@legs) is some(gate) {
-        <button on.click={if accept_press() { game.start_rematch(ghost.year(), gate: gate) }}>
+        <TapButton on.press={if accept_press() { game.start_rematch(ghost.year(), gate: gate) }}>
           "From gate {gate}"
-        </button>
+        </TapButton>
       }
-      <button on.click={if accept_press() { game.review() }}>
+      <TapButton on.press={if accept_press() { game.review() }}>
         "Back to the map"
-      </button>
+      </TapButton>
     </div>
   </dialog.AlertDialog>
 }

@@ -8,7 +8,7 @@ import ./game
 import ./rules/coach
 import ./rules/plaza
 import ./rules/run { Run, tick_at }
-import ./touch { TouchPads }
+import ./touch { TapButton, TouchPads }
 import ./words
 
 pub view Hud() {
@@ -40,9 +40,9 @@ pub view Hud() {
     <SideView/>
     <TouchPads/>
     if game.phase == :skating {
-      <button class="pause panel" aria-label="Pause" on.click={game.pause()}>
+      <TapButton class="pause panel" aria-label="Pause" on.press={game.pause()}>
         <Icon name={icons.pause}/>
-      </button>
+      </TapButton>
       if @count > 0 {
         <p class="countdown" role="timer" key={@count}><span>"{@count}"</span></p>
       }
@@ -115,8 +115,8 @@ view StallNotice() {
       " Rock back and forth in a dip, as on a swing, or start again."
     </p>
     <div class="row">
-      <button class="primary" on.click={game.restart()}>"Restart (R)"</button>
-      <button on.click={game.end_run()}>"End the run here"</button>
+      <TapButton class="primary" on.press={game.restart()}>"Restart (R)"</TapButton>
+      <TapButton on.press={game.end_run()}>"End the run here"</TapButton>
     </div>
   </div>
 }

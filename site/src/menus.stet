@@ -3,6 +3,7 @@ import ./demo { demo_year }
 import ./game
 import ./input
 import ./options { Options }
+import ./touch { TapButton }
 
 pub view Title() {
   <section class="title panel">
@@ -69,11 +70,13 @@ pub view PauseMenu() {
     <h2>"Paused"</h2>
     <Instructions/>
     <div class="row">
-      <button class="primary" autofocus on.click={game.resume()}>"Resume"</button>
-      <button on.click={game.restart()}>"Restart"</button>
-      <button disabled={not game.is_under_way} on.click={game.end_run()}>"End the run here"</button>
+      <TapButton class="primary" autofocus on.press={game.resume()}>"Resume"</TapButton>
+      <TapButton on.press={game.restart()}>"Restart"</TapButton>
+      <TapButton disabled={not game.is_under_way} on.press={game.end_run()}>
+        "End the run here"
+      </TapButton>
       if game.rival is not none {
-        <button on.click={game.review()}>"Back to the map"</button>
+        <TapButton on.press={game.review()}>"Back to the map"</TapButton>
       }
     </div>
     <small class="muted">
