@@ -1,7 +1,9 @@
-import test_tabs { becomes_true, css, wait }
+import test_tabs { BrowserTab, becomes_true, css, wait }
 import ./helpers {
-  coached_history, follow_cues, hex_at, late_history, open_plaza, readouts, save_of,
+  coached_history, follow_cues, hex_at, late_history, open_plaza, readouts, save_of, skate_unseen,
+  tick_shown,
 }
+import ./rules/coach
 
 with test_tabs
 
@@ -75,6 +77,45 @@ test "a player who follows the cues keeps going, and one who doesn't is told tha
   expect hex_at(tab, ".side-view canvas", 82.0, 56.0) == "#ffb020"
   follow_cues(tab, 25s)
   expect readouts(tab)[1] == "5/8" and not tab.is_visible("Out of speed.")
+}
+
+// This stands until the clock shows a tick, and then obeys each cue some frames after it's given.
+fn reaches_gate_3(tab: BrowserTab, from_tick: Int, frames_late: Int) -> Bool {
+  tab.resize(160, 120)
+  wait(1s * (from_tick - tick_shown(tab)) / 60)
+  expect readouts(tab)[1] == "2/8" and readouts(tab)[3] == "0"
+  expect tab.texts(css(".cue")) == ["Crouch"]
+  var crouches = List.filled(frames_late, false), is_down = false
+  for frame in 0..200 {
+    crouches.push(tab.texts(css(".cue")) == ["Crouch"])
+    if crouches[frame] and not is_down { tab.key_down("space") }
+    if is_down and not crouches[frame] { tab.key_up("space") }
+    is_down = crouches[frame]
+    wait(100ms)
+    if readouts(tab)[1] == "3/8" { return true }
+  }
+
+  false
+}
+
+test "at a dead stop in a dip, obeying the cue gets to the next gate within 20 seconds" {
+  set_time_limit(10m)
+  tab = open_plaza(save: save_of(coached_history(1)))
+  tab.click("Steer for me")
+  tab.click("Skate 1975")
+  wait(3500ms)
+  expect reaches_gate_3(tab, 70 * 60, each(0, 2))
+}
+
+test "at a dead stop on a crest, obeying the cue gets to the next gate within 20 seconds" {
+  set_time_limit(10m)
+  history = coached_history(3)
+  tab = open_plaza(save: save_of(history))
+  tab.click("Steer for me")
+  tab.click("Skate 1985")
+  expect tab.texts(css(".targets dd")) == ["28.48 s", "31.20 s", "37.98 s"]
+  skate_unseen(tab, coach.skate(history.ground), 214)
+  expect reaches_gate_3(tab, 20 * 60, 0)
 }
 
 test "the switches are remembered" {
