@@ -79,7 +79,7 @@ view Readouts(year: Int, gates: Int, ticks: Int, speed: F64, is_rematch: Bool = 
 }
 
 view SideView() {
-  live should_crouch = coach.calls_for_crouch(game.attempt.rider(), game.attempt.ground)
+  live should_crouch = coach.cues_crouch(game.attempt)
 
   <div class="side-view panel">
     if @should_crouch {

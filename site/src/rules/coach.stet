@@ -2,6 +2,7 @@
 // behind the title, with the same controls as anyone else.
 import ./control { Control, Steering }
 import ./curves { turn_between }
+import ./energy { upright }
 import ./pavement { Pavement }
 import ./rider { Rider }
 import ./run { Run }
@@ -16,9 +17,37 @@ pub fn should_crouch(rider: Rider, ground: Pavement) -> Bool {
   is_place_to_crouch(rider, rider.speed() * 0.1, ground)
 }
 
-// The cue for a person comes earlier still, since they need time to react to it.
+// The cue for a rolling person comes earlier still, since they need time to react to it.
 pub fn calls_for_crouch(rider: Rider, ground: Pavement) -> Bool {
   is_place_to_crouch(rider, rider.speed() * 0.28, ground)
+}
+
+// Whether the cue that the player sees says "Crouch".
+pub fn cues_crouch(run: Run) -> Bool {
+  spec rider = run.rider()
+  claim if rider.energy > 0 or not run.has_stalled() {
+    result == calls_for_crouch(rider, run.ground)
+  }
+
+  // Obeying it at a dead stop gains speed, or else winds up for the pump that will: down in a dip,
+  // and up on a crest.
+  spec bend = run.ground.bend_at(rider.place, rider.heading)
+  claim if run.has_stalled() and is_at_dead_stop(rider, run.ground) and max(bend, -bend) >= 100 {
+    every steering: Steering {
+      if rider.after_tick(Control { steering, is_crouching: result }, run.ground) returns after {
+        after.pumped > 0 or after.stance == rider.stance + (if bend > 0 { -1 } else { 1 })
+      }
+    }
+  }
+
+  calls_for_crouch(run.rider(), run.ground)
+}
+
+// A skater has no speed at the top of a swing either, but there the slope is about to give them
+// some.
+fn is_at_dead_stop(rider: Rider, ground: Pavement) -> Bool {
+  rider.energy == 0
+    and Rider { ..rider, stance: upright }.after_tick(Control {}, ground).energy == 0
 }
 
 pub fn steering(run: Run) -> Steering {
