@@ -22,6 +22,7 @@ A touch screen gets three pads, and there the cue is a colored word on the side 
 
 - Crouching on a crest gives speed, just as standing in a dip does.
 - A pump from a dead stop isn't a push, and it's the way out of a stall. Standing up once in a deep dip gives about 8 km/h, and crouching on a crest starts you too. On level ground a pump gives nothing.
+- When a stalled skater is at a dead stop in a dip or on a crest, the cue calls for that pump, and first for the change of stance that winds it up, if one is needed. Once they're rolling it goes by the slope again. The dots and the side view always go by the slope.
 - A steady beat that's blind to the ground may get you round, since a badly timed pump costs a stopped skater nothing. Good timing is usually quicker.
 - No ghost, patch or year tag covers or tints a dot, the arrow or the edge of the next gate's ring.
 - Year tags never overlap each other. Where two would, the later year keeps its tag. Tags fade in and out, and one that comes stays for two seconds, while one that goes stays away for one. Like its ghost, a tag is faint close to the skater. The figures that float up from a pump aren't tags, and pass in front of everything.

@@ -24,23 +24,31 @@ pub fn calls_for_crouch(rider: Rider, ground: Pavement) -> Bool {
 
 // Whether the cue that the player sees says "Crouch".
 pub fn cues_crouch(run: Run) -> Bool {
-  spec rider = run.rider()
-  claim if rider.energy > 0 or not run.has_stalled() {
-    result == calls_for_crouch(rider, run.ground)
+  spec before = run.rider()
+  claim if before.energy > 0 or not run.has_stalled() {
+    result == calls_for_crouch(before, run.ground)
   }
 
   // Obeying it at a dead stop gains speed, or else winds up for the pump that will: down in a dip,
   // and up on a crest.
-  spec bend = run.ground.bend_at(rider.place, rider.heading)
-  claim if run.has_stalled() and is_at_dead_stop(rider, run.ground) and max(bend, -bend) >= 100 {
+  spec depth = run.ground.bend_at(before.place, before.heading)
+  claim if run.has_stalled() and is_at_dead_stop(before, run.ground) and max(depth, -depth) >= 100 {
     every steering: Steering {
-      if rider.after_tick(Control { steering, is_crouching: result }, run.ground) returns after {
-        after.pumped > 0 or after.stance == rider.stance + (if bend > 0 { -1 } else { 1 })
+      if before.after_tick(Control { steering, is_crouching: result }, run.ground) returns after {
+        after.pumped > 0 or after.stance == before.stance + (if depth > 0 { -1 } else { 1 })
       }
     }
   }
 
-  calls_for_crouch(run.rider(), run.ground)
+  rider = run.rider()
+  if run.has_stalled() and is_at_dead_stop(rider, run.ground) {
+    // Winding up costs a stopped skater nothing, so it's done in full.
+    bend = run.ground.bend_at(rider.place, rider.heading)
+    if bend > 0 { return rider.stance > 0 }
+    if bend < 0 { return rider.stance == upright }
+  }
+
+  calls_for_crouch(rider, run.ground)
 }
 
 // A skater has no speed at the top of a swing either, but there the slope is about to give them

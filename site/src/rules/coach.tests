@@ -1,4 +1,5 @@
 import ./plaza
+import ./rider { ticks_per_second }
 import ./run { time_limit }
 
 test "the gates can be reached in every year, whichever way the roots have grown" {
@@ -25,7 +26,7 @@ test "neither coasting nor hammering the key gets round, in any year" {
 
 // Goes on with a run as a person might, by acting on each cue some ticks after it's given.
 fn obey_cues(edit run: Run, delay: Int, ticks: Int = time_limit, is_steered: Bool = true) {
-  var cues = List.filled(delay, cues_crouch(run))
+  var cues = List.filled(delay, run.controls.last()?.is_crouching else false)
   for tick in 0..ticks {
     if run.is_over() { return }
     cues.push(cues_crouch(run))
@@ -79,7 +80,7 @@ test "wherever a pump would free a skater who has stopped, obeying the cue frees
   for ticks in 120..coached.ticks() by 97 {
     for is_crouching in [false, true] {
       stopped = left_to_stop(coached, ticks, is_crouching)
-      if stopped.ticks() + 300 > time_limit or stopped.is_over() { continue }
+      if stopped.ticks() + 1200 > time_limit or stopped.is_over() { continue }
 
       // This goes down and up once, whichever stance it starts from.
       var pumped = copy stopped
@@ -92,9 +93,17 @@ test "wherever a pump would free a skater who has stopped, obeying the cue frees
       for delay in [0, 1, 6, 12, 24] {
         for is_steered in [true, false] {
           var run = copy stopped
-          obey_cues(edit run, delay, ticks: 300, is_steered: is_steered)
+          obey_cues(edit run, delay, ticks: 1200, is_steered: is_steered)
           tried = (ticks, is_crouching, delay, is_steered)
-          expect (tried, gets_away(run, stopped.ticks())) == (tried, true)
+
+          // A stopped board still turns, so a dip can become a crest while they wind up for it.
+          waited = run.poses[stopped.ticks()..].find_where(pose => pose.energy > 0) else 1200
+          expect (tried, waited <= ticks_per_second) == (tried, true)
+
+          // Someone who's later than 0.2 s can spend all that speed by mistiming the next cues.
+          if delay <= 12 {
+            expect (tried, gets_away(run, stopped.ticks())) == (tried, true)
+          }
         }
       }
     }
