@@ -152,6 +152,47 @@ test "a press that begins too early does nothing, however late it's let go" {
   expect readouts(tab) == ["1970", "0/8", "0.00 s", "0"]
 }
 
+// Ends a rematch, and waits for 0.6 s of the card's first second.
+fn open_new_card() -> BrowserTab {
+  tab = open_rematch(coached_history(1), 1970)
+  tab.resize(160, 120)
+  wait(3200ms)
+  tab.resize(640, 480)
+  end_here(tab)
+  wait(600ms)
+  tab
+}
+
+test "a press that begins too early does nothing, even if another comes before it's let go" {
+  set_time_limit(6m)
+  (is_mouse, second, delay) =
+    each((false, "left", 500ms), (false, "escape", 200ms), (true, "left", 500ms))
+  tab = open_new_card()
+  if is_mouse {
+    tab.point_at("Back to the map", 10.0, 10.0)
+    tab.pointer_down()
+  } else {
+    tab.key_down("space")
+  }
+
+  wait(delay)
+  tab.press(second)
+  wait(700ms - delay)
+  if is_mouse { tab.pointer_up() } else { tab.key_up("space") }
+  expect tab.is_visible("Again")
+  tab.press("space")
+  expect tab.is_visible(css(if is_mouse { ".review" } else { ".countdown" }))
+}
+
+test "a later press counts, though an early one is still held" {
+  set_time_limit(120s)
+  tab = open_new_card()
+  tab.key_down("left")
+  wait(600ms)
+  tab.press("enter")
+  expect readouts(tab) == ["1970", "0/8", "0.00 s", "0"]
+}
+
 test "keys alone start a rematch, end it and go back to the map" {
   set_time_limit(6m)
   tab = open_plaza(save: save_of(coached_history(1)))
