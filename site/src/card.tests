@@ -193,6 +193,66 @@ test "a later press counts, though an early one is still held" {
   expect readouts(tab) == ["1970", "0/8", "0.00 s", "0"]
 }
 
+// Each of the first five presses something on the card, if it's given the chance.
+type Press = space | enter | escape | mouse | finger | left | idle_finger
+
+fn Press.begin(self, tab: BrowserTab) {
+  match self {
+    :mouse => {
+      tab.point_at("Again", 10.0, 10.0)
+      tab.pointer_down()
+    }
+    :finger => tab.finger_down("Again", 20.0, 20.0, finger: 1)
+    :idle_finger => tab.finger_down(css(".verdict"), 9.0, 9.0, finger: 2)
+    else => tab.key_down(@name)
+  }
+}
+
+fn Press.end(self, tab: BrowserTab) {
+  match self {
+    :mouse => tab.pointer_up()
+    :finger => tab.finger_up(finger: 1)
+    :idle_finger => tab.finger_up(finger: 2)
+    else => tab.key_up(@name)
+  }
+}
+
+fn Press.acts(self) -> Bool { self is not (:left | :idle_finger) }
+
+// From the card or from either screen that it leads to, this brings up a new card.
+fn renew_card(tab: BrowserTab) {
+  if tab.is_visible("Again") { press_when_ready(tab, "Again") }
+  if tab.is_visible(css(".review")) { tab.click("Skate 1970 again") }
+  tab.resize(160, 120)
+  wait(3200ms)
+  tab.resize(640, 480)
+  end_here(tab)
+}
+
+test "of any two presses that overlap, just those that began after the first second count" {
+  set_time_limit(10m)
+  first = each(Press.space, :escape, :mouse, :finger, :left)
+  tab = open_rematch(coached_history(1), 1970)
+  for second in Press.all.filter(it => it != first) {
+    for (is_second_late, lifts) in [
+      (false, [second, first]),
+      (true, [second, first]),
+      (true, [first, second]),
+    ] {
+      renew_card(tab)
+      wait(600ms)
+      first.begin(tab)
+      wait(if is_second_late { 500ms } else { 200ms })
+      second.begin(tab)
+      wait(300ms)
+      for press in lifts { press.end(tab) }
+      is_gone = not tab.is_visible("Again")
+      expect (lifts, is_second_late, is_gone)
+        == (lifts, is_second_late, is_second_late and second.acts())
+    }
+  }
+}
+
 test "keys alone start a rematch, end it and go back to the map" {
   set_time_limit(6m)
   tab = open_plaza(save: save_of(coached_history(1)))
