@@ -42,7 +42,7 @@ A touch screen gets three pads, and there the cue is a colored word on the side 
 - Restart starts the same rematch again, from where it began. **Back to the map**, in the pause menu, drops it.
 - A rematch is kept only if it reached more gates than that year's run, or all eight in less time. It then replaces that run for good. One that isn't kept stores nothing.
 - It ends on a card that compares each of the eight legs with the ghost that you just raced. The card marks the leg where you lost most, or the earliest of those that tie. A leg that either of you didn't finish has no gap, and is never marked.
-- The card ignores a press that begins in its first second, even if it's let go later. After that, Esc goes back to the map.
+- The card ignores a press that begins in its first second, even if it's let go later, and whatever else is pressed meanwhile. A later press counts, even while an early one is held. After that second, Esc goes back to the map.
 
 ### Going again from a gate
 

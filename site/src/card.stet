@@ -13,7 +13,7 @@ import ./words
 pub view Card(ghost: Frozen<Run>, is_kept: Bool) {
   // For its first second the card ignores presses, so that a late pump can't dismiss it.
   var is_ready = false
-  var is_press_early = false
+  var early_pointers = Set<Int>()
   live legs = legs_of(game.attempt, ghost)
 
   task get_ready {
@@ -21,25 +21,14 @@ pub view Card(ghost: Frozen<Run>, is_kept: Bool) {
     @is_ready = true
   }
 
-  // A button acts when it's let go, which may be after that second, so this notes when it went
-  // down.
-  fn begin_press() { @is_press_early = not @is_ready }
-
-  fn accept_press() -> Bool {
-    is_accepted = @is_ready and not @is_press_early
-    @is_press_early = false
-    is_accepted
-  }
-
   <dialog.AlertDialog
     class="rematch-card"
     aria-label="Rematch of {ghost.year()}"
-    on.close={if accept_press() { game.review() }}
-    on.pointerdown={begin_press()}
-    on.keydown={
-      input.ignore_held_key(event)
-      if not event.repeat { begin_press() }
+    on.close={if @is_ready { game.review() }}
+    on.pointerdown={
+      if @is_ready { @early_pointers.swap_remove(event.id) } else { @early_pointers.add(event.id) }
     }
+    on.keydown={input.ignore_held_key(event)}
   >
     <header>
       <h2><small>"Rematch of {ghost.year()}"</small>" {words.outcome(game.attempt)}"</h2>
@@ -56,23 +45,52 @@ pub view Card(ghost: Frozen<Run>, is_kept: Bool) {
     </header>
     <LegTable legs={@legs}/>
     <div class="row" class.waiting={not @is_ready}>
-      <TapButton
+      <CardButton
         class="primary"
         autofocus
-        on.press={if accept_press() { game.start_rematch(ghost.year()) }}
+        is_ready={@is_ready}
+        early_pointers={@early_pointers}
+        on.press={game.start_rematch(ghost.year())}
       >
         "Again"
-      </TapButton>
+      </CardButton>
       if gate_before_worst(@legs) is some(gate) {
-        <TapButton on.press={if accept_press() { game.start_rematch(ghost.year(), gate: gate) }}>
+        <CardButton
+          is_ready={@is_ready}
+          early_pointers={@early_pointers}
+          on.press={game.start_rematch(ghost.year(), gate: gate)}
+        >
           "From gate {gate}"
-        </TapButton>
+        </CardButton>
       }
-      <TapButton on.press={if accept_press() { game.review() }}>
+      <CardButton is_ready={@is_ready} early_pointers={@early_pointers} on.press={game.review()}>
         "Back to the map"
-      </TapButton>
+      </CardButton>
     </div>
   </dialog.AlertDialog>
+}
+
+// Space and the pointers act as they're let go, so each is judged by when it went down. The browser
+// would click for Space only while the button looks pressed, which a mouse changes too.
+view CardButton(is_ready: Bool, early_pointers: Set<Int>, on.press, children: view(), ...button) {
+  var is_space_timely = false
+
+  <TapButton
+    ...
+    on.press={if is_ready and not early_pointers.has(value) { on.press() }}
+    on.keydown={
+      if event.key != " " or event.repeat { return }
+      @is_space_timely = is_ready
+      if not is_ready { event.prevent_default() }
+    }
+    on.keyup={
+      if event.key != " " { return }
+      event.prevent_default()
+      if @is_space_timely { on.press() }
+    }
+  >
+    children()
+  </TapButton>
 }
 
 view LegTable(legs: List<Leg>) {
