@@ -41,14 +41,22 @@ async function hold_still(tab) {
 
 function let_time_pass(tab) { return tab.run(() => { is_time_held = false }) }
 
-function wipe(tab) {
-  return tab.run(() => {
-    for (const pen of pens) {
+// Only the canvases that are on the GPU are lost, and the browser decides which those are.
+const losses = {
+  "every canvas": () => true,
+  "the document's canvases": canvas => canvas.isConnected,
+  "the sheets": canvas => !canvas.isConnected,
+  "the small sheets": canvas => !canvas.isConnected && canvas.width < 1000,
+}
+
+function wipe(tab, loss = "every canvas") {
+  return tab.run(source => {
+    for (const pen of [...pens].filter(pen => eval(source)(pen.canvas))) {
       pen.canvas.dispatchEvent(new Event("contextlost"))
       pen.reset()
       pen.canvas.dispatchEvent(new Event("contextrestored"))
     }
-  })
+  }, `${losses[loss]}`)
 }
 
 async function expect_whole(tab, what) {
@@ -89,4 +97,29 @@ await with_tab(async tab => {
   await expect_whole(tab, "the map")
   assert.deepEqual(await tab.texts(".sliders b"), ["1985", "0.0 s"])
   assert.equal(await tab.run(() => localStorage.plaza), save)
+
+  for (const [screen, ...clicks] of [
+    ["the title"],
+    ["a run", "Skate 2000", "Pause"],
+    ["the time-lapse", "Skate 2000", 200, "Pause", "End the run here", 205],
+    ["a watched run", "See the map", "Watch 1990"],
+    ["the card", "See the map", "Skate 1975 again", 200, "Pause", "End the run here"],
+  ]) {
+    await tab.open_plaza(6)
+    for (const step of clicks) await (typeof step === "number" ? tab.frames(step) : tab.click(step))
+    await hold_still(tab)
+    for (const loss of screen === "a run" ? Object.keys(losses) : ["every canvas"]) {
+      await wipe(tab, loss)
+      await expect_whole(tab, `${screen}, having lost ${loss},`)
+    }
+  }
+
+  // The map hides the stage, whose picture is needed again for the same year.
+  await tab.open_plaza(6)
+  for (const button of ["See the map", "Skate 1990 again", "Pause"]) await tab.click(button)
+  await hold_still(tab)
+  await tab.click("Back to the map")
+  await wipe(tab)
+  for (const button of ["Skate 1990 again", "Pause"]) await tab.click(button)
+  await expect_whole(tab, "a later screen")
 })
