@@ -31,6 +31,7 @@ A touch screen gets three pads, and there the cue is a colored word on the side 
 - A run ends at the eighth gate, after two minutes, or when you choose **End the run here**. Each of those ages the trees. A restart doesn't, and nor does a rematch.
 - Only a run that reached every gate can hold the record, and a tie goes to the earlier year.
 - On the map you can slide through the years, see where each skater was at any moment, hide a line and its ghost, and watch a run again. Its gate numbers and START are at least 8 px tall on screens 360 px wide or more, and take up less of the map as you zoom in.
+- If the browser resets its graphics, the screen is painted again as soon as they're back. The run, the save and the map's settings stay as they were.
 - After twelve runs the trees have won, and you can plant a new plaza, whose roots grow another way.
 - Runs are kept in your browser. If another tab adds one, keeps a rematch or plants a new plaza, this tab drops what it was doing and goes back to the title. A tab that was asleep does that when it wakes, and doesn't save over what it missed.
 - If the stored save can't be read, or goes bad while the page is open, the page goes to the title of a new plaza and says so, until a readable save takes its place. Opening the page changes nothing that's stored. The next save moves the old text to the browser's key `plaza.unread`, and nothing in the page brings it back.

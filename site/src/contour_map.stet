@@ -12,6 +12,7 @@ pub view ContourMap() {
   var time = 0.0
   var zoom = Zoom()
   var resizes = 0
+  var graphics_resets = 0
   live ground = game.history.ground_in(@year)
   live longest = run.seconds(game.history.runs.map(run => run.ticks()).max() else 0).ceil()
 
@@ -27,7 +28,7 @@ pub view ContourMap() {
   }
 
   task paint {
-    restart on @year, @time, game.hidden_years, @zoom_step, @resizes
+    restart on @year, @time, game.hidden_years, @zoom_step, @resizes, @graphics_resets
 
     await next_draw()
     pen = document.element("canvas#chart").get_context("2d") else return
@@ -42,6 +43,7 @@ pub view ContourMap() {
         height="1260"
         role="img"
         aria-label="Your lines over the ground of {@year}"
+        on.mount={element.on_contextrestored(_ => @graphics_resets += 1)}
       ></canvas>
     </Zoomable>
     <figcaption>

@@ -19,6 +19,9 @@ live first_ground = game.history.ground_in(first_year)
 live preview = Demo(@first_ground)
 live tagged_ghosts = tagged(game.ghosts)
 
+// Once the browser has reset its graphics, no sheet is trusted, whether or not it looks wiped.
+var was_reset = false
+
 pub view Stage() {
   <canvas
     class="stage"
@@ -32,6 +35,7 @@ type Projector { pen: Pen, studio: Studio, lens: Camera, age: F64 = 0.0 }
 
 fn animate(canvas: HTMLCanvasElement) {
   pen = canvas.get_context("2d", alpha: false) else return
+  canvas.on_contextrestored(_ => @was_reset = true)
   is_calm = Window.matches_media("(prefers-reduced-motion: reduce)")
   lens = Camera.overview(shapes.fit_to_screen(pen))
   var projector = Projector { pen, studio: Studio(@preview.star.ground), lens }
@@ -54,6 +58,7 @@ fn animate(canvas: HTMLCanvasElement) {
       :review => continue
     }
 
+    if replace(edit @was_reset, false) { projector.studio.repaint() }
     projector.show(shown, seconds)
   }
 }

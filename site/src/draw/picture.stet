@@ -16,7 +16,7 @@ pub type Picture {
   pub readonly mosaic: Frozen<Mosaic>,
   relief: Frozen<Relief>,
   sheet: Pen,
-  crowns: List<HTMLCanvasElement>,
+  crowns: List<Pen>,
   strips_painted: Int = 0,
 }
 
@@ -36,6 +36,10 @@ pub fn Picture.finished(ground: Frozen<Pavement>, mosaic: Frozen<Mosaic>) -> Pic
 
 pub fn Picture.is_finished(self) -> Bool { @strips_painted == strip_count }
 
+pub fn Picture.is_wiped(self) -> Bool {
+  shapes.is_wiped(@sheet) or @crowns.any(crown => shapes.is_wiped(crown))
+}
+
 pub fn Picture.paint_more(edit self) {
   if @is_finished() { return }
   width = @sheet.canvas.width / strip_count
@@ -47,12 +51,12 @@ pub fn Picture.paint_more(edit self) {
   }
 }
 
-fn paint_crown(tree: Int, ground: Pavement, scale: F64) -> HTMLCanvasElement {
+fn paint_crown(tree: Int, ground: Pavement, scale: F64) -> Pen {
   (_, reach) = trees.crown_of(tree, ground)
   sheet = blank_sheet(2.0 * reach, 2.0 * reach, 1.5 * scale)
   sheet.translate(reach, reach)
   trees.draw_crown(sheet, tree, ground.year)
-  sheet.canvas
+  sheet
 }
 
 pub fn Picture.draw_ground(self, pen: Pen) {
@@ -63,6 +67,6 @@ pub fn Picture.draw_tree(self, pen: Pen, tree: Int, crown_opacity: F64) {
   trees.draw_trunk(pen, tree, @ground, crown_opacity)
   (center, reach) = trees.crown_of(tree, @ground)
   pen.global_alpha = crown_opacity
-  pen.draw_image(@crowns[tree], center.x - reach, center.y - reach, 2.0 * reach, 2.0 * reach)
+  pen.draw_image(@crowns[tree].canvas, center.x - reach, center.y - reach, 2.0 * reach, 2.0 * reach)
   pen.global_alpha = 1
 }

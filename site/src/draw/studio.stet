@@ -32,9 +32,16 @@ pub fn Studio.prepare(edit self, ground: Frozen<Pavement>, seconds: F64, needs_d
     @fading = replace(edit @picture, Picture.finished(ground, @coarse))
     @fading_opacity = 1.0
     @sharp = none
+  } else if @picture.is_wiped() {
+    @repaint()
   } else if needs_detail and @picture.mosaic.side < @fine.side {
     @sharpen()
   }
+}
+
+pub fn Studio.repaint(edit self) {
+  @sharp = none
+  @picture = Picture.finished(@picture.ground, @coarse)
 }
 
 fn Studio.sharpen(edit self) {
