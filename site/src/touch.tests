@@ -491,3 +491,16 @@ test "of two fingers on two buttons, only the first to lift presses one" {
   for finger in [1, 2] { tab.finger_up(finger: finger) }
   expect tab.texts(css(".countdown")) == ["3"] and saved_in(tab).tapes.size == 2
 }
+
+test "a lone thumb that's on a pad when the run is paused presses nothing as it lifts" {
+  set_time_limit(120s)
+  tab = open_on_phone(568, 320)
+  tab.tap("Skate 1980")
+  for pad in ["Carve left", "Carve right", "Hold to crouch"] {
+    tab.finger_down(pad, 20.0, 20.0)
+    tab.press("p")
+    tab.finger_up()
+    expect (pad, tab.is_visible("Paused")) == (pad, true)
+    tab.tap("Resume")
+  }
+}
