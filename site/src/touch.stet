@@ -4,9 +4,10 @@ import icons { Icon }
 import ./input { Button }
 import ./rules/vector { Vector }
 
-// The style sheet shows these only on a touch screen.
+// The style sheet shows these only on a touch screen. A thumb that lifts from one makes no click,
+// which would land on any menu that had come up over it.
 pub view TouchPads() {
-  <div class="pads" on.contextmenu.prevent={}>
+  <div class="pads" on.contextmenu.prevent={} on.touchend.prevent={}>
     <Pad button={:left} label="Carve left"><Icon name={icons.undo_2}/></Pad>
     <Pad button={:right} label="Carve right"><Icon name={icons.redo_2}/></Pad>
     <Pad button={:crouch} label="Hold to crouch">"Crouch"</Pad>
