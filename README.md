@@ -28,6 +28,7 @@ A touch screen gets three pads, and there the cue is a colored word on the side 
 - Year tags never overlap each other. Where two would, the later year keeps its tag. Tags fade in and out, and one that comes stays for two seconds, while one that goes stays away for one. Like its ghost, a tag is faint close to the skater. The figures that float up from a pump aren't tags, and pass in front of everything.
 - On screens from 568 by 320 up, held either way, the notice of a stall hides no readout, control or skater. The camera moves if it must, to keep the skater below it.
 - Pause, and the buttons of the notice, the pause menu and a rematch's card, take a tap even while a thumb is down. A tap acts once, and presses nothing on the screen that it brings up. A finger that slides onto or off a button presses nothing.
+- Leaving the page pauses a run and lets go of every key and pad, whether you switch windows, hide it, or go Back and then Forward. A page that's loaded afresh shows the title.
 - A run ends at the eighth gate, after two minutes, or when you choose **End the run here**. Each of those ages the trees. A restart doesn't, and nor does a rematch.
 - Only a run that reached every gate can hold the record, and a tie goes to the earlier year.
 - On the map you can slide through the years, see where each skater was at any moment, hide a line and its ghost, and watch a run again. Its gate numbers and START are at least 8 px tall on screens 360 px wide or more, and take up less of the map as you zoom in.

@@ -214,10 +214,11 @@ fn steering() -> control.Steering {
   }
 }
 
-// A key that's let go in another window is never reported, so leaving this one pauses the run.
+// A key that's let go elsewhere is never reported, so leaving pauses the run. A page that's hidden,
+// or frozen for Back and Forward, may get no blur.
 task pause_when_away {
   loop {
-    await Window.wait_for(["blur"])
+    await Window.wait_for(["blur", "pagehide", "visibilitychange"])
     pause()
   }
 }
