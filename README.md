@@ -6,7 +6,7 @@ It's a web page that draws on a 2D canvas, written in Stet. Stet's pages are exp
 
     stet run --watch    # serves it at http://127.0.0.1:8080, with Node 22.15 or later
     stet prove
-    stet test           # needs Chromium
+    stet test --scripts # needs Chromium
 
 ## How to play
 
@@ -23,19 +23,19 @@ A touch screen gets three pads, and there the cue is a colored word on the side 
 - Crouching on a crest gives speed, just as standing in a dip does.
 - A pump from a dead stop isn't a push, and it's the way out of a stall. Standing up once in a deep dip gives about 8 km/h, and crouching on a crest starts you too. On level ground a pump gives nothing.
 - When a stalled skater is at a dead stop in a dip or on a crest, the cue calls for that pump, and first for the change of stance that winds it up, if one is needed. Once they're rolling it goes by the slope again. The dots and the side view always go by the slope.
-- A steady beat that's blind to the ground may get you round, since a badly timed pump costs a stopped skater nothing. Good timing is usually quicker.
+- A steady beat that's blind to the ground may get you round, and may even earn bronze, since a badly timed pump costs a stopped skater nothing. Good timing is usually quicker.
 - No ghost, patch or year tag covers or tints a dot, the arrow or the edge of the next gate's ring.
 - Year tags never overlap each other. Where two would, the later year keeps its tag. Tags fade in and out, and one that comes stays for two seconds, while one that goes stays away for one. Like its ghost, a tag is faint close to the skater. The figures that float up from a pump aren't tags, and pass in front of everything.
 - On screens from 568 by 320 up, held either way, the notice of a stall hides no readout, control or skater. The camera moves if it must, to keep the skater below it.
 - Pause, and the buttons of the notice, the pause menu and a rematch's card, take a tap even while a thumb is down. A tap acts once, and presses nothing on the screen that it brings up. A finger that slides onto or off a button presses nothing.
 - Leaving the page pauses a run and lets go of every key and pad, whether you switch windows, hide it, or go Back and then Forward. A page that's loaded afresh shows the title.
-- A run ends at the eighth gate, after two minutes, or when you choose **End the run here**. Each of those ages the trees. A restart doesn't, and nor does a rematch.
+- A run ends at the eighth gate, after two minutes, or when you choose **End the run here**. Each of those ages the trees. A restart doesn't, and nor does a rematch. To leave an ordinary run without spending its year, reload the page.
 - Only a run that reached every gate can hold the record, and a tie goes to the earlier year.
 - On the map you can slide through the years, see where each skater was at any moment, hide a line and its ghost, and watch a run again. Its gate numbers and START are at least 8 px tall on screens 360 px wide or more, and take up less of the map as you zoom in.
 - If the browser resets its graphics, the screen is painted again as soon as they're back. The run, the save and the map's settings stay as they were.
 - After twelve runs the trees have won, and you can plant a new plaza, whose roots grow another way.
 - Runs are kept in your browser. If another tab adds one, keeps a rematch or plants a new plaza, this tab drops what it was doing and goes back to the title. A tab that was asleep does that when it wakes, and doesn't save over what it missed.
-- If the stored save can't be read, or goes bad while the page is open, the page goes to the title of a new plaza and says so, until a readable save takes its place. Opening the page changes nothing that's stored. The next save moves the old text to the browser's key `plaza.unread`, and nothing in the page brings it back.
+- If the stored save can't be read, or goes bad while the page is open, the page goes to the title of a new plaza and says so, until a readable save takes its place. So a save that goes bad replaces the open plaza, though the tab still had its runs. Opening the page changes nothing that's stored. The next save moves the old text to the browser's key `plaza.unread`, and nothing in the page brings it back. A second bad save is moved to `plaza.unread.2`.
 
 ### Rematches
 
@@ -43,6 +43,7 @@ A touch screen gets three pads, and there the cue is a colored word on the side 
 - Its only ghost is that year's run, even if its box is cleared. Splits compare with that ghost, and a gate that it never reached shows none.
 - Restart starts the same rematch again, from where it began. **Back to the map**, in the pause menu, drops it.
 - A rematch is kept only if it reached more gates than that year's run, or all eight in less time. It then replaces that run for good. One that isn't kept stores nothing.
+- "Kept" on the card means that the rematch is now that year's run. If it couldn't be saved, a notice says so.
 - It ends on a card that compares each of the eight legs with the ghost that you just raced. The card marks the leg where you lost most, or the earliest of those that tie. A leg that either of you didn't finish has no gap, and is never marked.
 - The card ignores a press that begins in its first second, even if it's let go later, and whatever else is pressed meanwhile. A later press counts, even while an early one is held. After that second, Esc goes back to the map.
 
@@ -83,6 +84,11 @@ The proofs are about calls that return, and don't rule out a panic. They start f
 - Only tested: finding the four tiles round a place, reading a slope, and turning a heading into a direction. Blending four heights is proved to stay between them. Tests also measure every step of whole runs in every year, and show that a pump gets a skater going from a dead stop in a dip or on a crest.
 - Only tested: broken tiles slow you more than whole ones. Good timing gets you round, and coasting or hammering the key, three times a second or more, doesn't. A slower blind beat often does, and no test covers that.
 
+**The cue doesn't leave you at a dead stop that a pump would get you out of.**
+
+- Proved: when a stalled skater is at a dead stop, in a dip or on a crest of at least a twentieth of a millimeter, a tick of obeying the cue either pumps some speed into them or winds up for that pump, down in a dip and up on a crest. For a skater who has any speed or hasn't stalled, the cue goes by the slope alone.
+- Only tested: telling a stall, and a dead stop from the top of a swing, and that those ticks add up to getting away. From stops in every year of the first plaza, standing and crouched, a player who's up to 0.4 s late is moving within a second, and one who's up to 0.2 s late is half a meter away within 20 s. On ground that's nearly level that can be a crawl, and a slower player can lose the speed again.
+
 **A tile breaks only when its neighbors' heights differ beyond the limit, and never mends.** Its neighbors are the tiles that share a side with it, and the limit is 40 cm between any two of them.
 
 - Proved, of every pavement that the game makes: a tile is broken exactly if its neighbors differed by more than that after some year since it was laid. No tile that was broken under an earlier skater is whole today.
@@ -115,7 +121,7 @@ The proofs are about calls that return, and don't rule out a panic. They start f
 - Proved: the par of a pavement is the coach's time on it, or two minutes if the coach falls short. Given a par, a run earns just the best medal whose margin it meets, and none if it missed a gate. A target is the slowest time within two minutes that meets its margin.
 - Proved: each leg's times are those between its gates, and are missing just where that skater didn't get there. The leg that's picked lost most, and is the earliest of those that tie. None is picked only if none was lost.
 - Only tested: how well the coach skates, which sets how hard a medal is to earn.
-- Only tested: that each screen uses its own year's par, which medal is the next one up, the count of medals, which ghost the card compares you with, and the card's first second.
+- Only tested: that each screen uses its own year's par, which medal is the next one up, the count of medals, which ghost the card compares you with, and the card's first second, which is tried with pairs of overlapping presses.
 
 **What the page shows.**
 
@@ -124,12 +130,15 @@ The proofs are about calls that return, and don't rule out a panic. They start f
 - Only tested: which run or year each screen picks, and every pixel. Page tests tell from the pixels which year's pavement is behind the title, a run, a rematch, a watched run and the end of the time-lapse, and that a ghost rides at its own year's height. They play by keys and touch, and read back the readouts, the table, and pixels of the skater, the cues, the side view and the map.
 - Only tested: no ghost hides the way. Pixels of the dots, the arrow and the ring are compared with and without eleven ghosts, at one moment of a run and through twelve seconds of a watched one. That tags neither overlap nor flicker is tested every 7 ms of whole runs and of stray ones.
 - Only tested: the layout on small screens. Tests measure the notice of a stall on some twenty sizes of screen, the targets on ten, and the map's labels on seven. They measure the table, the card with two buttons and with three, and the countdown at gate 2, at 360 by 640 and 568 by 320. The countdowns at the other gates were only looked at in pictures. They check that the cue hasn't a pad's shape, but its colors were only looked at in pictures.
+- Only tested: that a tap does just what a click does, with a thumb down or not, and that a slide does nothing. The switches, the title and the map take a tap only when no other finger is down.
+- Only tested, by scripts that drive the built site in Chromium: a run that's left is paused at that tick with nothing held, and after a reset of the graphics each screen is back to the pixel within 120 frames. Back and Forward are real there, but the reset and a locked screen are imitated. A real crash of the GPU was only looked at in pictures.
 - Ordinary tests cover the contours, the shading, the splits and each pump's worth, and check that eight plazas can be finished in every year. The sound's code runs in the page tests, but no test hears it.
 
 ## The code
 
 - site/src/rules has the pavement, the physics, the history, the medals and the legs, with their claims, and knows nothing of the page. A save holds only a seed and the controls, so a change to the physics or the roots would send saved ghosts along other lines, and a change to the coach would move every par. The saves in its earlier_saves folder catch that, so don't record them again to get a test to pass.
 - site/src/draw paints the canvases.
-- site/src/game.stet has the state of play, and the files beside it have the screens.
+- site/src/game.stet has the state of play, and the files beside it have the screens. A button that can show while a thumb is on a pad has to be a `TapButton`, from touch.stet.
+- test has Node scripts, for what a page test can't do to a browser.
 
 The page uses Stet's look, icons, dialog, data_table and zoomable. It leaves out widgets/shortcuts, which runs a command for each press, since the game needs to know how long a key is held. It also leaves out widgets/toasts, since its one notice has two buttons and lasts just as long as a stall does.

@@ -283,6 +283,28 @@ test "however and whenever a save goes bad, the player is told before anything r
   expect (saved_in(tab).seed, saved_in(tab).tapes.size) == (1, 1)
 }
 
+test "a second bad save is set aside too, beside the first" {
+  set_time_limit(120s)
+  tab = open_plaza()
+  for bad in ["?", "!"] {
+    tab.store(:local, "plaza", bad)
+    tab.click("Skate 1970")
+    end_run_early(tab)
+    wait(100ms)
+  }
+
+  expect tab.stored(:local, "plaza.unread") == "?" and tab.stored(:local, "plaza.unread.2") == "!"
+}
+
+test "reloading leaves a run without spending its year" {
+  set_time_limit(120s)
+  tab = open_plaza()
+  tab.click("Skate 1970")
+  wait(3500ms)
+  tab.reload()
+  expect tab.is_visible("Skate 1970") and saved_in(tab).tapes.is_empty()
+}
+
 test "a save that's put right again is opened, and never saved over" {
   set_time_limit(240s)
   is_heard = each(true, false)
