@@ -296,6 +296,29 @@ test "a second bad save is set aside too, beside the first" {
   expect tab.stored(:local, "plaza.unread") == "?" and tab.stored(:local, "plaza.unread.2") == "!"
 }
 
+test "either way of saving replaces a bad save, even with just what was stored before it" {
+  set_time_limit(240s)
+  is_planting = each(false, true)
+  tab = open_plaza()
+  [first, second] = [false, true].map(goes_bad => {
+    tab.store(:local, "plaza", if goes_bad { "?" } else { "\{}" })
+    tab.click("Skate 1970")
+
+    // The map is the way to a new plaza, and needs a run, so this one is kept only in the tab.
+    tab.set_storage_full(is_planting)
+    end_run_early(tab)
+    wait(5s)
+    tab.set_storage_full(false)
+    if is_planting {
+      for button in ["Plant a new plaza", "Start again"] { tab.click(button) }
+    }
+
+    tab.stored(:local, "plaza")
+  }) else panic("there are two")
+
+  expect second == first and tab.stored(:local, "plaza.unread") == "?"
+}
+
 test "reloading leaves a run without spending its year" {
   set_time_limit(120s)
   tab = open_plaza()
