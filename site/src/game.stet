@@ -162,6 +162,9 @@ pub fn plant_new_plaza() {
 fn save_or_follow() {
   @save.read_again()
   if @stored != @seen { return follow_storage() }
+
+  // The slot won't write a value that matches its last good one, even over bad text.
+  if @is_save_unreadable { @save.set(Saved {}) }
   @save.set(Saved.of_history(@history))
   @seen = @stored
 }
