@@ -68,6 +68,11 @@ A touch screen gets three pads, and there the cue is a colored word on the side 
 - The physics and the roots stay as they are. So a save holds only a seed and the controls, and needs no version. Medals aren't stored, but worked out from it.
 - A browser that's killed may lose its last minute of saves.
 - Two tabs that save within a few milliseconds may lose a run, since the browser has no lock.
+- A crouch key that's already down when Enter presses **From gate** isn't counted.
+- On some keyboard layouts, such as Colemak and Russian, no key restarts a run.
+- On a phone held sideways, a zoomed map can fill the screen and take every swipe until it's zoomed out.
+- On a small screen, the countdown at a gate may show neither the arrow nor the next ring.
+- The notice of a failed save stays until it's dismissed, and on a small screen it covers the cue and part of each pad.
 
 ## The rules, and how they're checked
 
