@@ -1,9 +1,7 @@
 import test_tabs { BrowserTab, becomes_true, css, wait }
-import ./helpers {
-  coached_history, follow_cues, hex_at, late_history, open_plaza, readouts, save_of, skate_unseen,
-  tick_shown,
-}
+import ./helpers { follow_cues, hex_at, open_plaza, readouts, save_of, skate_unseen, tick_shown }
 import ./rules/coach
+import ./rules/samples { coached_history, late_history }
 
 with test_tabs
 

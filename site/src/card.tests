@@ -1,13 +1,15 @@
-import test_tabs { BrowserTab, becomes_true, css, in_row, wait }
+import test_tabs { BrowserTab, becomes_true, css, wait }
 import ./draw/camera { Camera }
 import ./helpers {
-  coached_history, end_here, go_on, gold_history, late_history, lose_third_leg, open_plaza,
-  readouts, save_of, saved_in, skate_late, skate_unseen, open_rematch, tick_shown,
+  end_here, lose_third_leg, open_plaza, open_rematch, readouts, save_of, saved_in, skate_unseen,
+  tick_shown,
 }
 import ./rules/coach
 import ./rules/history { History }
 import ./rules/rider { Rider }
-import ./rules/run
+import ./rules/samples {
+  coached_history, go_on, gold_history, idle_until, late_history, skate_late,
+}
 import ./rules/vector { Vector }
 
 with test_tabs
@@ -423,8 +425,7 @@ test "from a gate, time runs out when the clock shows two minutes, and Again is 
 
 test "if the ghost crawled to the gate, no notice of a stall offers to end the countdown" {
   set_time_limit(10m)
-  var history = History(3)
-  while history.ground.year < 2010 { history.add_run([]) }
+  var history = idle_until(2010, History(3))
   ground = history.ground
   crawl = go_on(ground, coach.skate(ground).controls[..550], is_pumping: false)
   expect crawl.up_to_gate(5).has_stalled()

@@ -1,9 +1,9 @@
 import json
 import test_tabs { BrowserTab, becomes_true, css, in_row, wait }
 import ./helpers {
-  coached_history, end_here, follow_cues, late_history, open_plaza, readouts, save_of, saved_in,
-  skate_unseen, open_rematch,
+  end_here, follow_cues, open_plaza, open_rematch, readouts, save_of, saved_in, skate_unseen,
 }
+import ./rules/samples { coached_history, idle_until, late_history }
 
 with test_tabs
 
@@ -360,7 +360,7 @@ test "the news of an unreadable save outlasts a save that fails, and shows on a 
 
 test "a rematch restarts in its own year, and can be dropped even in the countdown" {
   set_time_limit(6m)
-  past = idle_runs(2)
+  past = idle_until(1980, History(1))
   tab = open_rematch(past, 1970)
   tab.click("Pause")
   expect not tab.has_text(css("dialog"), "years")
@@ -388,13 +388,6 @@ test "a rematch restarts in its own year, and can be dropped even in the countdo
   expect readouts(tab)[0] == "1980" and not tab.is_visible("Rematch")
   expect tab.has_text(css("dialog"), "years") and not tab.is_visible("Back to the map")
   expect tab.stored(:local, "plaza") == save_of(past)
-}
-
-// Any rematch that coasts to the first gate beats one of these.
-fn idle_runs(count: Int) -> History {
-  var past = History(1)
-  for _ in 0..count { past.add_run([]) }
-  past
 }
 
 test "a rematch that stalls can be restarted, and one that runs out of time ages nothing" {
@@ -450,7 +443,7 @@ test "a rematch that would be kept doesn't save over another tab's, which it had
 
 test "of two tabs in rematches at once, the one that's kept first sends the other to the title" {
   set_time_limit(6m)
-  (first, second) = (open_rematch(idle_runs(2), 1970), open_plaza())
+  (first, second) = (open_rematch(idle_until(1980, History(1)), 1970), open_plaza())
   second.click("See the map")
   second.click("Skate 1975 again")
   wait(7500ms)
@@ -464,7 +457,7 @@ test "of two tabs in rematches at once, the one that's kept first sends the othe
 
 test "a kept rematch that couldn't be saved waits for the next, and one that isn't kept never saves" {
   set_time_limit(6m)
-  past = idle_runs(1)
+  past = idle_until(1975, History(1))
   tab = open_rematch(past, 1970)
   tab.set_storage_full(true)
   wait(7500ms)

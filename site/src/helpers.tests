@@ -1,10 +1,8 @@
 import json
 import test_tabs { BrowserTab, css, open_blank_tab, wait }
-import ./rules/coach
-import ./rules/control { Control }
 import ./rules/history { History }
-import ./rules/pavement { Pavement }
 import ./rules/run { Run }
+import ./rules/samples { skate_late }
 import ./rules/saved { Saved }
 
 // A small window and few frames keep a test quick, since it draws without a GPU.
@@ -15,48 +13,6 @@ pub fn open_plaza(save: Str? = none) -> BrowserTab {
   if save is not none { tab.store(:local, "plaza", save) }
   tab.visit("/")
   tab
-}
-
-pub fn coached_history(runs: Int) -> History {
-  var history = History(1)
-  for _ in 0..runs { history.add_run(coach.skate(history.ground).controls) }
-  history
-}
-
-// Steers as the coach does, and acts on each cue some ticks after it's given.
-pub fn skate_late(ground: Frozen<Pavement>, delay: Int) -> Run {
-  var run = Run(ground)
-  while not run.is_over() {
-    is_crouching = coach.calls_for_crouch(run.pose_at(run.ticks() - delay), ground)
-    run.advance(Control { steering: coach.steering(run), is_crouching })
-  }
-
-  run
-}
-
-// Takes some controls, and then goes on as the coach would, or without ever crouching.
-pub fn go_on(ground: Frozen<Pavement>, controls: [Control], is_pumping: Bool) -> Run {
-  var run = Run.replayed(ground, controls)
-  while not run.is_over() {
-    is_crouching = is_pumping and coach.should_crouch(run.rider(), ground)
-    run.advance(Control { steering: coach.steering(run), is_crouching })
-  }
-
-  run
-}
-
-// Six bronze runs, from 1970 to 1995.
-pub fn late_history() -> History {
-  var history = History(1)
-  for _ in 0..6 { history.add_run(skate_late(history.ground, 24).controls) }
-  history
-}
-
-// The same, but with the coach's run for 1985.
-pub fn gold_history() -> History {
-  var history = late_history()
-  _ = history.rematch(1985, coach.skate(history.ground_in(1985)).controls)
-  history
 }
 
 pub fn save_of(history: History) -> Text { json.encode(Saved.of_history(history)) }

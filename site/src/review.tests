@@ -1,10 +1,9 @@
 import test_tabs { BrowserTab, css, in_row, wait }
-import ./helpers {
-  coached_history, hex_at, late_history, open_plaza, readouts, save_of, saved_in, skate_late,
-}
+import ./helpers { hex_at, open_plaza, readouts, save_of, saved_in }
 import ./rules/control { Control }
 import ./rules/grid
 import ./rules/history { History }
+import ./rules/samples { coached_history, late_history, skate_late }
 import ./rules/vector { Vector }
 
 with test_tabs

@@ -2,17 +2,14 @@ import math { pi }
 import test_tabs { BrowserTab, css, wait }
 import ./draw/mosaic { Mosaic }
 import ./draw/relief { Relief, headroom, picture_height }
-import ./helpers {
-  coached_history, go_on, gold_history, hex_at, lose_third_leg, open_plaza, open_rematch, readouts,
-  save_of, tick_shown,
-}
+import ./helpers { hex_at, lose_third_leg, open_plaza, open_rematch, readouts, save_of, tick_shown }
 import ./rules/coach
 import ./rules/control { Control }
 import ./rules/history { History }
 import ./rules/pavement { Pavement }
 import ./rules/pumps { pumps_between }
-import ./rules/rider { Rider }
 import ./rules/run { Run, tick_at }
+import ./rules/samples { coached_history, go_on, gold_history, idle_until }
 
 with test_tabs
 
@@ -64,13 +61,6 @@ test "the skater, the cues and a ghost are drawn in their places, unless the gho
   ghost = lens.to_screen(chest_of(history.runs[0], tick), screen)
   color = tab.color_at(css(".stage"), ghost.x, ghost.y)
   expect (color.g > color.b + 80) == not is_hidden
-}
-
-// Lets the years go by, with runs that never leave the start.
-fn idle_until(year: Int, take history: History) -> History {
-  var later = history
-  while later.ground.year < year { later.add_run([]) }
-  later
 }
 
 fn camera_at_start() -> Camera {

@@ -1,12 +1,10 @@
 import test_tabs { BoundingBox, BrowserTab, becomes_true, css, in_row, open_blank_tab, wait }
 import ./draw/camera { Camera }
-import ./helpers {
-  coached_history, gold_history, hex_at, lose_third_leg, readouts, save_of, saved_in,
-}
+import ./helpers { hex_at, lose_third_leg, readouts, save_of, saved_in }
 import ./rules/coach
 import ./rules/control { Control }
 import ./rules/run { Run }
-import ./rules/vector { Vector }
+import ./rules/samples { coached_history, gold_history }
 
 with test_tabs
 

@@ -1,6 +1,6 @@
-import ./helpers { skate_late }
 import ./rules/coach
 import ./rules/control { Control }
+import ./rules/samples { go_on, skate_late }
 
 expect time(1830) == "30.50 s" and in_kmh(5.0) == 18.0
 
@@ -39,17 +39,6 @@ test "a split compares the same gate of this run and the record" {
     == "Gate 4: {time(slow.splits[3] - record.splits[3])} behind 1975"
 }
 
-// The skater is late for a while, and then as good as the coach.
-fn recovering_run(ground: Frozen<Pavement>, delay: Int, late_ticks: Int) -> Run {
-  var run = Run.replayed(ground, skate_late(ground, delay).controls[..late_ticks])
-  while not run.is_over() {
-    is_crouching = coach.should_crouch(run.rider(), ground)
-    run.advance(Control { steering: coach.steering(run), is_crouching })
-  }
-
-  run
-}
-
 test "a finish on either side of each target is told its medal, and the next one's target" {
   (delay, late_ticks, ticks, news): (Int, Int, Int, Text) = each(
     (28, 340, 1743, "Your medal for 2025 is gold."),
@@ -59,6 +48,9 @@ test "a finish on either side of each target is told its medal, and the next one
     (29, 1320, 2324, "Your medal for 2025 is bronze. Silver needs 31.82 s."),
     (39, 530, 2325, "No medal for 2025 yet. Bronze needs 38.73 s."),
   )
-  run = recovering_run(Frozen.of(plaza.first_pavement(2).after(55)), delay, late_ticks)
+
+  // The skater is late for a while, and then as good as the coach.
+  ground = Frozen.of(plaza.first_pavement(2).after(55))
+  run = go_on(ground, skate_late(ground, delay).controls[..late_ticks], is_pumping: true)
   expect (run.ticks(), medal_news(run)) == (ticks, news)
 }

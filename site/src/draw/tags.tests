@@ -1,5 +1,5 @@
 import random
-import ../helpers { coached_history }
+import ../rules/samples { coached_history }
 import ../rules/control { Control, Steering }
 
 // Returns the middle of each tag that shows at all.

@@ -1,4 +1,5 @@
 import ./coach
+import ./samples { go_on }
 
 test "each run ages the trees five years, and keeps the ground that it was skated on" {
   var history = History(3), skated = List<Run>()
@@ -36,12 +37,7 @@ test "a rematch is kept for more gates or a quicker finish, and for nothing else
   before = history
 
   // Standing for the first three seconds costs time, and still gets round.
-  var slow = Run.replayed(history.runs[0].ground, List.filled(180, Control {}))
-  while not slow.is_over() {
-    is_crouching = coach.should_crouch(slow.rider(), slow.ground)
-    slow.advance(Control { steering: coach.steering(slow), is_crouching })
-  }
-
+  slow = go_on(history.runs[0].ground, List.filled(180, Control {}), is_pumping: true)
   expect slow.is_complete() and slow.ticks() > coached.size
   expect not history.rematch(1970, []) and not history.rematch(1970, coached[..599])
   expect history == before
