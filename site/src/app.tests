@@ -1,5 +1,8 @@
 import test_tabs { BrowserTab, becomes_true, css, wait }
-import ./helpers { follow_cues, hex_at, open_plaza, readouts, save_of, skate_unseen, tick_shown }
+import ./helpers {
+  end_here, follow_cues, hex_at, open_plaza, past_aging, past_countdown, readouts, save_of,
+  shrink_window, skate_unseen, tick_shown,
+}
 import ./rules/coach
 import ./rules/samples { coached_history, late_history }
 
@@ -51,9 +54,7 @@ test "while the years pass, the whole plaza shows between the sea and the sand" 
   set_time_limit(120s)
   tab = open_plaza()
   tab.click("Skate 1970")
-  wait(3500ms)
-  tab.click("Pause")
-  tab.click("End the run here")
+  end_here(tab, after: past_countdown)
   wait(3s)
   sea = tab.color_at(css(".stage"), 600.0, 5.0)
   sand = tab.color_at(css(".stage"), 600.0, 475.0)
@@ -79,7 +80,7 @@ test "a player who follows the cues keeps going, and one who doesn't is told tha
 
 // This stands until the clock shows a tick, and then obeys each cue some frames after it's given.
 fn reaches_gate_3(tab: BrowserTab, from_tick: Int, frames_late: Int) -> Bool {
-  tab.resize(160, 120)
+  shrink_window(tab)
   wait(1s * (from_tick - tick_shown(tab)) / 60)
   expect readouts(tab)[1] == "2/8" and readouts(tab)[3] == "0"
   expect tab.texts(css(".cue")) == ["Crouch"]
@@ -101,7 +102,7 @@ test "at a dead stop in a dip, obeying the cue gets to the next gate within 20 s
   tab = open_plaza(save: save_of(coached_history(1)))
   tab.click("Steer for me")
   tab.click("Skate 1975")
-  wait(3500ms)
+  wait(past_countdown)
   expect reaches_gate_3(tab, 70 * 60, each(0, 2))
 }
 
@@ -156,7 +157,7 @@ test "a key that's still held from one screen does nothing on the next" {
   )
   tab = open_plaza(save: save_of(coached_history(1)))
   for target in before {
-    if target == "Pause" { wait(3500ms) }
+    if target == "Pause" { wait(past_countdown) }
     tab.click(target)
   }
 
@@ -164,7 +165,7 @@ test "a key that's still held from one screen does nothing on the next" {
   tab.focus(last)
   tab.key_down(key)
   if key == "space" { tab.click(last) }
-  if last == "End the run here" { wait(5s) }
+  if last == "End the run here" { wait(past_aging) }
   buttons = tab.texts(css("button"))
   tab.key_repeat(key)
   tab.key_up(key)

@@ -1,8 +1,8 @@
 import test_tabs { BrowserTab, becomes_true, css, wait }
 import ./draw/camera { Camera }
 import ./helpers {
-  end_here, lose_third_leg, open_plaza, open_rematch, readouts, save_of, saved_in, skate_unseen,
-  tick_shown,
+  end_here, lose_third_leg, lowest_frame_rate, open_plaza, open_rematch, past_countdown,
+  past_first_second, readouts, save_of, saved_in, shrink_window, skate_unseen, tick_shown,
 }
 import ./rules/coach
 import ./rules/history { History }
@@ -116,8 +116,7 @@ test "the card ignores every press for its first second, and then takes them" {
     ("Back to the map", ".review"),
   )
   tab = open_rematch(coached_history(2), 1970)
-  wait(3500ms)
-  end_here(tab)
+  end_here(tab, after: past_countdown)
   for delay in [0ms, 500ms, 400ms, 200ms] {
     expect tab.is_visible("Again")
     wait(delay)
@@ -131,7 +130,7 @@ test "a press that begins too early does nothing, however late it's let go" {
   set_time_limit(6m)
   press = each("key held from the run", "key", "pointer")
   tab = open_rematch(coached_history(2), 1970)
-  wait(3500ms)
+  wait(past_countdown)
   if press == "key held from the run" { tab.key_down("space") }
   end_here(tab)
   wait(900ms)
@@ -157,8 +156,8 @@ test "a press that begins too early does nothing, however late it's let go" {
 // Ends a rematch, and waits for 0.6 s of the card's first second.
 fn open_new_card() -> BrowserTab {
   tab = open_rematch(coached_history(1), 1970)
-  tab.resize(160, 120)
-  wait(3200ms)
+  shrink_window(tab)
+  wait(past_countdown)
   tab.resize(640, 480)
   end_here(tab)
   wait(600ms)
@@ -225,8 +224,8 @@ fn Press.acts(self) -> Bool { self is not (:left | :idle_finger) }
 fn renew_card(tab: BrowserTab) {
   if tab.is_visible("Again") { press_when_ready(tab, "Again") }
   if tab.is_visible(css(".review")) { tab.click("Skate 1970 again") }
-  tab.resize(160, 120)
-  wait(3200ms)
+  shrink_window(tab)
+  wait(past_countdown)
   tab.resize(640, 480)
   end_here(tab)
 }
@@ -261,9 +260,9 @@ test "keys alone start a rematch, end it and go back to the map" {
   tab.click("See the map")
   tab.focus("Watch 1970")
   for key in ["tab", "enter"] { tab.press(key) }
-  wait(3500ms)
+  wait(past_countdown)
   for key in ["p", "tab", "tab", "enter"] { tab.press(key) }
-  wait(1100ms)
+  wait(past_first_second)
   expect tab.is_focused("Again")
   for key in ["tab", "enter"] { tab.press(key) }
   expect tab.is_focused("Skate 1975")
@@ -278,7 +277,7 @@ fn marked_leg(tab: BrowserTab) -> List<Text> {
 fn gaps(tab: BrowserTab) -> List<Text> { tab.texts(css(".legs td:last-child")) }
 
 fn press_when_ready(tab: BrowserTab, button: Str) {
-  wait(1100ms)
+  wait(past_first_second)
   tab.click(button)
 }
 
@@ -378,7 +377,7 @@ test "the first leg has no gate to go from, and Restart goes back to the gate th
   expect marked_leg(tab)[0] == "1" and buttons(tab) == ["Again", "Back to the map"]
   press_when_ready(tab, "Again")
   lose_third_leg(tab, history)
-  wait(1100ms)
+  wait(past_first_second)
   for key in ["tab", "enter"] { tab.press(key) }
   expect readouts(tab) == at_gate_2
 
@@ -408,8 +407,8 @@ test "from a gate, time runs out when the clock shows two minutes, and Again is 
   tab = open_rematch(history, 1985)
   lose_third_leg(tab, history)
   press_when_ready(tab, "From gate 2")
-  tab.resize(160, 120)
-  tab.set_frame_rate(8)
+  shrink_window(tab)
+  tab.set_frame_rate(lowest_frame_rate)
   wait(114s)
   expect readouts(tab)[1] == "5/8" and tab.is_visible("Out of speed.")
   expect 118.8 < run.seconds(tick_shown(tab)) < 119.0

@@ -1,7 +1,8 @@
 import json
 import test_tabs { BrowserTab, becomes_true, css, in_row, wait }
 import ./helpers {
-  end_here, follow_cues, open_plaza, open_rematch, readouts, save_of, saved_in, skate_unseen,
+  end_here, follow_cues, lowest_frame_rate, open_plaza, open_rematch, past_aging, past_countdown,
+  past_first_gate, readouts, save_of, saved_in, shrink_window, skate_unseen,
 }
 import ./rules/samples { coached_history, idle_until, late_history }
 
@@ -46,7 +47,7 @@ test "the keys that are held are what's recorded, and a pause lets go of them" {
   set_time_limit(120s)
   tab = open_plaza()
   tab.click("Skate 1970")
-  wait(3300ms)
+  wait(past_countdown)
   for key in ["left", "space", "s", "d"] {
     tab.key_down(key)
     wait(200ms)
@@ -80,9 +81,7 @@ test "a run is dropped if another tab moves the years on meanwhile" {
   (first, second) = (open_plaza(), open_plaza())
   first.click("Skate 1970")
   second.click("Skate 1970")
-  wait(3500ms)
-  second.click("Pause")
-  second.click("End the run here")
+  end_here(second, after: past_countdown)
   wait(200ms)
   expect first.is_visible("Skate 1975") and saved_in(first).tapes.size == 1
 }
@@ -105,8 +104,8 @@ test "a run ends by itself after two minutes, and that ages the trees" {
   set_time_limit(6m)
   tab = open_plaza()
   tab.click("Skate 1970")
-  tab.resize(160, 120)
-  tab.set_frame_rate(8)
+  shrink_window(tab)
+  tab.set_frame_rate(lowest_frame_rate)
   wait(122s)
   expect saved_in(tab).tapes.is_empty()
   wait(7s)
@@ -124,19 +123,13 @@ test "a run is dropped if another tab plants a new plaza meanwhile" {
   expect first.is_visible("Skate 1970") and saved_in(first) == Saved { seed: 2 }
 }
 
-fn end_run_early(tab: BrowserTab) {
-  wait(3500ms)
-  tab.click("Pause")
-  tab.click("End the run here")
-}
-
 // A tab that's frozen, or in the browser's back/forward cache, doesn't hear of another's save.
 test "a tab that slept through five runs doesn't save its own over them" {
   set_time_limit(120s)
   tab = open_plaza()
   tab.store(:local, "plaza", save_of(coached_history(5)), is_heard: false)
   tab.click("Skate 1970")
-  end_run_early(tab)
+  end_here(tab, after: past_countdown)
   expect saved_in(tab).tapes.size == 5 and tab.is_visible("Skate 1995")
 }
 
@@ -157,7 +150,7 @@ test "no way of saving replaces what this tab hasn't seen, whatever that is" {
   }
 
   tab.store(:local, "plaza", json.encode(theirs), is_heard: false)
-  if is_planting { tab.click("Start again") } else { end_run_early(tab) }
+  if is_planting { tab.click("Start again") } else { end_here(tab, after: past_countdown) }
   expect saved_in(tab) == theirs
   expect tab.texts(css(".title .start")) == ["Skate {1970 + 5 * theirs.tapes.size}"]
 }
@@ -167,14 +160,14 @@ test "runs that couldn't be saved stay in the tab, and are saved with the next t
   tab = open_plaza()
   tab.set_storage_full(true)
   tab.click("Skate 1970")
-  end_run_early(tab)
-  wait(5s)
+  end_here(tab, after: past_countdown)
+  wait(past_aging)
   expect tab.is_visible("Your changes couldn't be saved on this device.")
   tab.hide()
   tab.show()
   tab.set_storage_full(false)
   tab.click("Skate 1975")
-  end_run_early(tab)
+  end_here(tab, after: past_countdown)
   expect saved_in(tab).tapes.size == 2
 }
 
@@ -211,7 +204,7 @@ test "whatever a tab is doing, another's save leaves it just as a reload would" 
   )
   tab = open_plaza(save: json.encode(Saved { seed: 1, tapes: ["SS"] }))
   for target in clicks {
-    if target == "Pause" { wait(3500ms) }
+    if target == "Pause" { wait(past_countdown) }
     tab.click(target)
   }
 
@@ -237,7 +230,7 @@ test "the title tells of a save that was cut short, until a run takes its place"
   expect is_told_of_fresh_start(tab)
 
   tab.click("Skate 1970")
-  end_run_early(tab)
+  end_here(tab, after: past_countdown)
   tab.reload()
   expect not tab.is_visible(unreadable_notice) and tab.is_visible("Skate 1975")
   expect tab.stored(:local, "plaza.unread") == cut_short
@@ -270,7 +263,7 @@ test "however and whenever a save goes bad, the player is told before anything r
     tab.hide()
     tab.show()
   } else if news == "on saving" {
-    if clicks.size == 1 { end_run_early(tab) } else { tab.click("Start again") }
+    if clicks.size == 1 { end_here(tab, after: past_countdown) } else { tab.click("Start again") }
   }
 
   expect is_told_of_fresh_start(tab) and not tab.is_visible("Start again")
@@ -278,7 +271,7 @@ test "however and whenever a save goes bad, the player is told before anything r
 
   // The new plaza is the one that a reload would give, and it can be saved.
   tab.click("Skate 1970")
-  end_run_early(tab)
+  end_here(tab, after: past_countdown)
   expect tab.count(css(".aging")) == 1 and tab.stored(:local, "plaza.unread") == bad
   expect (saved_in(tab).seed, saved_in(tab).tapes.size) == (1, 1)
 }
@@ -289,7 +282,7 @@ test "a second bad save is set aside too, beside the first" {
   for bad in ["?", "!"] {
     tab.store(:local, "plaza", bad)
     tab.click("Skate 1970")
-    end_run_early(tab)
+    end_here(tab, after: past_countdown)
     wait(100ms)
   }
 
@@ -306,8 +299,8 @@ test "either way of saving replaces a bad save, even with just what was stored b
 
     // The map is the way to a new plaza, and needs a run, so this one is kept only in the tab.
     tab.set_storage_full(is_planting)
-    end_run_early(tab)
-    wait(5s)
+    end_here(tab, after: past_countdown)
+    wait(past_aging)
     tab.set_storage_full(false)
     if is_planting {
       for button in ["Plant a new plaza", "Start again"] { tab.click(button) }
@@ -323,7 +316,7 @@ test "reloading leaves a run without spending its year" {
   set_time_limit(120s)
   tab = open_plaza()
   tab.click("Skate 1970")
-  wait(3500ms)
+  wait(past_countdown)
   tab.reload()
   expect tab.is_visible("Skate 1970") and saved_in(tab).tapes.is_empty()
 }
@@ -336,7 +329,7 @@ test "a save that's put right again is opened, and never saved over" {
   tab.store(:local, "plaza", "?")
   tab.click("Skate 1970")
   tab.store(:local, "plaza", json.encode(whole), is_heard: is_heard)
-  if not is_heard { end_run_early(tab) }
+  if not is_heard { end_here(tab, after: past_countdown) }
   expect not tab.is_visible(unreadable_notice) and tab.is_visible("Skate 1980")
   expect saved_in(tab) == whole
 }
@@ -346,8 +339,8 @@ test "the news of an unreadable save outlasts a save that fails, and shows on a 
   tab = open_plaza(save: "?")
   tab.set_storage_full(true)
   tab.click("Skate 1970")
-  end_run_early(tab)
-  wait(5s)
+  end_here(tab, after: past_countdown)
+  wait(past_aging)
   expect tab.is_visible("Skate 1975")
   for (width, height) in [(568, 320), (320, 568)] {
     tab.resize(width, height)
@@ -368,14 +361,14 @@ test "a rematch restarts in its own year, and can be dropped even in the countdo
 
   // This one has reached a gate, so it would have been kept.
   tab.click("Skate 1975 again")
-  wait(7500ms)
+  wait(past_first_gate)
   expect readouts(tab)[..2] == ["1975", "1/8"]
   tab.press("p")
   tab.click("Back to the map")
 
   tab.click("Skate 1970 again")
   for way in ["key", "menu"] {
-    wait(3500ms)
+    wait(past_countdown)
     tab.press(if way == "key" { "r" } else { "p" })
     if way == "menu" { tab.click("Restart") }
     expect tab.is_visible("Rematch") and readouts(tab) == ["1970", "0/8", "0.00 s", "0"]
@@ -394,8 +387,8 @@ test "a rematch that stalls can be restarted, and one that runs out of time ages
   set_time_limit(10m)
   past = coached_history(1)
   tab = open_rematch(past, 1970)
-  tab.resize(160, 120)
-  tab.set_frame_rate(8)
+  shrink_window(tab)
+  tab.set_frame_rate(lowest_frame_rate)
   expect becomes_true(40s, () => tab.is_visible("Out of speed."))
   tab.focus("Restart (R)")
   tab.press("enter")
@@ -446,8 +439,7 @@ test "of two tabs in rematches at once, the one that's kept first sends the othe
   (first, second) = (open_rematch(idle_until(1980, History(1)), 1970), open_plaza())
   second.click("See the map")
   second.click("Skate 1975 again")
-  wait(7500ms)
-  end_here(second)
+  end_here(second, after: past_first_gate)
   wait(200ms)
   expect second.is_visible("Kept.") and first.texts(css(".title .start")) == ["Skate 1980"]
   expect saved_in(first).replay().runs.map(run => run.splits.size) == [0, 1]
@@ -460,18 +452,17 @@ test "a kept rematch that couldn't be saved waits for the next, and one that isn
   past = idle_until(1975, History(1))
   tab = open_rematch(past, 1970)
   tab.set_storage_full(true)
-  wait(7500ms)
-  end_here(tab)
+  end_here(tab, after: past_first_gate)
   wait(2s)
   expect tab.is_visible("Kept.")
     and tab.is_visible("Your changes couldn't be saved on this device.")
   tab.set_storage_full(false)
   tab.click("Again")
-  end_run_early(tab)
+  end_here(tab, after: past_countdown)
   wait(2s)
   expect tab.is_visible("Not kept.") and tab.stored(:local, "plaza") == save_of(past)
   tab.click("Back to the map")
   tab.click("Skate 1975")
-  end_run_early(tab)
+  end_here(tab, after: past_countdown)
   expect saved_in(tab).replay().runs.map(run => run.splits.size) == [1, 0]
 }

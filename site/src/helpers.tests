@@ -5,6 +5,21 @@ import ./rules/run { Run }
 import ./rules/samples { skate_late }
 import ./rules/saved { Saved }
 
+// A countdown takes three seconds, and two frames later the run is under way.
+pub const past_countdown = 3200ms
+
+// From the start of a countdown, a skater who coasts has reached the first gate by now.
+pub const past_first_gate = 7500ms
+
+// The card ignores presses for a second.
+pub const past_first_second = 1100ms
+
+// After a run the years take 4.6 s to pass, and then the map comes.
+pub const past_aging = 5s
+
+// With fewer frames a second than this, the game's time would fall behind the test's.
+pub const lowest_frame_rate = 8
+
 // A small window and few frames keep a test quick, since it draws without a GPU.
 pub fn open_plaza(save: Str? = none) -> BrowserTab {
   tab = open_blank_tab()
@@ -14,6 +29,9 @@ pub fn open_plaza(save: Str? = none) -> BrowserTab {
   tab.visit("/")
   tab
 }
+
+// A tiny window is quicker still, for a stretch that the test doesn't look at.
+pub fn shrink_window(tab: BrowserTab) { tab.resize(160, 120) }
 
 pub fn save_of(history: History) -> Text { json.encode(Saved.of_history(history)) }
 
@@ -78,9 +96,8 @@ pub fn open_rematch(history: History, year: Int) -> BrowserTab {
   tab
 }
 
-// A tiny window is quicker to draw.
 pub fn skate_unseen(tab: BrowserTab, run: Run, until: Int) {
-  tab.resize(160, 120)
+  shrink_window(tab)
   skate_like(tab, run, until)
   tab.resize(640, 480)
 }
@@ -91,7 +108,8 @@ pub fn lose_third_leg(tab: BrowserTab, history: History) {
   end_here(tab)
 }
 
-pub fn end_here(tab: BrowserTab) {
+pub fn end_here(tab: BrowserTab, after: Duration = 0ms) {
+  wait(after)
   tab.click("Pause")
   tab.click("End the run here")
 }

@@ -1,5 +1,7 @@
 import test_tabs { BrowserTab, css, in_row, wait }
-import ./helpers { hex_at, open_plaza, readouts, save_of, saved_in }
+import ./helpers {
+  end_here, hex_at, open_plaza, past_aging, past_countdown, readouts, save_of, saved_in,
+}
 import ./rules/control { Control }
 import ./rules/grid
 import ./rules/history { History }
@@ -142,10 +144,8 @@ test "after the twelfth run there's only a new plaza, which has to be confirmed"
   set_time_limit(120s)
   tab = open_plaza(save: save_of(coached_history(11)))
   tab.click("Skate 2025")
-  wait(3500ms)
-  tab.click("Pause")
-  tab.click("End the run here")
-  wait(5s)
+  end_here(tab, after: past_countdown)
+  wait(past_aging)
   expect tab.texts(css("h1")) == ["2030: the trees have won"]
   expect tab.texts(css(".start")) == ["Plant a new plaza"]
 

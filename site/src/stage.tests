@@ -2,7 +2,10 @@ import math { pi }
 import test_tabs { BrowserTab, css, wait }
 import ./draw/mosaic { Mosaic }
 import ./draw/relief { Relief, headroom, picture_height }
-import ./helpers { hex_at, lose_third_leg, open_plaza, open_rematch, readouts, save_of, tick_shown }
+import ./helpers {
+  end_here, hex_at, lose_third_leg, open_plaza, open_rematch, past_countdown, past_first_second,
+  readouts, save_of, shrink_window, tick_shown,
+}
 import ./rules/coach
 import ./rules/control { Control }
 import ./rules/history { History }
@@ -193,9 +196,7 @@ test "the time-lapse ends on the next run's pavement" {
   set_time_limit(240s)
   tab = open_plaza(save: save_of(idle_until(1990, History(1))))
   tab.click("Skate 1990")
-  wait(3500ms)
-  tab.click("Pause")
-  tab.click("End the run here")
+  end_here(tab, after: past_countdown)
   wait(4200ms)
   expect pavement_shown(tab, Camera.overview(window_size)) == (1, 1995)
 }
@@ -266,7 +267,7 @@ const desktop = Vector(1280.0, 800.0)
 fn skate_past_gate_2(tab: BrowserTab, ground: Frozen<Pavement>) -> Rider {
   if not tab.is_checked("Steer for me") { tab.click("Steer for me") }
   tab.click("Skate 2025")
-  tab.resize(160, 120)
+  shrink_window(tab)
   var run = Run(ground), is_crouching = false
   for _ in 0..96 {
     if tab.texts(css(".cue")) == [if is_crouching { "Stand" } else { "Crouch" }] {
@@ -388,7 +389,7 @@ test "at a gate the skater holds still, crouched and with no figures, and then g
   (rider, ground) = (ghost.poses[477], ghost.ground)
   tab = open_rematch(history, 1985)
   lose_third_leg(tab, history)
-  wait(1100ms)
+  wait(past_first_second)
   tab.click("From gate 2")
   tab.resize(1280, 800)
   wait(2s)

@@ -1,6 +1,9 @@
 import test_tabs { BoundingBox, BrowserTab, becomes_true, css, in_row, open_blank_tab, wait }
 import ./draw/camera { Camera }
-import ./helpers { hex_at, lose_third_leg, readouts, save_of, saved_in }
+import ./helpers {
+  hex_at, lose_third_leg, lowest_frame_rate, past_aging, past_countdown, past_first_second,
+  readouts, save_of, saved_in, shrink_window,
+}
 import ./rules/coach
 import ./rules/control { Control }
 import ./rules/run { Run }
@@ -55,8 +58,8 @@ fn coast_to_a_stall(tab: BrowserTab, is_rematch: Bool = false) -> Run {
   tab.tap("Steer for me")
   if is_rematch { tab.tap("See the map") }
   tab.tap(if is_rematch { "Skate 1980 again" } else { "Skate 1980" })
-  tab.resize(160, 120)
-  tab.set_frame_rate(8)
+  shrink_window(tab)
+  tab.set_frame_rate(lowest_frame_rate)
   expect becomes_true(60s, () => tab.is_visible("Out of speed."))
   var run = Run(coached_history(2).ground)
   while not run.has_stalled() { run.advance(Control { steering: coach.steering(run) }) }
@@ -265,8 +268,8 @@ test "a thumb that was on a pad when the rematch ended presses nothing as it lif
   tab = open_on_phone(568, 320)
   tab.tap("See the map")
   tab.tap("Skate 1970 again")
-  tab.resize(160, 120)
-  tab.set_frame_rate(8)
+  shrink_window(tab)
+  tab.set_frame_rate(lowest_frame_rate)
   wait(122800ms)
   tab.resize(568, 320)
   pad = tab.bounding_box(css(".pad-right"))
@@ -366,7 +369,7 @@ test "both buttons on the notice of a stall act once with a thumb on a pad" {
     expect held_pads(tab).is_empty()
   } else {
     tab.finger_up(finger: pad_thumb)
-    wait(5s)
+    wait(past_aging)
     expect tab.is_visible("Skate 1985") and saved_in(tab).tapes.size == 3
   }
 }
@@ -386,12 +389,12 @@ test "a thumb that slides from its pad and lifts on Pause presses nothing" {
 fn begin_rematch(tab: BrowserTab, buttons: [Text]) {
   if tab.is_visible("Pause") { tab.click("Pause") }
   ways = ["Restart", "Again", "Skate 1970 again"]
-  if tab.is_visible("Again") { wait(1100ms) }
+  if tab.is_visible("Again") { wait(past_first_second) }
   tab.click(ways.first_where(way => tab.is_visible(way)) else panic("there's always a way"))
-  tab.resize(160, 120)
-  wait(3200ms)
+  shrink_window(tab)
+  wait(past_countdown)
   for button in buttons { press_unseen(tab, button) }
-  if tab.is_visible("Again") { wait(1100ms) }
+  if tab.is_visible("Again") { wait(past_first_second) }
   tab.resize(568, 320)
 }
 
@@ -482,7 +485,7 @@ test "of two fingers on two buttons, only the first to lift presses one" {
   set_time_limit(120s)
   tab = open_on_phone(568, 320)
   tab.tap("Skate 1980")
-  wait(3200ms)
+  wait(past_countdown)
   tab.tap("Pause")
   tab.finger_down("Restart", 20.0, 15.0, finger: 1)
   tab.finger_down("End the run here", 20.0, 15.0, finger: 2)
