@@ -74,7 +74,7 @@ test "a player who follows the cues keeps going, and one who doesn't is told tha
 
   // This is the ground under the figure's feet, which is the side of the mound.
   expect hex_at(tab, ".side-view canvas", 82.0, 56.0) == "#ffb020"
-  follow_cues(tab, 25s)
+  _ = follow_cues(tab, 25s)
   expect readouts(tab)[1] == "5/8" and not tab.is_visible("Out of speed.")
 }
 
@@ -84,17 +84,8 @@ fn reaches_gate_3(tab: BrowserTab, from_tick: Int, frames_late: Int) -> Bool {
   wait(1s * (from_tick - tick_shown(tab)) / 60)
   expect readouts(tab)[1] == "2/8" and readouts(tab)[3] == "0"
   expect tab.texts(css(".cue")) == ["Crouch"]
-  var crouches = List.filled(frames_late, false), is_down = false
-  for frame in 0..200 {
-    crouches.push(tab.texts(css(".cue")) == ["Crouch"])
-    if crouches[frame] and not is_down { tab.key_down("space") }
-    if is_down and not crouches[frame] { tab.key_up("space") }
-    is_down = crouches[frame]
-    wait(100ms)
-    if readouts(tab)[1] == "3/8" { return true }
-  }
-
-  false
+  _ = follow_cues(tab, 20s, frames_late: frames_late, last_gate: 3)
+  readouts(tab)[1] == "3/8"
 }
 
 test "at a dead stop in a dip, obeying the cue gets to the next gate within 20 seconds" {

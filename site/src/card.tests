@@ -1,8 +1,9 @@
 import test_tabs { BrowserTab, becomes_true, css, wait }
 import ./draw/camera { Camera }
 import ./helpers {
-  end_here, lose_third_leg, lowest_frame_rate, open_plaza, open_rematch, past_countdown,
-  past_first_second, readouts, save_of, saved_in, shrink_window, skate_unseen, tick_shown,
+  begin_rematch, end_here, lose_third_leg, lowest_frame_rate, open_plaza, open_rematch,
+  past_countdown, past_first_second, readouts, save_of, saved_in, shrink_window, skate_unseen,
+  tick_shown,
 }
 import ./rules/coach
 import ./rules/history { History }
@@ -153,22 +154,13 @@ test "a press that begins too early does nothing, however late it's let go" {
   expect readouts(tab) == ["1970", "0/8", "0.00 s", "0"]
 }
 
-// Ends a rematch, and waits for 0.6 s of the card's first second.
-fn open_new_card() -> BrowserTab {
-  tab = open_rematch(coached_history(1), 1970)
-  shrink_window(tab)
-  wait(past_countdown)
-  tab.resize(640, 480)
-  end_here(tab)
-  wait(600ms)
-  tab
-}
-
 test "a press that begins too early does nothing, even if another comes before it's let go" {
   set_time_limit(6m)
   (is_mouse, second, delay) =
     each((false, "left", 500ms), (false, "escape", 200ms), (true, "left", 500ms))
-  tab = open_new_card()
+  tab = open_rematch(coached_history(1), 1970)
+  end_here(tab, after: past_countdown)
+  wait(600ms)
   if is_mouse {
     tab.point_at("Back to the map", 10.0, 10.0)
     tab.pointer_down()
@@ -187,7 +179,9 @@ test "a press that begins too early does nothing, even if another comes before i
 
 test "a later press counts, though an early one is still held" {
   set_time_limit(120s)
-  tab = open_new_card()
+  tab = open_rematch(coached_history(1), 1970)
+  end_here(tab, after: past_countdown)
+  wait(600ms)
   tab.key_down("left")
   wait(600ms)
   tab.press("enter")
@@ -220,16 +214,6 @@ fn Press.end(self, tab: BrowserTab) {
 
 fn Press.acts(self) -> Bool { self is not (:left | :idle_finger) }
 
-// From the card or from either screen that it leads to, this brings up a new card.
-fn renew_card(tab: BrowserTab) {
-  if tab.is_visible("Again") { press_when_ready(tab, "Again") }
-  if tab.is_visible(css(".review")) { tab.click("Skate 1970 again") }
-  shrink_window(tab)
-  wait(past_countdown)
-  tab.resize(640, 480)
-  end_here(tab)
-}
-
 test "of any two presses that overlap, just those that began after the first second count" {
   set_time_limit(10m)
   first = each(Press.space, :escape, :mouse, :finger, :left)
@@ -240,7 +224,8 @@ test "of any two presses that overlap, just those that began after the first sec
       (true, [second, first]),
       (true, [first, second]),
     ] {
-      renew_card(tab)
+      begin_rematch(tab)
+      end_here(tab)
       wait(600ms)
       first.begin(tab)
       wait(if is_second_late { 500ms } else { 200ms })

@@ -13,7 +13,7 @@ test "a whole run is timed and saved, and then five years go by" {
   tab = open_plaza(save: save_of(coached_history(4)))
   tab.click("Steer for me")
   tab.click("Skate 1990")
-  follow_cues(tab, 60s)
+  _ = follow_cues(tab, 60s)
 
   tapes = saved_in(tab).tapes
   seconds = (F64(tapes[4].size) / 60.0).to_fixed(2)

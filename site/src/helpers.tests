@@ -2,7 +2,7 @@ import json
 import test_tabs { BrowserTab, css, open_blank_tab, wait }
 import ./rules/history { History }
 import ./rules/run { Run }
-import ./rules/samples { skate_late }
+import ./rules/samples { coached_history, skate_late }
 import ./rules/saved { Saved }
 
 // A countdown takes three seconds, and two frames later the run is under way.
@@ -21,17 +21,31 @@ pub const past_aging = 5s
 pub const lowest_frame_rate = 8
 
 // A small window and few frames keep a test quick, since it draws without a GPU.
-pub fn open_plaza(save: Str? = none) -> BrowserTab {
+pub fn open_plaza(save: Str? = none, touch_screen: (Int, Int)? = none) -> BrowserTab {
   tab = open_blank_tab()
-  tab.resize(640, 480)
+  if touch_screen is not none { tab.add_touch_screen() }
+  (width, height) = touch_screen else (640, 480)
+  tab.resize(width, height)
   tab.set_frame_rate(10)
   if save is not none { tab.store(:local, "plaza", save) }
   tab.visit("/")
   tab
 }
 
+pub fn open_on_phone(width: Int, height: Int, runs: Int = 2) -> BrowserTab {
+  open_plaza(save: save_of(coached_history(runs)), touch_screen: (width, height))
+}
+
 // A tiny window is quicker still, for a stretch that the test doesn't look at.
 pub fn shrink_window(tab: BrowserTab) { tab.resize(160, 120) }
+
+// Takes some steps in a tiny window, and then gives the window its size back.
+pub fn unseen(tab: BrowserTab, steps: fn()) {
+  stage = tab.bounding_box(css(".stage"))
+  shrink_window(tab)
+  steps()
+  tab.resize(stage.width.to_int_clamped(), stage.height.to_int_clamped())
+}
 
 pub fn save_of(history: History) -> Text { json.encode(Saved.of_history(history)) }
 
@@ -41,18 +55,34 @@ pub fn saved_in(tab: BrowserTab) -> Saved {
 
 pub fn readouts(tab: BrowserTab) -> List<Text> { tab.texts(css(".readouts dd")) }
 
-// Does as the cue says for a while, or until the run is over.
-pub fn follow_cues(tab: BrowserTab, time: Duration) {
-  var is_down = false
-  for _ in 0..time.ms() / 100 {
-    [cue] = tab.texts(css(".cue")) else break
-    if cue == "Crouch" and not is_down { tab.key_down("space") }
-    if cue == "Stand" and is_down { tab.key_up("space") }
-    is_down = cue == "Crouch"
-    wait(100ms)
+fn set_space(tab: BrowserTab, edit is_down: Bool, is_wanted: Bool) {
+  if is_wanted and not is_down { tab.key_down("space") }
+  if is_down and not is_wanted { tab.key_up("space") }
+  is_down = is_wanted
+}
+
+// Looks at the cue once a `frame`, and does as it says, until the time is up, the run is over or it
+// has reached `last_gate`. Returns whether the skater crouched, for each tick that went by.
+pub fn follow_cues(
+  tab: BrowserTab,
+  time: Duration,
+  frame: Duration = 100ms,
+  frames_late: Int = 0,
+  last_gate: Int = 8,
+) -> List<Bool> {
+  first_tick = tick_shown(tab)
+  var cues = List.filled(frames_late, false), is_down = false, crouches = List<Bool>()
+  for i in 0..time.ms() / frame.ms() {
+    cues.push(tab.texts(css(".cue")) == ["Crouch"])
+    set_space(tab, edit is_down, cues[i])
+    wait(frame)
+    [_, gates, ..] = readouts(tab) else break
+    crouches.grow_by(tick_shown(tab) - first_tick - crouches.size, is_down)
+    if gates == "{last_gate}/8" { break }
   }
 
-  if is_down { tab.key_up("space") }
+  set_space(tab, edit is_down, false)
+  crouches
 }
 
 pub fn hex_at(tab: BrowserTab, canvas: Str, x: F64, y: F64) -> Text {
@@ -72,11 +102,7 @@ fn skate_like(tab: BrowserTab, run: Run, until: Int) {
   while tab.is_visible(css(".readouts")) {
     tick = tick_shown(tab)
     if tick >= until { break }
-    if run.controls[tick].is_crouching != is_down {
-      if is_down { tab.key_up("space") } else { tab.key_down("space") }
-      is_down = not is_down
-    }
-
+    set_space(tab, edit is_down, run.controls[tick].is_crouching)
     steady =
       run.controls[tick..until].find_where(it => it.is_crouching != is_down) else (until - tick)
     rate = max(60 / steady + 3, 8)
@@ -84,7 +110,7 @@ fn skate_like(tab: BrowserTab, run: Run, until: Int) {
     wait(1s / rate)
   }
 
-  if is_down { tab.key_up("space") }
+  set_space(tab, edit is_down, false)
   tab.set_frame_rate(10)
 }
 
@@ -96,10 +122,17 @@ pub fn open_rematch(history: History, year: Int) -> BrowserTab {
   tab
 }
 
+// From the map, or from any screen of a rematch of 1970, this gets a new one under way.
+pub fn begin_rematch(tab: BrowserTab) {
+  if tab.is_visible("Pause") { tab.click("Pause") }
+  if tab.is_visible("Again") { unseen(tab, () => wait(past_first_second)) }
+  ways = ["Restart", "Again", "Skate 1970 again"]
+  tab.click(ways.first_where(way => tab.is_visible(way)) else panic("there's always a way"))
+  unseen(tab, () => wait(past_countdown))
+}
+
 pub fn skate_unseen(tab: BrowserTab, run: Run, until: Int) {
-  shrink_window(tab)
-  skate_like(tab, run, until)
-  tab.resize(640, 480)
+  unseen(tab, () => skate_like(tab, run, until))
 }
 
 // From the gold save, this ends a late rematch between gates 3 and 4. Its third leg lost most.

@@ -3,8 +3,8 @@ import test_tabs { BrowserTab, css, wait }
 import ./draw/mosaic { Mosaic }
 import ./draw/relief { Relief, headroom, picture_height }
 import ./helpers {
-  end_here, hex_at, lose_third_leg, open_plaza, open_rematch, past_countdown, past_first_second,
-  readouts, save_of, shrink_window, tick_shown,
+  end_here, follow_cues, hex_at, lose_third_leg, open_plaza, open_rematch, past_countdown,
+  past_first_second, readouts, save_of, shrink_window, tick_shown,
 }
 import ./rules/coach
 import ./rules/control { Control }
@@ -268,20 +268,11 @@ fn skate_past_gate_2(tab: BrowserTab, ground: Frozen<Pavement>) -> Rider {
   if not tab.is_checked("Steer for me") { tab.click("Steer for me") }
   tab.click("Skate 2025")
   shrink_window(tab)
-  var run = Run(ground), is_crouching = false
-  for _ in 0..96 {
-    if tab.texts(css(".cue")) == [if is_crouching { "Stand" } else { "Crouch" }] {
-      if is_crouching { tab.key_up("space") } else { tab.key_down("space") }
-      is_crouching = not is_crouching
-    }
-
-    wait(125ms)
-    for _ in run.ticks()..tick_shown(tab) {
-      run.advance(Control { steering: coach.steering(run), is_crouching })
-    }
+  var run = Run(ground)
+  for is_crouching in follow_cues(tab, 12s, frame: 125ms) {
+    run.advance(Control { steering: coach.steering(run), is_crouching })
   }
 
-  if is_crouching { tab.key_up("space") }
   tab.resize(1280, 800)
   tab.click("Pause")
   wait(2500ms)

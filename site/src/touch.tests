@@ -1,8 +1,8 @@
-import test_tabs { BoundingBox, BrowserTab, becomes_true, css, in_row, open_blank_tab, wait }
+import test_tabs { BoundingBox, BrowserTab, becomes_true, css, in_row, wait }
 import ./draw/camera { Camera }
 import ./helpers {
-  hex_at, lose_third_leg, lowest_frame_rate, past_aging, past_countdown, past_first_second,
-  readouts, save_of, saved_in, shrink_window,
+  begin_rematch, hex_at, lose_third_leg, lowest_frame_rate, open_on_phone, open_plaza, past_aging,
+  past_countdown, past_first_second, readouts, save_of, saved_in, shrink_window, unseen,
 }
 import ./rules/coach
 import ./rules/control { Control }
@@ -10,16 +10,6 @@ import ./rules/run { Run }
 import ./rules/samples { coached_history, gold_history }
 
 with test_tabs
-
-fn open_on_phone(width: Int, height: Int, runs: Int = 2) -> BrowserTab {
-  tab = open_blank_tab()
-  tab.add_touch_screen()
-  tab.resize(width, height)
-  tab.set_frame_rate(10)
-  tab.store(:local, "plaza", save_of(coached_history(runs)))
-  tab.visit("/")
-  tab
-}
 
 fn held_pads(tab: BrowserTab) -> List<Text> {
   Button.all
@@ -303,8 +293,7 @@ test "on a phone the card fits its third button, and the countdown at that gate 
   set_time_limit(10m)
   (width, height) = each((360, 640), (568, 320))
   history = gold_history()
-  tab = open_on_phone(width, height)
-  tab.store(:local, "plaza", save_of(history))
+  tab = open_plaza(save: save_of(history), touch_screen: (width, height))
   for target in ["Steer for me", "See the map", "Skate 1985 again"] { tab.tap(target) }
   lose_third_leg(tab, history)
   tab.resize(width, height)
@@ -385,21 +374,14 @@ test "a thumb that slides from its pad and lifts on Pause presses nothing" {
   expect tab.is_visible("Pause") and not tab.is_visible("Paused") and held_pads(tab).is_empty()
 }
 
-// From any screen, this gets a rematch of 1970 under way, and then presses some buttons.
-fn begin_rematch(tab: BrowserTab, buttons: [Text]) {
-  if tab.is_visible("Pause") { tab.click("Pause") }
-  ways = ["Restart", "Again", "Skate 1970 again"]
-  if tab.is_visible("Again") { wait(past_first_second) }
-  tab.click(ways.first_where(way => tab.is_visible(way)) else panic("there's always a way"))
-  shrink_window(tab)
-  wait(past_countdown)
-  for button in buttons { press_unseen(tab, button) }
-  if tab.is_visible("Again") { wait(past_first_second) }
-  tab.resize(568, 320)
-}
+// This presses the buttons by keys, so that no pointer has been on the screen that they lead to.
+fn reach_screen(tab: BrowserTab, buttons: [Text]) {
+  begin_rematch(tab)
+  for button in buttons {
+    if button == "Pause" { tab.press("p") } else { tab.press_in(button, "enter") }
+  }
 
-fn press_unseen(tab: BrowserTab, button: Str) {
-  if button == "Pause" { tab.press("p") } else { tab.press_in(button, "enter") }
+  if tab.is_visible("Again") { unseen(tab, () => wait(past_first_second)) }
 }
 
 // Under a dialog no pad can be touched, so there it rests on some words.
@@ -438,7 +420,7 @@ test "whatever a thumb does meanwhile, a tap does just what a click does, and a 
   )
   tab = open_on_phone(568, 320, runs: 1)
   tab.click("See the map")
-  begin_rematch(tab, before)
+  reach_screen(tab, before)
   untouched = words_shown(tab)
   for has_thumb in [false, true] {
     if has_thumb { rest_thumb(tab) }
@@ -461,7 +443,7 @@ test "whatever a thumb does meanwhile, a tap does just what a click does, and a 
   clicked = words_shown(tab)
   expect clicked != untouched
   for overlap in Overlap.all {
-    begin_rematch(tab, before)
+    reach_screen(tab, before)
     tap_beside_thumb(tab, button, overlap)
     expect (overlap, words_shown(tab)) == (overlap, clicked)
   }
