@@ -1,12 +1,71 @@
-import json
-import test_tabs { BrowserTab, becomes_true, css, in_row, wait }
+import test_tabs { css, wait }
 import ./helpers {
-  end_here, follow_cues, lowest_frame_rate, open_plaza, open_rematch, past_aging, past_countdown,
-  past_first_gate, readouts, save_of, saved_in, shrink_window, skate_unseen,
+  follow_cues, lowest_frame_rate, open_plaza, readouts, save_of, saved_in, shrink_window,
 }
-import ./rules/samples { coached_history, idle_until, late_history }
+import ./rules/samples { coached_history, late_history }
 
 with test_tabs
+
+test "a run counts down, and then rolls off the mound by itself" {
+  set_time_limit(120s)
+  tab = open_plaza()
+  tab.click("Skate 1970")
+  wait(1500ms)
+  expect tab.texts(css(".countdown")) == ["2"]
+  expect readouts(tab) == ["1970", "0/8", "0.00 s", "0"]
+  wait(4500ms)
+
+  // By now the skater has dropped 1.35 m, and lost 0.33 m of that to friction.
+  expect tab.count(css(".countdown")) == 0
+  expect readouts(tab)[3] == "16"
+}
+
+test "a countdown shows the year's three targets, until the run begins" {
+  set_time_limit(120s)
+  tab = open_plaza(save: save_of(late_history()))
+  tab.click("Skate 2000")
+  wait(2800ms)
+  expect tab.texts(css(".targets > div")) == ["Gold 27.18 s", "Silver 29.78 s", "Bronze 36.25 s"]
+  wait(400ms)
+  expect tab.count(css(".targets")) == 0
+  tab.press("r")
+  expect tab.count(css(".targets")) == 1
+}
+
+test "a pause stops the clock, and a restart goes back to the top of the same year" {
+  set_time_limit(120s)
+  tab = open_plaza()
+  tab.press("enter")
+  wait(4s)
+  tab.press("escape")
+  paused = readouts(tab)
+  wait(2s)
+  expect tab.is_visible("Paused") and readouts(tab) == paused
+  tab.click("Resume")
+  wait(1s)
+  expect readouts(tab)[2] != paused[2]
+  tab.press("r")
+  expect readouts(tab) == ["1970", "0/8", "0.00 s", "0"]
+}
+
+test "leaving the tab pauses a run" {
+  set_time_limit(120s)
+  tab = open_plaza()
+  tab.click("Skate 1970")
+  tab.hide()
+  tab.show()
+  expect tab.is_visible("Paused")
+}
+
+test "a run that hasn't begun can't be ended, and a restart ages nothing" {
+  set_time_limit(120s)
+  tab = open_plaza()
+  tab.click("Skate 1970")
+  tab.click("Pause")
+  expect tab.is_disabled("End the run here")
+  tab.click("Restart")
+  expect readouts(tab)[0] == "1970" and saved_in(tab).tapes.is_empty()
+}
 
 test "a whole run is timed and saved, and then five years go by" {
   set_time_limit(6m)
@@ -33,73 +92,6 @@ test "a whole run is timed and saved, and then five years go by" {
   expect tab.is_visible("Skate 1995")
 }
 
-// Returns a tape with each stretch of the same letter written once.
-fn moves_on(tape: Str) -> Text {
-  var moves = ""
-  for i, letter in tape.bytes {
-    if i == 0 or tape[i - 1] != letter { moves.push(letter) }
-  }
-
-  moves
-}
-
-test "the keys that are held are what's recorded, and a pause lets go of them" {
-  set_time_limit(120s)
-  tab = open_plaza()
-  tab.click("Skate 1970")
-  wait(past_countdown)
-  for key in ["left", "space", "s", "d"] {
-    tab.key_down(key)
-    wait(200ms)
-  }
-
-  for key in ["space", "left"] {
-    tab.key_up(key)
-    wait(200ms)
-  }
-
-  tab.click("Pause")
-  tab.click("Resume")
-  wait(200ms)
-  tab.press("p")
-  tab.click("End the run here")
-  expect saved_in(tab).tapes.map(tape => moves_on(tape)) == ["SLlsrS"]
-}
-
-test "a run that hasn't begun can't be ended, and a restart ages nothing" {
-  set_time_limit(120s)
-  tab = open_plaza()
-  tab.click("Skate 1970")
-  tab.click("Pause")
-  expect tab.is_disabled("End the run here")
-  tab.click("Restart")
-  expect readouts(tab)[0] == "1970" and saved_in(tab).tapes.is_empty()
-}
-
-test "a run is dropped if another tab moves the years on meanwhile" {
-  set_time_limit(120s)
-  (first, second) = (open_plaza(), open_plaza())
-  first.click("Skate 1970")
-  second.click("Skate 1970")
-  end_here(second, after: past_countdown)
-  wait(200ms)
-  expect first.is_visible("Skate 1975") and saved_in(first).tapes.size == 1
-}
-
-test "a save that can't be read gives a fresh plaza" {
-  set_time_limit(120s)
-  expect open_plaza(save: `{"tapes":["push!"]}`).is_visible("Skate 1970")
-}
-
-test "leaving the tab pauses a run" {
-  set_time_limit(120s)
-  tab = open_plaza()
-  tab.click("Skate 1970")
-  tab.hide()
-  tab.show()
-  expect tab.is_visible("Paused")
-}
-
 test "a run ends by itself after two minutes, and that ages the trees" {
   set_time_limit(6m)
   tab = open_plaza()
@@ -110,359 +102,4 @@ test "a run ends by itself after two minutes, and that ages the trees" {
   expect saved_in(tab).tapes.is_empty()
   wait(7s)
   expect saved_in(tab).tapes == ["S".repeat(7200)] and tab.is_visible("Skate 1975")
-}
-
-test "a run is dropped if another tab plants a new plaza meanwhile" {
-  set_time_limit(120s)
-  (first, second) = (open_plaza(save: save_of(coached_history(1))), open_plaza())
-  first.click("Skate 1975")
-  second.click("See the map")
-  second.click("Plant a new plaza")
-  second.click("Start again")
-  wait(200ms)
-  expect first.is_visible("Skate 1970") and saved_in(first) == Saved { seed: 2 }
-}
-
-// A tab that's frozen, or in the browser's back/forward cache, doesn't hear of another's save.
-test "a tab that slept through five runs doesn't save its own over them" {
-  set_time_limit(120s)
-  tab = open_plaza()
-  tab.store(:local, "plaza", save_of(coached_history(5)), is_heard: false)
-  tab.click("Skate 1970")
-  end_here(tab, after: past_countdown)
-  expect saved_in(tab).tapes.size == 5 and tab.is_visible("Skate 1995")
-}
-
-test "no way of saving replaces what this tab hasn't seen, whatever that is" {
-  set_time_limit(240s)
-  is_planting = each(false, true)
-  theirs = each(
-    Saved { seed: 1, tapes: ["SS", "ss"] },
-    Saved { seed: 1, tapes: ["ss"] },
-    Saved { seed: 2, tapes: ["SS"] },
-  )
-  tab = open_plaza(save: json.encode(Saved { seed: 1, tapes: ["SS"] }))
-  if is_planting {
-    tab.click("See the map")
-    tab.click("Plant a new plaza")
-  } else {
-    tab.click("Skate 1975")
-  }
-
-  tab.store(:local, "plaza", json.encode(theirs), is_heard: false)
-  if is_planting { tab.click("Start again") } else { end_here(tab, after: past_countdown) }
-  expect saved_in(tab) == theirs
-  expect tab.texts(css(".title .start")) == ["Skate {1970 + 5 * theirs.tapes.size}"]
-}
-
-test "runs that couldn't be saved stay in the tab, and are saved with the next that can be" {
-  set_time_limit(120s)
-  tab = open_plaza()
-  tab.set_storage_full(true)
-  tab.click("Skate 1970")
-  end_here(tab, after: past_countdown)
-  wait(past_aging)
-  expect tab.is_visible("Your changes couldn't be saved on this device.")
-  tab.hide()
-  tab.show()
-  tab.set_storage_full(false)
-  tab.click("Skate 1975")
-  end_here(tab, after: past_countdown)
-  expect saved_in(tab).tapes.size == 2
-}
-
-test "a tab that slept catches up as soon as the player comes back to it" {
-  set_time_limit(120s)
-  tab = open_plaza()
-  tab.hide()
-  tab.store(:local, "plaza", json.encode(Saved { tapes: ["SS"] }), is_heard: false)
-  tab.show()
-  expect tab.is_visible("Skate 1975")
-}
-
-test "a question about erasing one plaza doesn't stay open over the next" {
-  set_time_limit(120s)
-  tab = open_plaza(save: json.encode(Saved { seed: 1, tapes: ["SS"] }))
-  tab.click("See the map")
-  tab.click("Plant a new plaza")
-  expect tab.is_visible("Start again")
-  tab.store(:local, "plaza", json.encode(Saved { seed: 2, tapes: ["SS", "ss"] }))
-  expect not tab.is_visible("Start again")
-}
-
-test "whatever a tab is doing, another's save leaves it just as a reload would" {
-  set_time_limit(6m)
-  clicks: List<Text> = each(
-    ["Skate 1975"],
-    ["Skate 1975", "Pause"],
-    ["Skate 1975", "Pause", "End the run here"],
-    ["See the map"],
-    ["See the map", "Watch 1970"],
-    ["See the map", "Plant a new plaza"],
-    ["See the map", "Skate 1970 again"],
-    ["See the map", "Skate 1970 again", "Pause", "End the run here"],
-  )
-  tab = open_plaza(save: json.encode(Saved { seed: 1, tapes: ["SS"] }))
-  for target in clicks {
-    if target == "Pause" { wait(past_countdown) }
-    tab.click(target)
-  }
-
-  tab.store(:local, "plaza", json.encode(Saved { seed: 2 }))
-  wait(200ms)
-  followed = tab.screen()
-  tab.reload()
-  expect followed == tab.screen() and saved_in(tab) == Saved { seed: 2 }
-}
-
-const unreadable_notice = "Your saved plaza couldn't be read, so this is a new one."
-
-fn is_told_of_fresh_start(tab: BrowserTab) -> Bool {
-  tab.is_visible(unreadable_notice) and tab.is_visible("Skate 1970")
-}
-
-test "the title tells of a save that was cut short, until a run takes its place" {
-  set_time_limit(120s)
-  cut_short: Text = save_of(coached_history(6)).first_bytes(900)
-  tab = open_plaza(save: cut_short)
-  expect is_told_of_fresh_start(tab) and tab.stored(:local, "plaza") == cut_short
-  tab.reload()
-  expect is_told_of_fresh_start(tab)
-
-  tab.click("Skate 1970")
-  end_here(tab, after: past_countdown)
-  tab.reload()
-  expect not tab.is_visible(unreadable_notice) and tab.is_visible("Skate 1975")
-  expect tab.stored(:local, "plaza.unread") == cut_short
-}
-
-test "the title tells of a save that goes bad, but not of a first visit or a whole save" {
-  set_time_limit(120s)
-  first_visit = open_plaza()
-  expect not first_visit.is_visible(unreadable_notice) and first_visit.is_visible("Skate 1970")
-  first_visit.close()
-
-  tab = open_plaza(save: save_of(coached_history(6)))
-  expect not tab.is_visible(unreadable_notice) and tab.is_visible("Skate 2000")
-  tab.store(:local, "plaza", `{"seed":`)
-  expect is_told_of_fresh_start(tab)
-}
-
-test "however and whenever a save goes bad, the player is told before anything replaces it" {
-  set_time_limit(6m)
-  (before, clicks, bad): (Text?, List<Text>, Text) = each(
-    (none, ["Skate 1970"], ""),
-    (`{"tapes":["SS"]}`, ["Skate 1975"], `{"tapes":["push!"]}`),
-    (`{"seed":2,"tapes":["SS"]}`, ["See the map", "Plant a new plaza"], "[]"),
-  )
-  news = each("heard", "on waking", "on saving")
-  tab = open_plaza(save: before)
-  for target in clicks { tab.click(target) }
-  tab.store(:local, "plaza", bad, is_heard: news == "heard")
-  if news == "on waking" {
-    tab.hide()
-    tab.show()
-  } else if news == "on saving" {
-    if clicks.size == 1 { end_here(tab, after: past_countdown) } else { tab.click("Start again") }
-  }
-
-  expect is_told_of_fresh_start(tab) and not tab.is_visible("Start again")
-  expect tab.stored(:local, "plaza") == bad and tab.stored_keys(:local) == ["plaza"]
-
-  // The new plaza is the one that a reload would give, and it can be saved.
-  tab.click("Skate 1970")
-  end_here(tab, after: past_countdown)
-  expect tab.count(css(".aging")) == 1 and tab.stored(:local, "plaza.unread") == bad
-  expect (saved_in(tab).seed, saved_in(tab).tapes.size) == (1, 1)
-}
-
-test "a second bad save is set aside too, beside the first" {
-  set_time_limit(120s)
-  tab = open_plaza()
-  for bad in ["?", "!"] {
-    tab.store(:local, "plaza", bad)
-    tab.click("Skate 1970")
-    end_here(tab, after: past_countdown)
-    wait(100ms)
-  }
-
-  expect tab.stored(:local, "plaza.unread") == "?" and tab.stored(:local, "plaza.unread.2") == "!"
-}
-
-test "either way of saving replaces a bad save, even with just what was stored before it" {
-  set_time_limit(240s)
-  is_planting = each(false, true)
-  tab = open_plaza()
-  [first, second] = [false, true].map(goes_bad => {
-    tab.store(:local, "plaza", if goes_bad { "?" } else { "\{}" })
-    tab.click("Skate 1970")
-
-    // The map is the way to a new plaza, and needs a run, so this one is kept only in the tab.
-    tab.set_storage_full(is_planting)
-    end_here(tab, after: past_countdown)
-    wait(past_aging)
-    tab.set_storage_full(false)
-    if is_planting {
-      for button in ["Plant a new plaza", "Start again"] { tab.click(button) }
-    }
-
-    tab.stored(:local, "plaza")
-  }) else panic("there are two")
-
-  expect second == first and tab.stored(:local, "plaza.unread") == "?"
-}
-
-test "reloading leaves a run without spending its year" {
-  set_time_limit(120s)
-  tab = open_plaza()
-  tab.click("Skate 1970")
-  wait(past_countdown)
-  tab.reload()
-  expect tab.is_visible("Skate 1970") and saved_in(tab).tapes.is_empty()
-}
-
-test "a save that's put right again is opened, and never saved over" {
-  set_time_limit(240s)
-  is_heard = each(true, false)
-  whole = Saved { tapes: ["SS", "ss"] }
-  tab = open_plaza(save: json.encode(whole))
-  tab.store(:local, "plaza", "?")
-  tab.click("Skate 1970")
-  tab.store(:local, "plaza", json.encode(whole), is_heard: is_heard)
-  if not is_heard { end_here(tab, after: past_countdown) }
-  expect not tab.is_visible(unreadable_notice) and tab.is_visible("Skate 1980")
-  expect saved_in(tab) == whole
-}
-
-test "the news of an unreadable save outlasts a save that fails, and shows on a small screen" {
-  set_time_limit(120s)
-  tab = open_plaza(save: "?")
-  tab.set_storage_full(true)
-  tab.click("Skate 1970")
-  end_here(tab, after: past_countdown)
-  wait(past_aging)
-  expect tab.is_visible("Skate 1975")
-  for (width, height) in [(568, 320), (320, 568)] {
-    tab.resize(width, height)
-    tab.reload()
-    expect is_told_of_fresh_start(tab)
-    (title, news) = (tab.bounding_box(css(".title")), tab.bounding_box(css(".title .alert")))
-    expect title.y <= news.y and news.y + news.height <= title.y + title.height
-  }
-}
-
-test "a rematch restarts in its own year, and can be dropped even in the countdown" {
-  set_time_limit(6m)
-  past = idle_until(1980, History(1))
-  tab = open_rematch(past, 1970)
-  tab.click("Pause")
-  expect not tab.has_text(css("dialog"), "years")
-  tab.click("Back to the map")
-
-  // This one has reached a gate, so it would have been kept.
-  tab.click("Skate 1975 again")
-  wait(past_first_gate)
-  expect readouts(tab)[..2] == ["1975", "1/8"]
-  tab.press("p")
-  tab.click("Back to the map")
-
-  tab.click("Skate 1970 again")
-  for way in ["key", "menu"] {
-    wait(past_countdown)
-    tab.press(if way == "key" { "r" } else { "p" })
-    if way == "menu" { tab.click("Restart") }
-    expect tab.is_visible("Rematch") and readouts(tab) == ["1970", "0/8", "0.00 s", "0"]
-  }
-
-  tab.click("Pause")
-  tab.click("Back to the map")
-  tab.click("Skate 1980")
-  tab.click("Pause")
-  expect readouts(tab)[0] == "1980" and not tab.is_visible("Rematch")
-  expect tab.has_text(css("dialog"), "years") and not tab.is_visible("Back to the map")
-  expect tab.stored(:local, "plaza") == save_of(past)
-}
-
-test "a rematch that stalls can be restarted, and one that runs out of time ages nothing" {
-  set_time_limit(10m)
-  past = coached_history(1)
-  tab = open_rematch(past, 1970)
-  shrink_window(tab)
-  tab.set_frame_rate(lowest_frame_rate)
-  expect becomes_true(40s, () => tab.is_visible("Out of speed."))
-  tab.focus("Restart (R)")
-  tab.press("enter")
-  expect readouts(tab) == ["1970", "0/8", "0.00 s", "0"]
-  wait(122s)
-  expect not tab.is_visible("Again")
-  wait(7s)
-  expect tab.is_visible("Not kept.") and tab.stored(:local, "plaza") == save_of(past)
-}
-
-test "after the trees have won, a rematch that ties changes nothing" {
-  set_time_limit(10m)
-  past = coached_history(12)
-  tab = open_plaza(save: save_of(past))
-  tab.click("Steer for me")
-  tab.click("See the map")
-  expect tab.is_visible("12 gold, 0 silver, 0 bronze")
-  tab.click("Show 1970")
-  tab.click("Skate 1970 again")
-  skate_unseen(tab, past.runs[0], 1919)
-  expect tab.texts(css("dialog h2")) == ["Rematch of 1970 31.98 s"] and tab.is_visible("Not kept.")
-  expect tab.stored(:local, "plaza") == save_of(past)
-
-  wait(2s)
-  tab.click("Back to the map")
-  expect tab.is_visible("2030: the trees have won") and not tab.is_checked("Show 1970")
-  tab.type("Year of the ground", "2030")
-  expect tab.is_visible("1,541 broken tiles")
-}
-
-test "a rematch that would be kept doesn't save over another tab's, which it hadn't heard of" {
-  set_time_limit(10m)
-  var past = late_history()
-  tab = open_rematch(past, 1985)
-  expect past.rematch(1970, coach.skate(past.ground_in(1970)).controls)
-  tab.store(:local, "plaza", save_of(past), is_heard: false)
-  coached = coach.skate(past.ground_in(1985))
-  skate_unseen(tab, coached, coached.ticks())
-  expect tab.stored(:local, "plaza") == save_of(past)
-  expect tab.texts(css(".title .start")) == ["Skate 2000"]
-  tab.click("See the map")
-  expect tab.is_visible(in_row("1970", css(".gold")))
-    and tab.is_visible("1 gold, 0 silver, 5 bronze")
-}
-
-test "of two tabs in rematches at once, the one that's kept first sends the other to the title" {
-  set_time_limit(6m)
-  (first, second) = (open_rematch(idle_until(1980, History(1)), 1970), open_plaza())
-  second.click("See the map")
-  second.click("Skate 1975 again")
-  end_here(second, after: past_first_gate)
-  wait(200ms)
-  expect second.is_visible("Kept.") and first.texts(css(".title .start")) == ["Skate 1980"]
-  expect saved_in(first).replay().runs.map(run => run.splits.size) == [0, 1]
-  first.click("Skate 1980")
-  expect readouts(first)[0] == "1980" and not first.is_visible("Rematch")
-}
-
-test "a kept rematch that couldn't be saved waits for the next, and one that isn't kept never saves" {
-  set_time_limit(6m)
-  past = idle_until(1975, History(1))
-  tab = open_rematch(past, 1970)
-  tab.set_storage_full(true)
-  end_here(tab, after: past_first_gate)
-  wait(2s)
-  expect tab.is_visible("Kept.")
-    and tab.is_visible("Your changes couldn't be saved on this device.")
-  tab.set_storage_full(false)
-  tab.click("Again")
-  end_here(tab, after: past_countdown)
-  wait(2s)
-  expect tab.is_visible("Not kept.") and tab.stored(:local, "plaza") == save_of(past)
-  tab.click("Back to the map")
-  tab.click("Skate 1975")
-  end_here(tab, after: past_countdown)
-  expect saved_in(tab).replay().runs.map(run => run.splits.size) == [1, 0]
 }

@@ -1,5 +1,7 @@
 import json
-import test_tabs { BrowserTab, css, open_blank_tab, wait }
+import test_tabs { BoundingBox, BrowserTab, becomes_true, css, open_blank_tab, wait }
+import ./rules/coach
+import ./rules/control { Control }
 import ./rules/history { History }
 import ./rules/run { Run }
 import ./rules/samples { coached_history, skate_late }
@@ -145,4 +147,29 @@ pub fn end_here(tab: BrowserTab, after: Duration = 0ms) {
   wait(after)
   tab.click("Pause")
   tab.click("End the run here")
+}
+
+pub fn press_when_ready(tab: BrowserTab, button: Str) {
+  wait(past_first_second)
+  tab.click(button)
+}
+
+// Coasts to a stall among the trees, where the camera is on the skater, and returns the same run.
+pub fn coast_to_a_stall(tab: BrowserTab, is_rematch: Bool = false) -> Run {
+  tab.tap("Steer for me")
+  if is_rematch { tab.tap("See the map") }
+  tab.tap(if is_rematch { "Skate 1980 again" } else { "Skate 1980" })
+  shrink_window(tab)
+  tab.set_frame_rate(lowest_frame_rate)
+  expect becomes_true(60s, () => tab.is_visible("Out of speed."))
+  var run = Run(coached_history(2).ground)
+  while not run.has_stalled() { run.advance(Control { steering: coach.steering(run) }) }
+  run
+}
+
+pub fn is_inside(box: BoundingBox, outer: BoundingBox) -> Bool {
+  outer.x <= box.x
+    and box.x + box.width <= outer.x + outer.width
+    and outer.y <= box.y
+    and box.y + box.height <= outer.y + outer.height
 }

@@ -416,3 +416,14 @@ test "at a gate the skater holds still, crouched and with no figures, and then g
   expect standing.poses[tick].place.distance_to(ghost.poses[tick].place) > 3.0
   expect colors_at(tab, [chest_of(standing, tick), tag], moved, desktop) == ["#e0338f", "#191b26"]
 }
+
+test "while the years pass, the whole plaza shows between the sea and the sand" {
+  set_time_limit(120s)
+  tab = open_plaza()
+  tab.click("Skate 1970")
+  end_here(tab, after: past_countdown)
+  wait(3s)
+  sea = tab.color_at(css(".stage"), 600.0, 5.0)
+  sand = tab.color_at(css(".stage"), 600.0, 475.0)
+  expect sea.b > sea.r and sand.r > sand.b
+}
