@@ -1,5 +1,4 @@
 // The state of play, and all that changes it.
-import storage
 import ./input
 import ./options
 import ./rules/coach
@@ -8,7 +7,7 @@ import ./rules/history { History, years_between_runs }
 import ./rules/medals { medal_of, par_on }
 import ./rules/rider { ticks_per_second }
 import ./rules/run { Run }
-import ./rules/saved { Saved }
+import ./saving { saved_plaza }
 
 pub type Phase =
   | title
@@ -26,16 +25,10 @@ const seconds_before_aging = 1.0
 const seconds_per_year = 0.5
 const aging_seconds = 4.6
 
-live save = storage.slot("plaza", Saved {})
+live save = saved_plaza(on.replace: open(value))
 pub live is_save_unreadable = @save.is_unreadable
 
-// The slot keeps its last good value when the stored text goes bad, but then this is none.
-live stored: Saved? = if @is_save_unreadable { none } else { @save.value }
-
-// This is what was stored when this tab last opened a plaza or saved one.
-var seen = @stored
-
-pub var history = (@seen else Saved {}).replay()
+pub var history = @save.load()
 pub var phase = Phase.title
 pub var attempt = Run(@history.ground)
 pub var hidden_years = Set<Int>()
@@ -128,13 +121,13 @@ pub fn end_run() {
   @history.add_run(@attempt.controls)
   @phase = :aging
   @clock = 0.0
-  save_or_follow()
+  @save.save_or_follow(@history)
 }
 
 fn end_rematch(year: Int) {
   is_kept = @history.rematch(year, @attempt.controls)
   @phase = :card(is_kept)
-  if is_kept { save_or_follow() }
+  if is_kept { @save.save_or_follow(@history) }
 }
 
 // This drops any rematch that's under way.
@@ -155,37 +148,15 @@ pub fn set_shown(year: Int, is_shown: Bool) {
 
 pub fn plant_new_plaza() {
   open(History(@history.seed +% 1))
-  save_or_follow()
+  @save.save_or_follow(@history)
 }
 
-// A tab that was frozen may have missed another's save, or this one going bad. Then that stands.
-fn save_or_follow() {
-  @save.read_again()
-  if @stored != @seen { return follow_storage() }
-
-  // The slot won't write a value that matches its last good one, even over bad text.
-  if @is_save_unreadable { @save.set(Saved {}) }
-  @save.set(Saved.of_history(@history))
-  @seen = @stored
-}
-
+// This drops any run that's under way, since its ground has gone.
 fn open(take other: History) {
   @phase = :title
   @rival = none
   @history = other
   @hidden_years = Set()
-}
-
-// The plaza has changed under this tab, so a run that's under way here is on ground that has gone.
-fn follow_storage() {
-  @seen = @stored
-  open((@seen else Saved {}).replay())
-}
-
-task follow_other_tabs {
-  restart on @stored
-
-  if @stored != @seen { follow_storage() }
 }
 
 pub fn pass_time(seconds: F64) {
@@ -223,13 +194,5 @@ task pause_when_away {
   loop {
     await Window.wait_for(["blur", "pagehide", "visibilitychange"])
     pause()
-  }
-}
-
-// This spares a player from skating a year that went by while this tab was frozen.
-task catch_up_on_return {
-  loop {
-    await Window.wait_for(["focus", "pageshow"])
-    @save.read_again()
   }
 }

@@ -6,9 +6,7 @@ import ./helpers {
   save_of, saved_in, skate_unseen,
 }
 import ./rules/coach
-import ./rules/history { History }
 import ./rules/samples { coached_history, idle_until, late_history }
-import ./rules/saved { Saved }
 
 with test_tabs
 
