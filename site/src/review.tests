@@ -5,7 +5,8 @@ import ./helpers {
 import ./rules/control { Control }
 import ./rules/grid
 import ./rules/history { History }
-import ./rules/samples { coached_history, late_history, skate_late }
+import ./rules/samples { coached_history, idle_until, late_history, skate_late }
+import ./rules/saved { Saved }
 import ./rules/vector { Vector }
 
 with test_tabs
@@ -256,4 +257,53 @@ test "zooming in on a phone uncovers the lines inside a gate" {
   for _ in 0..2 { tab.click("Zoom in") }
   wait(1s)
   expect chart_color(tab, inside) == "#ffc21a"
+}
+
+test "the map's heading has today's year, and new words after every second run" {
+  set_time_limit(240s)
+  tab = open_plaza()
+  for i, heading in [
+    "1975: the first ripples", "1980: the roots take hold", "1985: the roots take hold",
+    "1990: ripples become rollers", "1995: ripples become rollers",
+    "2000: a skate park nobody built", "2005: a skate park nobody built", "2010: ramps and rubble",
+    "2015: ramps and rubble", "2020: broken ridges", "2025: broken ridges",
+  ] {
+    tab.store(:local, "plaza", save_of(idle_until(1975 + 5 * i, History(1))))
+    tab.click("See the map")
+    expect tab.texts(css("h1")) == [heading]
+  }
+}
+
+test "after the last seed comes the first, and a new plaza or a reload ticks every box" {
+  set_time_limit(120s)
+  tab = open_plaza(save: `{"seed":4294967295,"tapes":["SS"]}`)
+  tab.click("See the map")
+  tab.click("Show 1970")
+  tab.click("Plant a new plaza")
+  tab.click("Start again")
+  expect saved_in(tab) == Saved { seed: 0 }
+
+  tab.click("Skate 1970")
+  end_here(tab, after: past_countdown)
+  wait(past_aging)
+  expect tab.is_checked("Show 1970")
+  tab.click("Show 1970")
+  expect not tab.is_checked("Show 1970")
+  tab.reload()
+  tab.click("See the map")
+  expect tab.is_checked("Show 1970")
+}
+
+test "the sliders reach today and the end of the longest run, and top speeds sort both ways" {
+  set_time_limit(120s)
+  tab = open_map(coached_history(6))
+  expect tab.texts(css(".sliders b")) == ["1995", "0.0 s"]
+  for slider in ["Year of the ground", "Seconds into each run"] { tab.press_in(slider, "end") }
+  expect tab.texts(css(".sliders b")) == ["2000", "32.0 s"] and tab.is_visible("318 broken tiles")
+
+  years: List<Text> = ["1970", "1975", "1980", "1985", "1990", "1995"]
+  tab.click("Top km/h")
+  expect tab.texts(css(".year-box")) == years
+  tab.click("Top km/h")
+  expect tab.texts(css(".year-box")) == years.reversed()
 }

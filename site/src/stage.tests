@@ -350,6 +350,33 @@ test "at no moment of a watched run does a ghost change a dot, the arrow or the 
   for moment, colors in in_pack { expect (moment, colors) == (moment, alone[moment]) }
 }
 
+test "a watched run has the ghosts that came before it, unless they're hidden, and no later ones" {
+  set_time_limit(6m)
+  runs = coached_history(6).runs
+  var lens = camera_at_start()
+  for frame in 1..=40 {
+    goal = Camera.following(runs[1].pose_after(F64(frame) / 8.0), window_size)
+    lens = lens.eased_toward(goal, 0.125)
+  }
+
+  // These are where each of the six skaters and its patch would be, five seconds in.
+  points =
+    runs.flat_map(run => points_round(run.poses[300].place, 0.8, run.ground) + [chest_of(run, 300)])
+  [of_six, of_two, alone] = [(6, false), (2, false), (6, true)].map(((count, is_hidden)) => {
+    tab = open_at_eight_frames_a_second(coached_history(count))
+    tab.click("See the map")
+    if is_hidden { tab.click("Show 1970") }
+    tab.click("Watch 1975")
+    wait(6500ms)
+    expect tick_shown(tab) == 300
+    colors = colors_at(tab, points, lens, window_size)
+    tab.close()
+    colors
+  }) else panic("there are three")
+
+  expect of_six.size == points.size and of_six == of_two and alone != of_six
+}
+
 test "a rematch has its own year's ghost and no other, even if that year's box is cleared" {
   set_time_limit(10m)
   history = coached_history(12)
