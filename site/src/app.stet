@@ -18,14 +18,14 @@ view Page() {
     <Stage/>
     match game.phase {
       :title => <Title/>
-      :skating | :paused => <Hud/>
+      :skating(_) | :paused(_) => <Hud/>
       :aging => <Aging/>
-      :card(is_kept) => if game.rival is some(ghost) { <Card ghost={ghost} is_kept={is_kept}/> }
+      :card(rematch, is_kept) => <Card ghost={rematch.ghost} is_kept={is_kept}/>
       :review => <Review/>
       :watching(index) => <ReplayHud run={game.history.runs[index]}/>
     }
-    if game.phase == :paused { <PauseMenu/> }
-    if options.has_sound and game.phase is :skating | :aging | :card(_) { <Sound/> }
+    if game.phase is :paused(_) { <PauseMenu/> }
+    if options.has_sound and game.phase is :skating(_) | :aging | :card(_, _) { <Sound/> }
     <dialog.ConfirmDialog/>
   </main>
 }
@@ -33,7 +33,7 @@ view Page() {
 fn press(event: KeyEvent) {
   input.ignore_held_key(event)
   if game.phase is :watching(_) and event.key == "Escape" { game.review() }
-  if game.phase != :skating or event.ctrl or event.alt or event.meta { return }
+  if game.phase is not :skating(_) or event.ctrl or event.alt or event.meta { return }
   if input.button_for(event.code) is some(button) {
     input.hold(event.code, button)
   } else if event.key is "Escape" | "p" | "P" {

@@ -9,12 +9,16 @@ import ./rules/rider { ticks_per_second }
 import ./rules/run { Run }
 import ./saving { saved_plaza }
 
+// Up to `start_gate` the attempt is a copy of the ghost. Gate 0 is the start.
+pub data Rematch { ghost: Frozen<Run>, start_gate: Size }
+
+// An ordinary run has no rematch.
 pub type Phase =
   | title
-  | skating
-  | paused
+  | skating(rematch: Rematch?)
+  | paused(rematch: Rematch?)
   | aging
-  | card(is_kept: Bool)
+  | card(rematch: Rematch, is_kept: Bool)
   | review
   | watching(run_index: Int)
 
@@ -33,31 +37,33 @@ pub var phase = Phase.title
 pub var attempt = Run(@history.ground)
 pub var hidden_years = Set<Int>()
 
-// From the start of a rematch until its card is left, this is the run that it's against.
-pub var rival: Frozen<Run>? = none
+pub live rematch: Rematch? = match @phase {
+  :skating(rematch) | :paused(rematch) => rematch
+  :card(rematch, _) => rematch
+  else => none
+}
 
-// The attempt began at this gate, where 0 is the start. Up to there it's a copy of its rival.
-pub var start_gate: Size = 0
+live is_in_run = @phase is :skating(_) | :paused(_)
+pub live start_gate: Size = @rematch?.start_gate else 0
 pub live start_tick = @attempt.tick_at_gate(@start_gate)
 pub live is_under_way = @attempt.ticks() > @start_tick
 
 // The history keeps only a run's controls, so a run on any other ground would leave a false ghost.
-tested claim if @phase is :skating | :paused {
-  @attempt.ground == (if @rival is some(rival) { rival.ground } else { @history.ground })
+tested claim if @is_in_run {
+  @attempt.ground
+    == (if @rematch is some(rematch) { rematch.ghost.ground } else { @history.ground })
 }
 
-tested claim if @phase is :skating | :paused and @rival is some(rival) { @history.runs.has(rival) }
+tested claim if @is_in_run and @rematch is some(rematch) { @history.runs.has(rematch.ghost) }
 
-tested claim if @phase is :skating | :paused and @rival is some(rival) {
-  @attempt.splits[..@start_gate] == rival.splits[..@start_gate]
-    and @attempt.poses[@start_tick] == rival.poses[@start_tick]
+tested claim if @is_in_run and @rematch is some(rematch) {
+  @attempt.splits[..rematch.start_gate] == rematch.ghost.splits[..rematch.start_gate]
+    and @attempt.poses[@start_tick] == rematch.ghost.poses[@start_tick]
 }
-
-tested claim if @phase is not (:skating | :paused) { (@rival is not none) == (@phase is :card(_)) }
 
 // A run that's being watched has only the ghosts that came before it.
-pub live ghosts: List<Frozen<Run>> = if @rival is some(rival) {
-  [rival]
+pub live ghosts: List<Frozen<Run>> = if @rematch is some(rematch) {
+  [rematch.ghost]
 } else {
   count = if @phase is :watching(index) { index } else { @history.runs.size }
   @history.runs[..count].filter(run => not @hidden_years.has(run.year()))
@@ -83,58 +89,57 @@ live aging_year = {
 pub live aging_ground = @history.ground_in(@aging_year)
 
 pub fn start_run() {
-  if not @history.is_complete() { count_down(none, 0) }
+  if not @history.is_complete() { count_down(none) }
 }
 
 // After a rematch that was kept, the ghost to beat is the new one.
 pub fn start_rematch(year: Int, gate: Size = 0) {
-  if @history.run_in(year) is some(run) { count_down(run, gate) }
+  if @history.run_in(year) is some(ghost) { count_down(Rematch { ghost, start_gate: gate }) }
 }
 
 pub fn restart() {
-  if @rival?.year() is some(year) { start_rematch(year, gate: @start_gate) } else { start_run() }
+  if @rematch is some(rematch) {
+    start_rematch(rematch.ghost.year(), gate: rematch.start_gate)
+  } else {
+    start_run()
+  }
 }
 
-fn count_down(take against: Frozen<Run>?, gate: Size) {
+fn count_down(take rematch: Rematch?) {
   // A finger that was on a pad when the last run ended has never been heard to lift.
-  if @phase != :skating { input.release_all() }
-  @attempt = against?.up_to_gate(gate) else Run(@history.ground)
-  @start_gate = gate
-  @rival = against
-  @phase = :skating
+  if @phase is not :skating(_) { input.release_all() }
+  @attempt = rematch.map(it => it.ghost.up_to_gate(it.start_gate)) else Run(@history.ground)
+  @phase = :skating(rematch)
   @clock = -countdown_seconds
 }
 
 pub fn pause() {
   input.release_all()
-  if @phase == :skating { @phase = :paused }
+  if @phase is :skating(_) { @phase = :paused(@rematch) }
 }
 
 pub fn resume() {
-  if @phase == :paused { @phase = :skating }
+  if @phase is :paused(_) { @phase = :skating(@rematch) }
 }
 
 // Unless it's a rematch, the run counts, however far it got, and the trees age.
 pub fn end_run() {
-  if @phase is not (:skating | :paused) { return }
-  if @rival?.year() is some(year) { return end_rematch(year) }
+  if not @is_in_run { return }
+  if @rematch is some(rematch) { return end_rematch(rematch) }
   @history.add_run(@attempt.controls)
   @phase = :aging
   @clock = 0.0
   @save.save_or_follow(@history)
 }
 
-fn end_rematch(year: Int) {
-  is_kept = @history.rematch(year, @attempt.controls)
-  @phase = :card(is_kept)
+fn end_rematch(take rematch: Rematch) {
+  is_kept = @history.rematch(rematch.ghost.year(), @attempt.controls)
+  @phase = :card(rematch, is_kept)
   if is_kept { @save.save_or_follow(@history) }
 }
 
 // This drops any rematch that's under way.
-pub fn review() {
-  @phase = :review
-  @rival = none
-}
+pub fn review() { @phase = :review }
 
 pub fn watch(year: Int) {
   index = @history.runs.find_where(run => run.year() == year) else return
@@ -154,16 +159,15 @@ pub fn plant_new_plaza() {
 // This drops any run that's under way, since its ground has gone.
 fn open(take other: History) {
   @phase = :title
-  @rival = none
   @history = other
   @hidden_years = Set()
 }
 
 pub fn pass_time(seconds: F64) {
-  if @phase is :paused | :card(_) { return }
+  if @phase is :paused(_) | :card(_, _) { return }
   @clock += seconds
   match @phase {
-    :skating => skate()
+    :skating(_) => skate()
     :aging if @clock >= aging_seconds => review()
     :watching(index) if run.tick_at(@clock - 1.0) >= @history.runs[index].ticks() => review()
     else => {}

@@ -13,9 +13,13 @@ import ./words
 
 pub view Hud() {
   live count = (-game.clock).ceil().to_int_clamped(0, 3)
-  live split = if game.rival is some(ghost) {
-    is_past_a_gate = game.attempt.splits.size > game.start_gate
-    if is_past_a_gate { words.split_against(game.attempt, ghost, "your ghost") } else { none }
+  live split = if game.rematch is some(rematch) {
+    is_past_a_gate = game.attempt.splits.size > rematch.start_gate
+    if is_past_a_gate {
+      words.split_against(game.attempt, rematch.ghost, "your ghost")
+    } else {
+      none
+    }
   } else {
     words.latest_split(game.attempt, game.history)
   }
@@ -27,19 +31,19 @@ pub view Hud() {
         gates={game.attempt.splits.size}
         ticks={game.attempt.ticks()}
         speed={game.attempt.rider().speed()}
-        is_rematch={game.rival is not none}
+        is_rematch={game.rematch is not none}
       />
       if @split is some(split) {
         <p class="split-time panel">{split}</p>
       }
-      if game.phase == :skating and @count > 0 { <Targets ground={game.attempt.ground}/> }
-      if game.phase == :skating and game.is_under_way and game.attempt.has_stalled() {
+      if game.phase is :skating(_) and @count > 0 { <Targets ground={game.attempt.ground}/> }
+      if game.phase is :skating(_) and game.is_under_way and game.attempt.has_stalled() {
         <StallNotice/>
       }
     </div>
     <SideView/>
     <TouchPads/>
-    if game.phase == :skating {
+    if game.phase is :skating(_) {
       <TapButton class="pause panel" aria-label="Pause" on.press={game.pause()}>
         <Icon name={icons.pause}/>
       </TapButton>

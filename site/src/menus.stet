@@ -62,7 +62,7 @@ task withdraw_offer {
 pub view PauseMenu() {
   <dialog.Dialog
     class="menu"
-    class.in-rematch={game.rival is not none}
+    class.in-rematch={game.rematch is not none}
     aria-label="Paused"
     on.close={game.resume()}
     on.keydown={input.ignore_held_key(event)}
@@ -75,12 +75,12 @@ pub view PauseMenu() {
       <TapButton disabled={not game.is_under_way} on.press={game.end_run()}>
         "End the run here"
       </TapButton>
-      if game.rival is not none {
+      if game.rematch is not none {
         <TapButton on.press={game.review()}>"Back to the map"</TapButton>
       }
     </div>
     <small class="muted">
-      if game.rival is none {
+      if game.rematch is none {
         "A run that you end still counts, and five years go by."
       } else {
         "A rematch that you end is still kept if it beat your ghost."

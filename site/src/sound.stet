@@ -19,7 +19,7 @@ pub view Sound() {
     loop {
       _ = await Window.next_frame()
       (rider, gates) = (game.attempt.rider(), game.attempt.splits.size)
-      if game.phase == :skating {
+      if game.phase is :skating(_) {
         speed = if game.is_under_way { rider.speed() } else { 0.0 }
         output.rumble(speed, game.attempt.ground.is_broken_at(rider.place))
       }

@@ -51,7 +51,7 @@ fn animate(canvas: HTMLCanvasElement) {
         @preview.ghosts,
         @preview.time_at(if is_calm { 0.0 } else { game.clock }),
       )
-      :skating | :paused | :card(_) =>
+      :skating(_) | :paused(_) | :card(_, _) =>
         Scene.of_run(game.attempt, @tagged_ghosts, game.run_time, start_tick: game.start_tick)
       :aging => Scene.deserted(game.aging_ground)
       :watching(index) => Scene.of_run(game.history.runs[index], @tagged_ghosts, game.clock)
@@ -80,7 +80,7 @@ fn Projector.show(edit self, shown: Scene, seconds: F64) {
 }
 
 fn is_held_at_gate() -> Bool {
-  game.phase is :skating | :paused and game.start_gate > 0 and game.clock < 0.0
+  game.phase is :skating(_) | :paused(_) and game.start_gate > 0 and game.clock < 0.0
 }
 
 fn best_camera(shown: Scene, screen: Vector) -> Camera {
