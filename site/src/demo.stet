@@ -18,4 +18,6 @@ pub fn Demo.new(first_ground: Pavement) -> Demo {
 }
 
 // The demo leaves out the slow roll off the mound, and starts again when it ends.
-pub fn Demo.time_at(self, clock: F64) -> F64 { 5.0 + clock.floor_mod(seconds(@star.ticks()) - 5.0) }
+pub fn Demo.time_at(self, demo_time: F64) -> F64 {
+  5.0 + demo_time.floor_mod(seconds(@star.ticks()) - 5.0)
+}

@@ -24,6 +24,10 @@ pub type Phase =
 
 const countdown_seconds = 3.0
 
+// A watched run holds still for a moment at either end.
+const seconds_before_watching = 1.5
+const seconds_after_watching = 1.0
+
 // After a run the camera draws back, and then the years go by one at a time.
 const seconds_before_aging = 1.0
 const seconds_per_year = 0.5
@@ -44,7 +48,7 @@ pub live rematch: Rematch? = match @phase {
 }
 
 live is_in_run = @phase is :skating(_) | :paused(_)
-pub live start_gate: Size = @rematch?.start_gate else 0
+live start_gate: Size = @rematch?.start_gate else 0
 pub live start_tick = @attempt.tick_at_gate(@start_gate)
 pub live is_under_way = @attempt.ticks() > @start_tick
 
@@ -72,12 +76,28 @@ pub live ghosts: List<Frozen<Run>> = if @rematch is some(rematch) {
 // The coach has to skate every year for these, so only the map reads them.
 pub live medals_won = @history.runs.map(run => medal_of(run, par_on(run.ground)))
 
-// This has the seconds since the phase began. During a run's countdown it's negative.
-// A pause and a card hold it where the run left off.
-pub var clock = 0.0
+// This has the seconds since whatever is on the stage began to move, so it's negative while that's
+// still to come. A pause and a card hold it. Each screen reads it through a value of its own,
+// below.
+var clock = 0.0
+
+// This is the number that's shown before a run: 3, 2 and then 1.
+pub live countdown: Int? = if @is_in_run and @clock < 0.0 {
+  (-@clock).ceil().to_int_clamped()
+} else {
+  none
+}
+
+pub live is_held_at_gate = @countdown is not none and @start_gate > 0
 
 // This is the moment of the attempt that's on show. The countdown holds it where the attempt began.
 pub live run_time = run.seconds(@start_tick) + max(@clock, 0.0)
+
+// This is the moment of the run that's being watched.
+pub live watched_time = @clock
+
+// The title's demo is a loop, so it takes the clock as the last screen left it.
+pub live demo_time = @clock
 
 live aging_year = {
   latest = @history.runs.last()?.year() else @history.ground.year
@@ -144,7 +164,7 @@ pub fn review() { @phase = :review }
 pub fn watch(year: Int) {
   index = @history.runs.find_where(run => run.year() == year) else return
   @phase = :watching(index)
-  @clock = -1.5
+  @clock = -seconds_before_watching
 }
 
 pub fn set_shown(year: Int, is_shown: Bool) {
@@ -169,9 +189,13 @@ pub fn pass_time(seconds: F64) {
   match @phase {
     :skating(_) => skate()
     :aging if @clock >= aging_seconds => review()
-    :watching(index) if run.tick_at(@clock - 1.0) >= @history.runs[index].ticks() => review()
+    :watching(index) if is_done_watching(@history.runs[index]) => review()
     else => {}
   }
+}
+
+fn is_done_watching(watched: Run) -> Bool {
+  run.tick_at(@watched_time - seconds_after_watching) >= watched.ticks()
 }
 
 fn skate() {

@@ -12,7 +12,6 @@ import ./touch { TapButton, TouchPads }
 import ./words
 
 pub view Hud() {
-  live count = (-game.clock).ceil().to_int_clamped(0, 3)
   live split = if game.rematch is some(rematch) {
     is_past_a_gate = game.attempt.splits.size > rematch.start_gate
     if is_past_a_gate {
@@ -36,7 +35,9 @@ pub view Hud() {
       if @split is some(split) {
         <p class="split-time panel">{split}</p>
       }
-      if game.phase is :skating(_) and @count > 0 { <Targets ground={game.attempt.ground}/> }
+      if game.phase is :skating(_) and game.countdown is not none {
+        <Targets ground={game.attempt.ground}/>
+      }
       if game.phase is :skating(_) and game.is_under_way and game.attempt.has_stalled() {
         <StallNotice/>
       }
@@ -47,15 +48,15 @@ pub view Hud() {
       <TapButton class="pause panel" aria-label="Pause" on.press={game.pause()}>
         <Icon name={icons.pause}/>
       </TapButton>
-      if @count > 0 {
-        <p class="countdown" role="timer" key={@count}><span>"{@count}"</span></p>
+      if game.countdown is some(count) {
+        <p class="countdown" role="timer" key={count}><span>"{count}"</span></p>
       }
     }
   </div>
 }
 
 pub view ReplayHud(run: Frozen<Run>) {
-  live tick = tick_at(game.clock).clamp(0, run.ticks())
+  live tick = tick_at(game.watched_time).clamp(0, run.ticks())
 
   <div class="hud">
     <Readouts

@@ -49,12 +49,12 @@ fn animate(canvas: HTMLCanvasElement) {
       :title => Scene.of_run(
         @preview.star,
         @preview.ghosts,
-        @preview.time_at(if is_calm { 0.0 } else { game.clock }),
+        @preview.time_at(if is_calm { 0.0 } else { game.demo_time }),
       )
       :skating(_) | :paused(_) | :card(_, _) =>
         Scene.of_run(game.attempt, @tagged_ghosts, game.run_time, start_tick: game.start_tick)
       :aging => Scene.deserted(game.aging_ground)
-      :watching(index) => Scene.of_run(game.history.runs[index], @tagged_ghosts, game.clock)
+      :watching(index) => Scene.of_run(game.history.runs[index], @tagged_ghosts, game.watched_time)
       :review => continue
     }
 
@@ -69,7 +69,7 @@ fn Projector.show(edit self, shown: Scene, seconds: F64) {
   @lens = @lens.eased_toward(best_camera(shown, screen), seconds)
 
   // The start is off to one side, but a gate can be right under the count.
-  panels = if is_held_at_gate() { ".countdown" } else { ".notice, .targets" }
+  panels = if game.is_held_at_gate { ".countdown" } else { ".notice, .targets" }
   if shown.star is some(star) and page.rect(panels) is some(panel) {
     feet = camera.on_ground(star.pose_after(shown.time).place, shown.ground)
     @lens = @lens.keeping_below(panel.y + panel.height, feet, screen)
@@ -79,15 +79,11 @@ fn Projector.show(edit self, shown: Scene, seconds: F64) {
   shown.draw(@pen, screen, @lens, @studio, @age)
 }
 
-fn is_held_at_gate() -> Bool {
-  game.phase is :skating(_) | :paused(_) and game.start_gate > 0 and game.clock < 0.0
-}
-
 fn best_camera(shown: Scene, screen: Vector) -> Camera {
   rider = shown.star?.pose_after(shown.time) else return Camera.overview(screen)
   if game.phase == :title {
     Camera.beside_title(rider, screen)
-  } else if is_held_at_gate() {
+  } else if game.is_held_at_gate {
     // Looking ahead of the skater's speed could leave them behind the pads.
     Camera.following(Rider { ..rider, energy: 0 }, screen)
   } else {
