@@ -5,7 +5,7 @@ import ./badges { Targets }
 import ./draw/profile { draw_profile }
 import ./draw/shapes
 import ./game
-import ./rules/coach
+import ./rules/cue
 import ./rules/plaza
 import ./rules/run { Run, tick_at }
 import ./touch { TapButton, TouchPads }
@@ -84,10 +84,10 @@ view Readouts(year: Int, gates: Int, ticks: Int, speed: F64, is_rematch: Bool = 
 }
 
 view SideView() {
-  live should_crouch = coach.cues_crouch(game.attempt)
+  live says_crouch = cue.says_crouch(game.attempt)
 
   <div class="side-view panel">
-    if @should_crouch {
+    if @says_crouch {
       <p class="cue crouch">"Crouch"</p>
     } else {
       <p class="cue stand">"Stand"</p>

@@ -12,7 +12,7 @@ import ./colors
 import ./shapes { Pen, disc, ink, line, polygon, tag, trace_around }
 
 pub fn stance_color(rider: Rider, meters_ahead: F64, ground: Pavement) -> Str {
-  if coach.is_place_to_crouch(rider, meters_ahead, ground) { colors.crouch } else { colors.stand }
+  if coach.is_downhill(rider, meters_ahead, ground) { colors.crouch } else { colors.stand }
 }
 
 type Dot { center: Vector, radius: F64, color: Text }

@@ -18,6 +18,11 @@ pub fn speed_of(energy: Int) -> F64 {
   (2.0 * gravity * to_meters(energy)).sqrt()
 }
 
+// A pump's gain is rounded down to whole micrometers, so on all but level ground it can be nothing.
+// The claims therefore promise a gain only from this bend up, which is safely clear of that. A bend
+// is twice a dip's depth or a crest's height, in micrometers, so this is a dip of 0.05 mm.
+pub const slightest_bend = 100
+
 // Legs can make no more of a bend than this, however sharp it is.
 const sharpest_bend = 250_000
 
@@ -34,8 +39,8 @@ pub spec fn is_well_timed(before: Stance, after: Stance, bend: Int) -> Bool {
 pub fn pump(before: Stance, after: Stance, bend: Int, energy: Int) -> Int {
   claim if result > 0 { is_well_timed(before, after, bend) }
   claim if result < 0 { is_well_timed(after, before, bend) }
-  claim if is_well_timed(before, after, bend) and max(bend, -bend) >= 100 { result > 0 }
-  claim if is_well_timed(after, before, bend) and max(bend, -bend) >= 100 { result < 0 }
+  claim if is_well_timed(before, after, bend) and max(bend, -bend) >= slightest_bend { result > 0 }
+  claim if is_well_timed(after, before, bend) and max(bend, -bend) >= slightest_bend { result < 0 }
   claim result <= strongest_pump and result <= max(bend, -bend) / 6
 
   percent = 12 + energy.clamp(0, 2 * meter) * 2 / meter

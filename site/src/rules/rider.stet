@@ -2,7 +2,9 @@
 import math { pi }
 import ./control { Control }
 import ./curves { mix, turn_between }
-import ./energy { Stance, friction, gravity, is_well_timed, pump, speed_of, upright }
+import ./energy {
+  Stance, friction, gravity, is_well_timed, pump, slightest_bend, speed_of, upright,
+}
 import ./grid
 import ./pavement { Pavement }
 import ./plaza
@@ -114,12 +116,14 @@ pub fn Rider.after_tick(self, control: Control, ground: Pavement) -> Rider {
 
   // A well-timed pump pays even from a dead stop, which is the way out of a stall.
   spec bend = ground.bend_at(@place, @heading)
-  claim if is_well_timed(@stance, result.stance, bend) and max(bend, -bend) >= 100 {
+  claim if is_well_timed(@stance, result.stance, bend) and max(bend, -bend) >= slightest_bend {
     result.pumped > 0
   }
 
   // A badly timed one costs any skater who has speed to lose, or hammering the key would be a push.
-  claim if is_well_timed(result.stance, @stance, bend) and max(bend, -bend) >= 100 and @energy > 0 {
+  claim if is_well_timed(result.stance, @stance, bend)
+      and max(bend, -bend) >= slightest_bend
+      and @energy > 0 {
     result.pumped < 0
   }
 

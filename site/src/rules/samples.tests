@@ -1,15 +1,17 @@
 // Runs and histories for the tests to use.
 import ./coach
 import ./control { Control }
+import ./cue
 import ./history { History }
 import ./pavement { Pavement }
 import ./run { Run }
 
-// Steers as the coach does, and acts on each cue some ticks after it's given.
+// Steers as the coach does, and crouches for each descent some ticks after the cue would see it.
+// This skater goes by the slope even at a dead stop, where the cue would call for a pump.
 pub fn skate_late(ground: Frozen<Pavement>, delay: Int) -> Run {
   var run = Run(ground)
   while not run.is_over() {
-    is_crouching = coach.calls_for_crouch(run.pose_at(run.ticks() - delay), ground)
+    is_crouching = cue.sees_descent(run.pose_at(run.ticks() - delay), ground)
     run.advance(Control { steering: coach.steering(run), is_crouching })
   }
 
@@ -20,7 +22,7 @@ pub fn skate_late(ground: Frozen<Pavement>, delay: Int) -> Run {
 pub fn go_on(ground: Frozen<Pavement>, controls: [Control], is_pumping: Bool) -> Run {
   var run = Run.replayed(ground, controls)
   while not run.is_over() {
-    is_crouching = is_pumping and coach.should_crouch(run.rider(), ground)
+    is_crouching = is_pumping and coach.crouches(run.rider(), ground)
     run.advance(Control { steering: coach.steering(run), is_crouching })
   }
 
