@@ -2,6 +2,7 @@
 import browser
 import extra/zoomable { Zoom, Zoomable }
 import ./draw/chart { draw_chart }
+import ./draw/resets { reset_counter }
 import ./game
 import ./rules/plaza { first_year }
 import ./rules/run
@@ -12,7 +13,7 @@ pub view ContourMap() {
   var time = 0.0
   var zoom = Zoom()
   var resizes = 0
-  var graphics_resets = 0
+  live resets = reset_counter()
   live ground = game.history.ground_in(@year)
   live longest = run.seconds(game.history.runs.map(run => run.ticks()).max() else 0).ceil()
 
@@ -28,7 +29,7 @@ pub view ContourMap() {
   }
 
   task paint {
-    restart on @year, @time, game.hidden_years, @zoom_step, @resizes, @graphics_resets
+    restart on @year, @time, game.hidden_years, @zoom_step, @resizes, @resets.count
 
     await next_draw()
     pen = document.element("canvas#chart").get_context("2d") else return
@@ -43,7 +44,7 @@ pub view ContourMap() {
         height="1260"
         role="img"
         aria-label="Your lines over the ground of {@year}"
-        on.mount={element.on_contextrestored(_ => @graphics_resets += 1)}
+        on.mount={@resets.watch(element)}
       ></canvas>
     </Zoomable>
     <figcaption>

@@ -1,6 +1,7 @@
 // What lies over the plaza during a run.
 import browser
 import icons { Icon }
+import page
 import ./badges { Targets }
 import ./draw/profile { draw_profile }
 import ./draw/shapes
@@ -53,6 +54,13 @@ pub view Hud() {
       }
     }
   </div>
+}
+
+// If something here could hide the skater, returns the row of the screen to keep them below.
+pub fn bottom_of_panels() -> F64? {
+  // The start is off to one side, but a gate can be right under the count.
+  panel = try page.rect(if game.is_held_at_gate { ".countdown" } else { ".notice, .targets" })
+  panel.y + panel.height
 }
 
 pub view ReplayHud(run: Frozen<Run>) {

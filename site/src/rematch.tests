@@ -9,7 +9,6 @@ import ./helpers {
 import ./rules/coach
 import ./rules/history { History }
 import ./rules/legs { legs_of }
-import ./rules/rider { Rider }
 import ./rules/run { Run }
 import ./rules/samples {
   coached_history, go_on, gold_history, idle_until, late_history, skate_late,
@@ -217,7 +216,7 @@ test "from a gate the countdown holds the ghost's readouts, and doing as it did 
   // The ring is too far off to be seen, but the pink arrow points to it, through a faded crown.
   (rider, screen) = (ghost.poses[1231], Vector(640.0, 480.0))
   to_gate_7 = Vector.at_angle((Vector(21.0, 32.0) - rider.place).angle())
-  lens = Camera.following(Rider { ..rider, energy: 0 }, screen)
+  lens = Camera.over(rider.place, screen)
   arrow = lens.to_screen(camera.on_ground(rider.place + to_gate_7 * 3.9, ghost.ground), screen)
   color = tab.color_at(css(".stage"), arrow.x, arrow.y)
   expect color.r > color.g + 100

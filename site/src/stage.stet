@@ -1,15 +1,15 @@
 // The canvas that fills the window, and the loop that moves the game on and draws it.
 import browser
-import page
 import ./demo { Demo }
 import ./draw/camera { Camera }
+import ./draw/resets { reset_counter }
 import ./draw/scene { Scene }
 import ./draw/shapes { Pen }
 import ./draw/studio { Studio }
 import ./draw/tags { tagged }
 import ./game
+import ./hud
 import ./rules/plaza { first_year }
-import ./rules/rider { Rider }
 import ./rules/vector { Vector }
 
 // A longer gap between frames, as after a hidden tab, counts as only this many milliseconds.
@@ -18,9 +18,7 @@ const longest_frame = 125.0
 live first_ground = game.history.ground_in(first_year)
 live preview = Demo(@first_ground)
 live tagged_ghosts = tagged(game.ghosts)
-
-// Once the browser has reset its graphics, no sheet is trusted, whether or not it looks wiped.
-var was_reset = false
+live resets = reset_counter()
 
 pub view Stage() {
   <canvas
@@ -31,11 +29,11 @@ pub view Stage() {
   ></canvas>
 }
 
-type Projector { pen: Pen, studio: Studio, lens: Camera, age: F64 = 0.0 }
+type Projector { pen: Pen, studio: Studio, lens: Camera, age: F64 = 0.0, resets_seen: Int = 0 }
 
 fn animate(canvas: HTMLCanvasElement) {
   pen = canvas.get_context("2d", alpha: false) else return
-  canvas.on_contextrestored(_ => @was_reset = true)
+  @resets.watch(canvas)
   is_calm = Window.matches_media("(prefers-reduced-motion: reduce)")
   lens = Camera.overview(shapes.fit_to_screen(pen))
   var projector = Projector { pen, studio: Studio(@preview.star.ground), lens }
@@ -58,21 +56,24 @@ fn animate(canvas: HTMLCanvasElement) {
       :review => continue
     }
 
-    if replace(edit @was_reset, false) { projector.studio.repaint() }
+    projector.recover_from(@resets.count)
     projector.show(shown, seconds)
   }
+}
+
+// The studio also looks for wiped sheets by itself. draw/resets.stet says why it takes both.
+fn Projector.recover_from(edit self, reset_count: Int) {
+  if reset_count > @resets_seen { @studio.repaint() }
+  @resets_seen = reset_count
 }
 
 fn Projector.show(edit self, shown: Scene, seconds: F64) {
   screen = shapes.fit_to_screen(@pen)
   @age += seconds
   @lens = @lens.eased_toward(best_camera(shown, screen), seconds)
-
-  // The start is off to one side, but a gate can be right under the count.
-  panels = if game.is_held_at_gate { ".countdown" } else { ".notice, .targets" }
-  if shown.star is some(star) and page.rect(panels) is some(panel) {
+  if shown.star is some(star) and hud.bottom_of_panels() is some(row) {
     feet = camera.on_ground(star.pose_after(shown.time).place, shown.ground)
-    @lens = @lens.keeping_below(panel.y + panel.height, feet, screen)
+    @lens = @lens.keeping_below(row, feet, screen)
   }
 
   @studio.prepare(shown.ground, seconds, needs_detail: shown.star is not none)
@@ -85,7 +86,7 @@ fn best_camera(shown: Scene, screen: Vector) -> Camera {
     Camera.beside_title(rider, screen)
   } else if game.is_held_at_gate {
     // Looking ahead of the skater's speed could leave them behind the pads.
-    Camera.following(Rider { ..rider, energy: 0 }, screen)
+    Camera.over(rider.place, screen)
   } else {
     Camera.following(rider, screen)
   }

@@ -11,6 +11,7 @@ import ./rules/control { Control }
 import ./rules/history { History }
 import ./rules/pavement { Pavement }
 import ./rules/pumps { pumps_between }
+import ./rules/rider { Rider }
 import ./rules/run { Run, tick_at }
 import ./rules/samples { coached_history, go_on, gold_history, idle_until }
 
@@ -416,7 +417,7 @@ test "at a gate the skater holds still, crouched and with no figures, and then g
   pump = pumps_between(ghost, 418, 477).last() else panic("the coach pumps into gate 2")
   figure = camera.on_ground(ghost.poses[pump.tick].place, ground)
     + Vector(0.53, -3.0 - F64(477 - pump.tick) / 60.0)
-  lens = Camera.following(Rider { ..rider, energy: 0 }, desktop)
+  lens = Camera.over(rider.place, desktop)
   for _ in 0..2 {
     pixel = lens.to_screen(figure, desktop)
     color = tab.color_at(css(".stage"), pixel.x, pixel.y)

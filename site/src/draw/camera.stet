@@ -35,12 +35,17 @@ pub fn Camera.overview(screen: Vector) -> Camera {
   }
 }
 
-// The camera looks further ahead of a faster skater, and shows little of the sand at either end.
-pub fn Camera.following(rider: Rider, screen: Vector) -> Camera {
+// This comes close to a place, but shows little of the sand at either end of the plaza.
+pub fn Camera.over(place: Vector, screen: Vector) -> Camera {
   scale = (screen.x * screen.y).sqrt() / 22.0
-  ahead = project(rider.ahead(rider.speed() * 0.7), 1.0)
+  aim = project(place, 1.0)
   margin = min(screen.x / scale / 2.0 - 2.0, grid.width / 2.0)
-  Camera { center: Vector(ahead.x.clamp(margin, grid.width - margin), ahead.y), scale }
+  Camera { center: Vector(aim.x.clamp(margin, grid.width - margin), aim.y), scale }
+}
+
+// The camera looks further ahead of a faster skater.
+pub fn Camera.following(rider: Rider, screen: Vector) -> Camera {
+  Camera.over(rider.ahead(rider.speed() * 0.7), screen)
 }
 
 // This keeps the skater clear of the title, which is to the left or, on a tall screen, below.

@@ -5,6 +5,7 @@ import ../rules/pavement { Pavement }
 import ../rules/plaza
 import ./mosaic { Mosaic }
 import ./relief { Relief, headroom, picture_height }
+import ./resets
 import ./shapes { Pen, blank_sheet }
 import ./trees
 
@@ -37,7 +38,7 @@ pub fn Picture.finished(ground: Frozen<Pavement>, mosaic: Frozen<Mosaic>) -> Pic
 pub fn Picture.is_finished(self) -> Bool { @strips_painted == strip_count }
 
 pub fn Picture.is_wiped(self) -> Bool {
-  shapes.is_wiped(@sheet) or @crowns.any(crown => shapes.is_wiped(crown))
+  resets.is_wiped(@sheet) or @crowns.any(crown => resets.is_wiped(crown))
 }
 
 pub fn Picture.paint_more(edit self) {

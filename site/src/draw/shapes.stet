@@ -89,8 +89,3 @@ pub fn blank_sheet(width: F64, height: F64, scale: F64) -> Pen {
   pen.scale(scale, scale)
   pen
 }
-
-// When the browser resets its graphics, it gives a sheet back blank, with a pen that has no scale.
-pub fn is_wiped(sheet: Pen) -> Bool {
-  sheet.get_transform().is_identity and not (sheet.is_context_lost() catch _ { false })
-}
