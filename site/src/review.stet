@@ -9,19 +9,18 @@ import ./game
 import ./menus { StartButton }
 import ./options { Options }
 import ./rules/medals { Medal }
-import ./rules/plaza
 import ./rules/run { Run }
 import ./words
 
 // `ticks` is none for a run that fell short, which so sorts last.
-data Row { year: Int, ticks: Int?, gates: Int, medal: Medal?, top_speed: F64, distance: F64 }
+data Row { year: Int, ticks: Int?, outcome: Text, medal: Medal?, top_speed: F64, distance: F64 }
 pub Row is fields.Fields
 
 fn Row.of_run(run: Run, medal: Medal?) -> Row {
   Row {
     year: run.year(),
     ticks: if run.is_complete() { run.ticks() } else { none },
-    gates: run.splits.size,
+    outcome: words.outcome(run),
     medal,
     top_speed: run.top_speed(),
     distance: run.distance(),
@@ -73,7 +72,7 @@ view RunTable() {
     view cell(row, field) {
       match field {
         "year" => <YearBox year={row.year}/>
-        "ticks" => <Outcome row={row}/>
+        "ticks" => <TimeCell row={row}/>
         "top_speed" => "{words.in_kmh(row.top_speed).to_fixed(1)}"
         "distance" => "{row.distance.to_fixed(0)} m"
         else => <RowButtons year={row.year}/>
@@ -95,17 +94,13 @@ view YearBox(year: Int) {
   </label>
 }
 
-view Outcome(row: Row) {
+view TimeCell(row: Row) {
   if game.history.record()?.year() == row.year {
     <span class="record" role="img" aria-label="The record">
       <Icon name={icons.trophy}/>
     </span>
   }
-  if row.ticks is some(ticks) {
-    {words.time(ticks)}
-  } else {
-    "{row.gates}/{plaza.gates.size} gates"
-  }
+  {row.outcome}
   if row.medal is some(medal) { <Badge medal={medal}/> }
 }
 

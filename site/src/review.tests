@@ -8,6 +8,7 @@ import ./rules/history { History }
 import ./rules/samples { coached_history, idle_until, late_history, skate_late }
 import ./rules/saved { Saved }
 import ./rules/vector { Vector }
+import ./rules/plaza
 
 with test_tabs
 

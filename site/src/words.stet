@@ -47,10 +47,14 @@ pub fn latest_result(history: History) -> Text {
 
 pub fn time_or_dash(ticks: Int?) -> Text { ticks.map(it => time(it)) else dash }
 
-pub fn leg_gap(ticks_lost: Int?) -> Text {
-  lost = ticks_lost else return dash
-  if lost == 0 { "level" } else if lost < 0 { "{time(-lost)} ahead" } else { "{time(lost)} behind" }
+// Returns the words for a gap, and those that join them to the name of whoever it's from.
+fn standing(ticks_lost: Int) -> (Text, Text) {
+  if ticks_lost == 0 { return ("level", " with ") }
+  if ticks_lost < 0 { return ("{time(-ticks_lost)} ahead", " of ") }
+  ("{time(ticks_lost)} behind", " ")
 }
+
+pub fn leg_gap(ticks_lost: Int?) -> Text { ticks_lost.map(lost => standing(lost).0) else dash }
 
 pub fn medal_news(run: Run) -> Text {
   par = par_on(run.ground)
@@ -77,14 +81,6 @@ pub fn latest_split(attempt: Run, history: History) -> Text? {
 // Compares a run with a ghost at the last gate that the run reached, if the ghost got that far.
 pub fn split_against(attempt: Run, ghost: Run, name: Str) -> Text? {
   (split, gate) = (try attempt.splits.last(), attempt.splits.size)
-  gap = split - try ghost.splits.get(gate - 1)
-  standing = if gap == 0 {
-    "level with"
-  } else if gap < 0 {
-    "{time(-gap)} ahead of"
-  } else {
-    "{time(gap)} behind"
-  }
-
-  "Gate {gate}: {standing} {name}"
+  (gap, joiner) = standing(split - try ghost.splits.get(gate - 1))
+  "Gate {gate}: {gap}{joiner}{name}"
 }
