@@ -9,25 +9,40 @@ import ./rules/run { Run }
 import ./touch { TapButton }
 import ./words
 
+// The card has a button for each of these.
+type Choice = again | from_gate(Size) | map
+
+fn choices_after(legs: [Leg]) -> List<Choice> {
+  gate = gate_before_worst(legs) else return [:again, :map]
+  [:again, :from_gate(gate), :map]
+}
+
+fn Choice.label(self) -> Text {
+  match self {
+    :again => "Again"
+    :from_gate(gate) => "From gate {gate}"
+    :map => "Back to the map"
+  }
+}
+
+fn Choice.follow(self, year: Int) {
+  match self {
+    :again => game.start_rematch(year)
+    :from_gate(gate) => game.start_rematch(year, gate: gate)
+    :map => game.review()
+  }
+}
+
 // The ghost is the one that was just raced, even if this rematch has now taken its place.
 pub view Card(ghost: Frozen<Run>, is_kept: Bool) {
-  // For its first second the card ignores presses, so that a late pump can't dismiss it.
-  var is_ready = false
-  var early_pointers = Set<Int>()
+  live first_second = press_guard()
   live legs = legs_of(game.attempt, ghost)
-
-  task get_ready {
-    await sleep(1s)
-    @is_ready = true
-  }
 
   <dialog.AlertDialog
     class="rematch-card"
     aria-label="Rematch of {ghost.year()}"
-    on.close={if @is_ready { game.review() }}
-    on.pointerdown={
-      if @is_ready { @early_pointers.swap_remove(event.id) } else { @early_pointers.add(event.id) }
-    }
+    on.close={if @first_second.is_over { game.review() }}
+    on.pointerdown={@first_second.note_pointer(event.id)}
     on.keydown={input.ignore_held_key(event)}
   >
     <header>
@@ -44,53 +59,55 @@ pub view Card(ghost: Frozen<Run>, is_kept: Bool) {
       if game.history.run_in(ghost.year()) is some(best) { <MedalNews run={best}/> }
     </header>
     <LegTable legs={@legs}/>
-    <div class="row" class.waiting={not @is_ready}>
-      <CardButton
-        class="primary"
-        autofocus
-        is_ready={@is_ready}
-        early_pointers={@early_pointers}
-        on.press={game.start_rematch(ghost.year())}
-      >
-        "Again"
-      </CardButton>
-      if gate_before_worst(@legs) is some(gate) {
-        <CardButton
-          is_ready={@is_ready}
-          early_pointers={@early_pointers}
-          on.press={game.start_rematch(ghost.year(), gate: gate)}
+    <div class="row" class.waiting={not @first_second.is_over}>
+      for choice in choices_after(@legs) key choice.label() {
+        <TapButton
+          class.primary={choice == :again}
+          autofocus={choice == :again}
+          on.press={if @first_second.allows_pointer(value) { choice.follow(ghost.year()) }}
+          on.keydown={@first_second.note_key(event, choice)}
+          on.keyup={if @first_second.takes_key_up(event, choice) { choice.follow(ghost.year()) }}
         >
-          "From gate {gate}"
-        </CardButton>
+          {choice.label()}
+        </TapButton>
       }
-      <CardButton is_ready={@is_ready} early_pointers={@early_pointers} on.press={game.review()}>
-        "Back to the map"
-      </CardButton>
     </div>
   </dialog.AlertDialog>
 }
 
-// Space and the pointers act as they're let go, so each is judged by when it went down. The browser
-// would click for Space only while the button looks pressed, which a mouse changes too.
-view CardButton(is_ready: Bool, early_pointers: Set<Int>, on.press, children: view(), ...button) {
-  var is_space_timely = false
+// For its first second the card ignores presses, so that a late pump can't dismiss it. Space and
+// the pointers act as they're let go, so each is judged by when it went down.
+helper press_guard() {
+  pub var is_over = false
+  var early_pointers = Set<Int>()
 
-  <TapButton
-    ...
-    on.press={if is_ready and not early_pointers.has(value) { on.press() }}
-    on.keydown={
-      if event.key != " " or event.repeat { return }
-      @is_space_timely = is_ready
-      if not is_ready { event.prevent_default() }
-    }
-    on.keyup={
-      if event.key != " " { return }
-      event.prevent_default()
-      if @is_space_timely { on.press() }
-    }
-  >
-    children()
-  </TapButton>
+  // These are the buttons on which Space has gone down since the first second.
+  var armed = Set<Choice>()
+
+  task wait_a_second {
+    await sleep(1s)
+    @is_over = true
+  }
+
+  pub fn note_pointer(id: Int) {
+    if @is_over { @early_pointers.swap_remove(id) } else { @early_pointers.add(id) }
+  }
+
+  // Enter clicks as it goes down, so it passes for a pointer that was never early.
+  pub fn allows_pointer(id: Int) -> Bool { @is_over and not @early_pointers.has(id) }
+
+  pub fn note_key(event: KeyEvent, choice: Choice) {
+    if event.key != " " or event.repeat { return }
+    if @is_over { @armed.add(choice) } else { event.prevent_default() }
+  }
+
+  // Returns whether letting this key go presses the button. The browser isn't left to decide, since
+  // it clicks for Space only while the button looks pressed, which a mouse changes too.
+  pub fn takes_key_up(event: KeyEvent, choice: Choice) -> Bool {
+    if event.key != " " { return false }
+    event.prevent_default()
+    @armed.has(choice)
+  }
 }
 
 view LegTable(legs: List<Leg>) {
