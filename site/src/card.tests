@@ -27,65 +27,48 @@ test "the card ignores every press for its first second, and then takes them" {
   expect tab.is_visible(css(next)) and not tab.is_visible("Again")
 }
 
-test "a press that begins too early does nothing, however late it's let go" {
+test "a press that begins too early does nothing, whatever comes before it's let go" {
   set_time_limit(6m)
-  press = each("key held from the run", "key", "pointer")
+
+  // The times are from when the card comes, so a press at 0 is one that's held from the run.
+  (press, begins, other_key): (Text, Duration, (Text, Duration)?) = each(
+    ("space", 0ms, none),
+    ("space", 900ms, none),
+    ("Again", 900ms, none),
+    ("space", 600ms, ("left", 1100ms)),
+    ("space", 600ms, ("escape", 800ms)),
+    ("Back to the map", 600ms, ("left", 1100ms)),
+  )
   tab = open_rematch(coached_history(2), 1970)
   wait(past_countdown)
-  if press == "key held from the run" { tab.key_down("space") }
+  if begins == 0ms { tab.key_down(press) }
   end_here(tab)
-  wait(900ms)
-  if press == "key" { tab.key_down("space") }
-  if press == "pointer" {
-    tab.point_at("Again", 10.0, 10.0)
+  wait(begins)
+  if press != "space" {
+    tab.point_at(press, 10.0, 10.0)
     tab.pointer_down()
+  } else if begins > 0ms {
+    tab.key_down(press)
   }
 
-  wait(300ms)
-  if press == "pointer" {
-    tab.pointer_up()
+  // A held key repeats only until another is pressed.
+  if other_key is some((key, comes)) {
+    wait(comes - begins)
+    tab.press(key)
+    wait(1300ms - comes)
   } else {
-    tab.key_repeat("space")
-    tab.key_up("space")
+    wait(1200ms - begins)
+    if press == "space" { tab.key_repeat(press) }
   }
 
+  if press == "space" { tab.key_up(press) } else { tab.pointer_up() }
   expect tab.is_visible("Again")
   tab.press("space")
-  expect readouts(tab) == ["1970", "0/8", "0.00 s", "0"]
-}
-
-test "a press that begins too early does nothing, even if another comes before it's let go" {
-  set_time_limit(6m)
-  (is_mouse, second, delay) =
-    each((false, "left", 500ms), (false, "escape", 200ms), (true, "left", 500ms))
-  tab = open_rematch(coached_history(1), 1970)
-  end_here(tab, after: past_countdown)
-  wait(600ms)
-  if is_mouse {
-    tab.point_at("Back to the map", 10.0, 10.0)
-    tab.pointer_down()
+  if press == "Back to the map" {
+    expect tab.is_visible(css(".review"))
   } else {
-    tab.key_down("space")
+    expect readouts(tab) == ["1970", "0/8", "0.00 s", "0"]
   }
-
-  wait(delay)
-  tab.press(second)
-  wait(700ms - delay)
-  if is_mouse { tab.pointer_up() } else { tab.key_up("space") }
-  expect tab.is_visible("Again")
-  tab.press("space")
-  expect tab.is_visible(css(if is_mouse { ".review" } else { ".countdown" }))
-}
-
-test "a later press counts, though an early one is still held" {
-  set_time_limit(120s)
-  tab = open_rematch(coached_history(1), 1970)
-  end_here(tab, after: past_countdown)
-  wait(600ms)
-  tab.key_down("left")
-  wait(600ms)
-  tab.press("enter")
-  expect readouts(tab) == ["1970", "0/8", "0.00 s", "0"]
 }
 
 // Each of the first five presses something on the card, if it's given the chance.
@@ -135,6 +118,7 @@ test "of any two presses that overlap, just those that began after the first sec
       is_gone = not tab.is_visible("Again")
       expect (lifts, is_second_late, is_gone)
         == (lifts, is_second_late, is_second_late and second.acts())
+      if is_gone and second != :escape { expect readouts(tab) == ["1970", "0/8", "0.00 s", "0"] }
     }
   }
 }

@@ -63,24 +63,16 @@ fn is_unlike_the_pads(tab: BrowserTab) -> Bool {
   pads.size == 3 and pads.all(pad => cue.height < pad.height / 2.0 and not cue.overlaps(pad))
 }
 
-test "the cue to crouch is a line of words, and not a block like the pad" {
-  set_time_limit(120s)
-  tab = open_on_phone(568, 320)
-  tab.tap("Skate 1980")
-  expect tab.texts(css(".cue")) == ["Crouch"]
-  for (width, height) in [(568, 320), (800, 390)] {
-    tab.resize(width, height)
-    expect is_unlike_the_pads(tab)
-  }
-}
-
 test "neither cue looks like a pad, whichever way a phone or a tablet is held" {
   set_time_limit(240s)
   tab = open_on_phone(568, 320)
   tab.tap("Skate 1980")
+  expect tab.texts(css(".cue")) == ["Crouch"]
   for cue in ["Crouch", "Stand"] {
     expect becomes_true(10s, () => tab.texts(css(".cue")) == [cue])
-    for (width, height) in [(320, 568), (390, 800), (768, 1024), (1024, 768), (568, 320)] {
+    for (width, height) in [
+      (320, 568), (390, 800), (800, 390), (768, 1024), (1024, 768), (568, 320),
+    ] {
       tab.resize(width, height)
       expect is_unlike_the_pads(tab) and not tab.overflows_horizontally(css(".cue"))
     }

@@ -96,40 +96,26 @@ test "on a phone the map shows twelve medals, and both buttons of each row" {
     == 4
 }
 
-test "on screens of any shape, the notice of a stall hides neither the skater nor a control" {
+test "as it first comes, the notice of a stall hides no readout, control or skater" {
   set_time_limit(6m)
   tab = open_on_phone(740, 360)
   run = coast_to_a_stall(tab)
   for (width, height) in [
     (640, 360), (740, 360), (932, 430), (640, 480), (1024, 500), (1280, 600), (1024, 768),
-    (360, 640),
+    (360, 640), (568, 320),
   ] {
     tab.resize(width, height)
     notice = tab.bounding_box(css(".notice"))
     needed = tab.bounding_boxes(css(".readouts, .pause, .side-view, .pad"))
       + [skater_on_screen(run, width, height)]
-    expect not needed.any(box => box.overlaps(notice))
+    if height == 320 { expect notice.height > 80.0 }
+    expect needed.size == 7 and not needed.any(box => box.overlaps(notice))
     expect not tab.overflows_horizontally(css(".notice"))
   }
 }
 
-test "at 568 by 320 the notice of a stall hides nothing, and both of its buttons can be pressed" {
-  set_time_limit(6m)
-  (button, outcome) = each(("Restart (R)", ".countdown"), ("End the run here", ".aging"))
-  tab = open_on_phone(568, 320)
-  run = coast_to_a_stall(tab)
-  tab.resize(568, 320)
-  notice = tab.bounding_box(css(".notice"))
-  needed = tab.bounding_boxes(css(".readouts, .pause, .side-view, .pad"))
-    + [skater_on_screen(run, 568, 320)]
-  expect notice.height > 80.0 and needed.size == 7
-  expect not needed.any(box => box.overlaps(notice))
-  tab.tap(button)
-  expect tab.is_visible(css(outcome))
-}
-
 // After a hundred seconds the skater is at rest, and the readouts are at their widest.
-test "from 568 by 320 up, the notice of a stall hides no readout, control or skater" {
+test "late in a run or a rematch, the notice of a stall hides no readout, control or skater" {
   set_time_limit(10m)
   is_rematch = each(false, true)
   tab = open_on_phone(568, 320, runs: if is_rematch { 3 } else { 2 })

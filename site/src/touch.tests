@@ -66,22 +66,31 @@ test "Pause works with a thumb on any pad or on none, and the menu stays when th
   expect tab.is_visible("Paused") and readouts(tab) == paused
 }
 
-test "both buttons on the notice of a stall act once with a thumb on a pad" {
+test "both buttons on the notice of a stall act once, with a thumb on a pad or without" {
   set_time_limit(6m)
-  button = each("Restart (R)", "End the run here")
+  (button, outcome) = each(("Restart (R)", ".countdown"), ("End the run here", ".aging"))
+  has_thumb = each(true, false)
   tab = open_on_phone(568, 320)
   _ = coast_to_a_stall(tab)
   tab.resize(568, 320)
-  tab.finger_down("Hold to crouch", 20.0, 20.0, finger: pad_thumb)
+  if has_thumb {
+    tab.finger_down("Hold to crouch", 20.0, 20.0, finger: pad_thumb)
+  }
+
   tab.finger_down(button, 20.0, 20.0)
   tab.finger_up()
+  expect tab.is_visible(css(outcome))
   if button == "Restart (R)" {
     expect tab.texts(css(".countdown")) == ["3"] and readouts(tab) == ["1980", "0/8", "0.00 s", "0"]
-    expect held_pads(tab) == ["crouch"] and saved_in(tab).tapes.size == 2
-    tab.finger_up(finger: pad_thumb)
+    expect saved_in(tab).tapes.size == 2
+    if has_thumb {
+      expect held_pads(tab) == ["crouch"]
+      tab.finger_up(finger: pad_thumb)
+    }
+
     expect held_pads(tab).is_empty()
   } else {
-    tab.finger_up(finger: pad_thumb)
+    if has_thumb { tab.finger_up(finger: pad_thumb) }
     wait(past_aging)
     expect tab.is_visible("Skate 1985") and saved_in(tab).tapes.size == 3
   }
