@@ -12,7 +12,7 @@ You need Stet, and Node 22.15 or later. Run this command in the project's folder
 
 1. On the title screen, switch on **Steer for me**. The *coach*, who is the game's own computer skater, will then steer, so you only have to pump.
 2. Press **Skate 1970**. The screen counts down from 3, and shows the times that earn a medal: Gold 33.57 s, Silver 36.77 s and Bronze 44.77 s.
-3. Press nothing at first. The skater rolls off a mound and through two gates, so that Gates reads 2/8, and then stalls. Within 25 seconds a notice says "Out of speed."
+3. Press nothing at first. The skater rolls off a mound and through two gates, so that Gates reads 2/8, and then stalls. Within 25 seconds a notice says "Out of speed." It may come and go as the skater rocks in a dip.
 4. Press R to start again, and watch the *cue*, which is the word on the small side view of the ground. Hold Space while it says "Crouch", and let go when it says "Stand". What each pump gained or lost floats up in km/h, and this time the skater keeps going.
 5. After the eighth gate you're told your time and any medal, and five years go by. A contour map then shows your line, under the heading "1975: the first ripples".
 
